@@ -1,0 +1,14 @@
+// The changes that a technician makes.
+import server/saved_state { Tx }
+import ./names { ReleaseName, Serial }
+import ./refusal { Refusal }
+import ./state { State, Update }
+
+// Returns the new update's id.
+pub fn order(edit state: State, edit tx: Tx, serial: Serial, target: ReleaseName) -> Text {
+  if state.updates.all().under(serial).keys().first() is some((_, open)) { fail Refusal.busy(open) }
+
+  id = tx.new_id()
+  state.updates.insert((serial, id), Update { target, ordered_at: tx.now })
+  id
+}

@@ -1,0 +1,23 @@
+// Parses the lines that clients send.
+import ./names { Name, ReleaseName, Serial }
+import ./refusal { Refusal }
+
+pub type TechnicianRequest = | order(serial: Serial, target: ReleaseName)
+
+pub fn parse_technician_request(line: [u8]) -> TechnicianRequest {
+  match words(line) {
+    ["ORDER", serial, model, version] => :order(name(serial), release_name(model, version))
+    else => fail Refusal.syntax
+  }
+}
+
+fn words(line: [u8]) -> List<Str> {
+  text = line.utf8() else fail Refusal.syntax
+  text.words().list()
+}
+
+fn name(word: Str) -> Name { Name.of(word) else fail Refusal.syntax }
+
+fn release_name(model: Str, version: Str) -> ReleaseName {
+  ReleaseName { model: name(model), version: name(version) }
+}
