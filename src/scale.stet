@@ -1,0 +1,102 @@
+// What stored numbers stand for, and how to carry one to another scale. Nothing here rounds.
+import big { Integer }
+import ./numbers { NumberType, Raw }
+
+pub type Positive = Int where it >= 1
+
+// What one count of a stored number is worth. It's written as a decimal, such as 0.001, or as a
+// fraction, such as 1/65536.
+pub data Step { numerator: Positive, denominator: Positive }
+
+pub Step is Shown {
+  fn text(self) -> Text { "{@numerator}/{@denominator}" }
+}
+
+pub Step is FromText {
+  misfit = `must be a positive decimal or fraction in quotes, such as "0.001" or "1/256"`
+
+  fn read(text: Str) -> Step? {
+    (numerator, rest) = text.cut('/')
+    denominator = rest else return read_decimal(text)
+    Step { numerator: try read_positive(numerator), denominator: try read_positive(denominator) }
+  }
+}
+
+fn read_decimal(text: Str) -> Step? {
+  (whole, rest) = text.cut('.')
+  places = rest else ""
+  Step {
+    numerator: try read_positive("{whole}{places}"),
+    denominator: try 10.checked_pow(places.size),
+  }
+}
+
+fn read_positive(digits: Str) -> Positive? { Positive.of(try digits.parse_digits(10)) }
+
+// ## Rescaling
+
+pub type Rescaled = exact(Raw) | overflow | imprecise
+
+// Whether `a` counts of one step are worth exactly `b` counts of another.
+pub spec fn is_same_amount(a: Int, a_step: Step, b: Int, b_step: Step) -> Bool {
+  a * a_step.numerator * b_step.denominator == b * b_step.numerator * a_step.denominator
+}
+
+// Finds the number of this kind that is worth, in steps of `to`, what `raw` is in steps of `from`.
+pub fn rescale(raw: Raw, from: Step, to: Step, kind: NumberType) -> Rescaled {
+  claim if result is :exact(counts) { kind.holds(counts) and is_same_amount(raw, from, counts, to) }
+
+  // A value is refused only if no number would do.
+  claim every counts: Raw {
+    if kind.holds(counts) and is_same_amount(raw, from, counts, to) { result is :exact(_) }
+  }
+
+  // The reason is the true one. These two are over a common denominator.
+  spec amount = raw * from.numerator * to.denominator
+  spec new_step = to.numerator * from.denominator
+  claim (result is :overflow)
+    == (amount < kind.lowest * new_step or amount > kind.highest * new_step)
+
+  numerator = Integer.from_i128(raw).mul_int(from.numerator).mul_int(to.denominator)
+  denominator = Integer.from_int(to.numerator).mul_int(from.denominator)
+  divide_exactly(numerator, denominator, kind)
+}
+
+fn divide_exactly(amount: Integer, step: Integer, kind: NumberType) -> Rescaled {
+  proved require step.value() > 0
+  claim if result is :exact(counts) {
+    kind.holds(counts) and counts * step.value() == amount.value()
+  }
+
+  claim if result is :imprecise {
+    every counts: Raw { counts * step.value() != amount.value() }
+  }
+
+  claim (result is not :overflow)
+    == (kind.lowest * step.value() <= amount.value() <= kind.highest * step.value())
+
+  division = amount.div_rem_floor(step) else panic("a step is never zero")
+  below = division.quotient.to_i128() else return :overflow
+  if not kind.holds(below) { return :overflow }
+  if division.remainder.is_zero() { return :exact(below) }
+  if below == kind.highest { :overflow } else { :imprecise }
+}
+
+// ## Showing
+
+// What `raw` counts are worth, as a decimal if one is exact, and otherwise as a fraction.
+pub fn Step.show_amount(self, raw: Raw) -> Text {
+  numerator = raw * @numerator
+  sign = if numerator < 0 { "-" } else { "" }
+  whole = numerator.abs() / @denominator
+  var remainder = numerator.abs() % @denominator, places = ""
+
+  // A decimal that ends has no more places than its denominator has bits.
+  while remainder != 0 and places.size < 64 {
+    places.add("{remainder * 10 / @denominator}")
+    remainder = remainder * 10 % @denominator
+  }
+
+  if remainder != 0 { return "{numerator}/{@denominator}" }
+  if places.is_empty() { "{sign}{whole}" } else { "{sign}{whole}.{places}" }
+}

@@ -1,0 +1,50 @@
+fn step(text: Text) -> Step { Step.read(text) else panic("that isn't a step") }
+
+expect step("0.001") == Step { numerator: 1, denominator: 1000 }
+expect step("2.5") == Step { numerator: 25, denominator: 10 }
+expect step("10") == Step { numerator: 10, denominator: 1 }
+expect step("1/65536") == Step { numerator: 1, denominator: 65_536 }
+
+test "a step has to be a positive number that can be held exactly" {
+  text =
+    each("", ".", "0", "0.0", "-1", "1/0", "0/1", "1/", "1.2.3", "1e-3", "0.0000000000000000001")
+  expect Step.read(text) is none
+}
+
+test "a saved step reads back" (saved: Step) { expect Step.read("{saved}") == saved }
+
+test "a value goes to a finer step, and to a coarser one that it's a multiple of" {
+  expect rescale(-1234, step("0.01"), step("0.0001"), :int32) == :exact(-123_400)
+  expect rescale(-1200, step("0.01"), step("1"), :int8) == :exact(-12)
+  expect rescale(384, step("1/256"), step("0.1"), :uint8) == :exact(15)
+}
+
+test "a value is never rounded" {
+  expect rescale(each(1, -1, 1201, -1299), step("0.01"), step("1"), :int32) == :imprecise
+  expect rescale(1, step("0.1"), step("1/65536"), :int64) == :imprecise
+}
+
+test "a value fits up to the very end of the range" {
+  expect rescale(127, step("1"), step("1"), :int8) == :exact(127)
+  expect rescale(-128, step("1"), step("1"), :int8) == :exact(-128)
+  expect rescale(each(128, -129), step("1"), step("1"), :int8) == :overflow
+  expect rescale(1275, step("0.1"), step("1"), :int8) == :overflow
+  expect rescale(-1, step("1"), step("1"), :uint64) == :overflow
+}
+
+test "the largest numbers and steps are exact too" {
+  most = NumberType.uint64.highest
+  huge = Step { numerator: Int.max_value(), denominator: 1 }
+  tiny = Step { numerator: 1, denominator: Int.max_value() }
+  odd = Step { numerator: Int.max_value(), denominator: Int.max_value() - 1 }
+  expect rescale(most, odd, odd, :uint64) == :exact(most)
+  expect rescale(most, huge, tiny, :uint64) == :overflow
+  expect rescale(most, tiny, huge, :uint64) == :imprecise
+  expect huge.show_amount(most) == "170141183460469231704017187605319778305"
+}
+
+expect step("0.001").show_amount(-5) == "-0.005"
+expect step("0.01").show_amount(1200) == "12"
+expect step("1/65536").show_amount(65_537) == "1.0000152587890625"
+expect step("1/3").show_amount(-2) == "-2/3"
+expect step("1/3").show_amount(6) == "2"
