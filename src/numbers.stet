@@ -1,9 +1,6 @@
 // Integers as firmware stores them.
-import json { Json }
 
 pub type ByteOrder = little | big
-
-pub ByteOrder is Json
 
 // Signed types are in two's complement.
 pub table NumberType | size: Size | lowest: i128           | highest: i128 {
@@ -18,8 +15,6 @@ pub table NumberType | size: Size | lowest: i128           | highest: i128 {
   int32              | 4          | -0x8000_0000           | 0x7fff_ffff
   int64              | 8          | -0x8000_0000_0000_0000 | 0x7fff_ffff_ffff_ffff
 }
-
-pub NumberType is Json
 
 // A number that some NumberType can hold.
 pub type Raw = i128 where -0x8000_0000_0000_0000 <= it <= 0xffff_ffff_ffff_ffff

@@ -1,0 +1,1 @@
+MX5 firmware 2.0

@@ -1,0 +1,133 @@
+// The maker's layout tables, which say how one firmware release arranges its calibration memory.
+import codec
+import crc
+import json { Json }
+import ./names { Name }
+import ./numbers { ByteOrder, NumberType }
+import ./scale { Step }
+
+pub const max_memory_size = 65_536
+pub const max_fields = 4_096
+
+pub type Offset = Int where 0 <= it <= max_memory_size
+
+pub data Span { offset: Offset, size: Offset }
+
+pub fn Span.end(self) -> Int { @offset + @size }
+
+pub fn Span.overlaps(self, other: Span) -> Bool { @offset < other.end() and other.offset < @end() }
+
+pub data Field {
+  name: Name,  // Fields of two releases hold the same correction value if they have the same name.
+  offset: Offset,
+  kind: NumberType,
+  step: Step = Step { numerator: 1, denominator: 1 },
+  unit: Name? = none,
+  default: Int? = none,  // The number to store if the old firmware has no such field.
+}
+
+pub Field is Json { kind as "type" }
+
+pub fn Field.span(self) -> Span { Span { offset: @offset, size: @kind.size } }
+
+// A memory ends with a checksum of all that comes before.
+pub table Checksum | kind: NumberType {
+  crc16            | :uint16
+  crc32            | :uint32
+}
+
+const ccitt = crc.HighCrc.of(0x1021, 16)
+
+pub fn Checksum.over(self, bytes: [u8]) -> u32 {
+  match self {
+    :crc16 => ccitt.update_raw(0xffff, bytes)
+    :crc32 => crc.crc32(0, bytes)
+  }
+}
+
+// The bytes that a memory begins with, which tell its layout from others. They're written in hex.
+pub data Signature { bytes: List<u8> }
+
+pub Signature is Shown {
+  fn text(self) -> Text { codec.hex(@bytes) }
+}
+
+pub Signature is FromText {
+  misfit = "must be bytes in hex"
+
+  fn read(text: Str) -> Signature? { Signature { bytes: try codec.from_hex(text) } }
+}
+
+pub data LayoutTable is Json {
+  size: Offset,
+  byte_order: ByteOrder,
+  signature: Signature,
+  serial: Span,  // The serial number, in ASCII, padded with zeros.
+  checksum: Checksum,
+  fill: u8 = 0xff,  // What the unused bytes of a new memory hold.
+  fields: List<Field>,
+}
+
+// A table that has been checked.
+pub type Layout = LayoutTable where it.flaw() is none
+
+// The size of the memory without its checksum.
+pub fn LayoutTable.body_size(self) -> Int { @size - @checksum.kind.size }
+
+pub fn LayoutTable.field_named(self, name: Name) -> read Field? {
+  @fields.first_where(field => field.name == name)
+}
+
+pub fn LayoutTable.has_room_for(self, span: Span) -> Bool {
+  @signature.bytes.size <= span.offset and span.end() <= @body_size()
+}
+
+// Every part of the memory has a place and a name of its own.
+pub spec fn LayoutTable.is_sound(self) -> Bool {
+  @has_room_for(@serial) and every i in 0..@fields.size { @is_sound_at(i) }
+}
+
+spec fn LayoutTable.is_sound_at(self, index: Int) -> Bool {
+  field = @fields.get(index) else return false
+  @has_room_for(field.span()) and not field.span().overlaps(@serial) and every i in 0..index {
+    @fields[i].name != field.name and not @fields[i].span().overlaps(field.span())
+  }
+}
+
+// Describes the table's first mistake, for its author.
+pub fn LayoutTable.flaw(self) -> Text? {
+  claim if result is none { @is_sound() }
+
+  if @fields.size > max_fields { return "it has more than {max_fields} fields" }
+  if not @has_room_for(@serial) {
+    return "the serial number isn't between the signature and the checksum"
+  }
+
+  for index in 0..@fields.size {
+    if @flaw_at(index) is some(flaw) { return flaw }
+  }
+
+  none
+}
+
+fn LayoutTable.flaw_at(self, index: Size) -> Text? {
+  require index < @fields.size
+  claim if result is none { @is_sound_at(index) }
+
+  field = @fields[index]
+  if not @has_room_for(field.span()) {
+    return "{field.name} isn't between the signature and the checksum"
+  }
+
+  if field.span().overlaps(@serial) { return "{field.name} overlaps the serial number" }
+  if field.default is some(default) and not field.kind.holds(default) {
+    return "{field.name} can't hold its default"
+  }
+
+  for earlier in @fields[..index] {
+    if earlier.name == field.name { return "{field.name} is listed twice" }
+    if earlier.span().overlaps(field.span()) { return "{field.name} overlaps {earlier.name}" }
+  }
+
+  none
+}
