@@ -1,4 +1,5 @@
 // Sample data for the tests. The memories were packed by another program, and not by this one.
+import codec
 import json
 import ./layout { Layout, LayoutTable }
 
@@ -12,3 +13,16 @@ pub fn new_layout() -> Layout { read_layout(new_table) }
 fn read_layout(text: Text) -> Layout {
   json.try_decode<LayoutTable>(text) else panic("a sample table can't be read")
 }
+
+pub fn unhex(hex: Text) -> List<u8> { codec.from_hex(hex) else panic("that isn't hex") }
+
+// B1001 has zero -12.3 mg, span 1.00048828125, drift -2.5 ppm and reference 21.5 degC.
+pub const old_b1001: Str = "ca014231303031000000ff858010ff0600d71755"
+pub const new_b1001: Str = "ca024231303031000000000000200001f4cfffff3cf658011effffff8425edfc"
+
+// B1002 has zero 4.7 mg, span 0.9979248046875, drift 12 ppm and reference 23 degC.
+pub const old_b1002: Str = "ca014231303032000000002f7fbc04b000e6ae4b"
+pub const new_b1002: Str = "ca02423130303200000000000078ff005c120000e02e70011effffff8a84c356"
+
+// This is B1001 with drift 40 ppm and reference 21.3 degC, neither of which release 2.0 can hold.
+pub const unfit_b1001: Str = "ca014231303031000000ff8580100fa000d5a766"
