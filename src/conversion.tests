@@ -1,0 +1,62 @@
+import ./layout { LayoutTable }
+import ./samples { new_layout, old_layout, unhex }
+
+// Converts a memory of B1001's, which has to be stopped, and lists why.
+fn obstacles(hex: Text, from: Layout, to: Layout) -> List<Text> {
+  converted = convert(unhex(hex), from, to, "B1001")
+  expect converted.new_memory is none
+  converted.entries.filter_map(entry => entry.obstacle()).map(it => "{it.field} {it.reason}")
+}
+
+test "fields are moved, widened, rescaled and added" {
+  first = convert(unhex(samples.old_b1001), old_layout(), new_layout(), "B1001")
+  expect first.new_memory == unhex(samples.new_b1001)
+
+  second = convert(unhex(samples.old_b1002), old_layout(), new_layout(), "B1002")
+  expect second.new_memory == unhex(samples.new_b1002)
+}
+
+test "a release with the same layout gets the same memory" {
+  same = unhex(samples.new_b1001)
+  expect convert(same, new_layout(), new_layout(), "B1001").new_memory == same
+}
+
+test "a default never replaces a measured value" {
+  tuned = memory.build(new_layout(), "B1001", [1, 2, 3, 4, 45])
+  expect convert(tuned, new_layout(), new_layout(), "B1001").new_memory == tuned
+}
+
+test "every value that doesn't fit is named, and not just the first" {
+  expect obstacles(samples.unfit_b1001, old_layout(), new_layout())
+    == ["drift overflow", "reference precision"]
+}
+
+test "an old value is never dropped" {
+  expect obstacles(samples.new_b1001, new_layout(), old_layout()) == ["warmup no_place"]
+}
+
+test "a renamed field or a changed unit isn't guessed at" {
+  var draft: LayoutTable = new_layout()
+  draft.fields[0].name = "gain"
+  draft.fields[1].unit = "g"
+  expect obstacles(samples.old_b1001, old_layout(), draft)
+    == ["gain no_default", "zero unit", "span no_place"]
+}
+
+test "any sample calibration converts as it does by hand" (
+  zero: i16,
+  span: u16,
+  drift: i16,
+  reference: i16,
+) {
+  old_memory = memory.build(old_layout(), "B7", [zero, span, drift, reference])
+  converted = convert(old_memory, old_layout(), new_layout(), "B7")
+  fits = -3276 <= drift <= 3276 and reference % 5 == 0 and -20_480 <= reference < 20_480
+  expect (converted.new_memory is not none) == fits
+
+  bytes = converted.new_memory else return
+  expect bytes.le32(12) == u32(span) * 512
+  expect bytes.le32(16) == u32.wrap(Int(zero) * 100)
+  expect bytes.le16(20) == u16.wrap(Int(drift) * 10)
+  expect bytes.le16(22) == u16.wrap(Int(reference) * 16 / 10)
+}
