@@ -1,27 +1,30 @@
-// keepcal --listen HOST:PORT [--data DIR]
+// keepcal --listen HOST:PORT --catalog DIR [--data DIR]
 //
 // Updates the firmware of laboratory balances, and carries each one's calibration over.
 import cli
 import net
 import system
 import tasks
+import server/config
 import server/listener
 import server/saved_state
+import ./catalog { Catalog }
 import ./state { database }
 import ./talk
 
 data Options is cli.Cli {
   listen: net.Address,  // where balances and technicians connect
+  catalog: cli.File,    // the folder of the maker's layout tables and firmware
   data: cli.File?,      // the folder for updates and saved calibrations (data by default)
 }
 
-fn serve(address: net.Address) {
+fn serve(address: net.Address, releases: Catalog) {
   has_listened = listener.serve(
     address.host,
     address.port,
     talk.options,
     port => Console.line("listening on {address.line_with_port(port)}"),
-    connection => talk.handle_connection(edit connection),
+    connection => talk.handle_connection(edit connection, releases),
     talk.send_goodbye,
   )
   if not has_listened { tasks.quit(1) }
@@ -32,8 +35,9 @@ fn serve(address: net.Address) {
 fn main() {
   system.private_file_modes()  // so that this machine's other users can't read what it saves
   options = cli.read<Options>("keepcal")
+  releases = catalog.load(options.catalog.path()) catch e { fail config.exit_error(2, "{e}") }
   data: Path = options.data?.path() else "data"
   with saved_state.Store = database.open_in(data, saved_state.Options {}) {
-    database.upkeep().run(() => serve(options.listen))
+    database.upkeep().run(() => serve(options.listen, releases))
   }
 }

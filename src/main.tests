@@ -1,11 +1,25 @@
 // These tests run the real main on a simulated network, disk and clock.
 import tasks
-import server/scenarios { checkpoint, power_loss, send_sigterm, start, write_bytes }
+import server/scenarios {
+  checkpoint, power_loss, run_command, send_sigterm, start, write_bytes, write_file,
+}
+import ./samples
 
 with scenarios
 
+const arguments: Str = "--listen 127.0.0.1:8090 --catalog catalog"
+
 fn with_server(scenario: fn()) {
-  scenarios.run(main, settings: ["--listen", "127.0.0.1:8090"], scenario)
+  scenarios.run(
+    main,
+    settings: arguments.words().list(),
+    files: [
+      ("catalog/MX5/1.4/layout.json", samples.old_table),
+      ("catalog/MX5/2.0/layout.json", samples.new_table),
+      ("catalog/MX5/2.0/firmware.bin", samples.firmware),
+    ],
+    scenario,
+  )
 }
 
 // Sends a request on the named connection, which stays open. The reply is empty if there was none.
@@ -35,7 +49,38 @@ test "a shutdown doesn't wait for an idle client" {
   })
 }
 
+// ## The catalog
+
+test "the server won't start with a mistake in its catalog, and says where it is" {
+  (file, contents, complaint) = each(
+    (
+      "layout.json",
+      samples.new_table.replace(`"offset": 16`, `"offset": 15`),
+      "zero overlaps span",
+    ),
+    ("layout.json", samples.new_table.replace("step", "stepp"), "stepp"),
+    ("layout.json", samples.new_table.replace("1/16", "0/16"), "must be a positive decimal"),
+    ("firmware.bin", "", "is empty"),
+  )
+
+  with_server(() => {
+    send_sigterm()
+    write_file("catalog/MX5/2.0/{file}", contents)
+    ended = run_command(arguments)
+    expect ended.exit_code == 2
+    expect ended.stderr.contains("catalog/MX5/2.0/{file}") and ended.stderr.contains(complaint)
+  })
+}
+
 // ## Orders
+
+test "an order needs firmware that the instrument can take" {
+  with_server(() => {
+    expect send("ann", "ORDER B1001 MX5 3.0") == "ERR release"
+    expect send("ann", "ORDER B1001 MX5 1.4") == "ERR release"
+    expect send("ann", "ORDER B1234567890 MX5 2.0") == "ERR long_serial"
+  })
+}
 
 test "an order survives a power failure" {
   with_server(() => {

@@ -1,11 +1,19 @@
 // The changes that a technician makes.
 import server/saved_state { Tx }
+import ./catalog { Catalog }
 import ./names { ReleaseName, Serial }
 import ./refusal { Refusal }
 import ./state { State, Update }
 
 // Returns the new update's id.
-pub fn order(edit state: State, edit tx: Tx, serial: Serial, target: ReleaseName) -> Text {
+pub fn order(
+  edit state: State,
+  edit tx: Tx,
+  releases: Catalog,
+  serial: Serial,
+  target: ReleaseName,
+) -> Text {
+  _ = releases.target(target, serial)
   if state.updates.all().under(serial).keys().first() is some((_, open)) { fail Refusal.busy(open) }
 
   id = tx.new_id()

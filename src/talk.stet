@@ -4,6 +4,7 @@ import error
 import net
 import server/listener
 import server/rules
+import ./catalog { Catalog }
 import ./orders
 import ./protocol
 import ./refusal { Refusal }
@@ -16,11 +17,11 @@ pub const options: listener.Options = listener.Options {
   files_per_connection: 0,
 }
 
-pub fn handle_connection(edit connection: listener.Connection) {
+pub fn handle_connection(edit connection: listener.Connection, releases: Catalog) {
   loop {
     connection.mark_idle()  // A shutdown doesn't wait for a connection that is between requests.
     line = connection.read_line(max_line_size)
-    reply = answer_technician(line) catch e {
+    reply = answer_technician(line, releases) catch e {
       match e {
         // The client may be speaking another protocol, so its later lines mustn't be run.
         Refusal(:syntax) => return connection.send("ERR syntax\n")
@@ -36,12 +37,12 @@ pub fn handle_connection(edit connection: listener.Connection) {
   }
 }
 
-fn answer_technician(line: [u8]) -> Text {
+fn answer_technician(line: [u8], releases: Catalog) -> Text {
   match protocol.parse_technician_request(line) {
     :order(serial, target) => {
       id = database.change(
         rules.no_caller(),
-        (state, tx) => orders.order(edit state, edit tx, serial, target),
+        (state, tx) => orders.order(edit state, edit tx, releases, serial, target),
       )
       "OK {id}"
     }

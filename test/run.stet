@@ -1,13 +1,20 @@
 // Checks the built server, for what a simulation can't show: real sockets, speed and memory.
 import exec
+import io
 import net
 import settings
 import unix
 
+const table: [u8] = embed "../example/catalog/MX5/2.0/layout.json"
+
 fn main() {
+  io.make_folders("catalog/MX5/2.0")
+  io.save("catalog/MX5/2.0/layout.json", table)
+  io.save("catalog/MX5/2.0/firmware.bin", "firmware")
+
   program = Env.get("PROGRAM") else panic("PROGRAM isn't set")
   port = settings.port("PORT") else panic("PORT isn't set")
-  command = exec.any_program(program, ["--listen", "127.0.0.1:{port}"])
+  command = exec.any_program(program, ["--listen", "127.0.0.1:{port}", "--catalog", "catalog"])
   :started(server) = exec.start(command, exec.Start { output: :pipe, error: :inherit })
     else panic("the server didn't start")
   if Exec.stream(server, :output)?.next() is none { panic("the server didn't start") }

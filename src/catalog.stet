@@ -1,0 +1,71 @@
+// The maker's releases, read from a folder at startup. Each is a folder MODEL/VERSION that has a
+// layout.json, and a firmware.bin if balances may be updated to it.
+import error
+import io
+import json
+import sha256 { Sha256 }
+import ./layout { Layout, LayoutTable }
+import ./names { Name, ReleaseName, Serial }
+import ./refusal { Refusal }
+
+const max_firmware_size = 64 << 20
+const max_table_size = 4 << 20
+
+// `hash` has had the bytes added, so that an image's digest doesn't have to go over them again.
+pub type Firmware { pub readonly bytes: List<u8>, pub readonly hash: Sha256 }
+
+pub fn Firmware.new(take bytes: List<u8>) -> Firmware {
+  var hash = Sha256.new()
+  hash.add(bytes)
+  Firmware { bytes, hash }
+}
+
+pub data Catalog {
+  layouts: Map<ReleaseName, Layout> = Map(),
+  firmware: Map<ReleaseName, Firmware> = Map(),
+}
+
+// A release that an instrument can be updated to.
+pub data Target { layout: read Layout, firmware: read Firmware }
+
+pub fn Catalog.target(self, name: ReleaseName, serial: Serial) -> Target {
+  layout = @layouts.get(name) else fail Refusal.release
+  firmware = @firmware.get(name) else fail Refusal.release
+  if serial.size > layout.serial.size { fail Refusal.long_serial }
+  Target { layout, firmware }
+}
+
+pub fn load(folder: Path) -> Catalog {
+  var catalog = Catalog {}
+  for model in list_names(folder) {
+    for version in list_names("{folder}/{model}") {
+      name = ReleaseName { model, version }
+      catalog.layouts[name] = read_layout("{folder}/{model}/{version}/layout.json")
+      if read_firmware("{folder}/{model}/{version}/firmware.bin") is some(firmware) {
+        catalog.firmware[name] = firmware
+      }
+    }
+  }
+
+  catalog
+}
+
+fn list_names(folder: Path) -> List<Name> {
+  io.list_names(folder).filter(name => not name.starts_with(".")).map(name => {
+    Name.of(name) else fail error.other("{folder}: {name} can't be a model or a version")
+  })
+}
+
+// The table is read strictly, since a misspelled "step" would otherwise change what a field means.
+fn read_layout(file: Path) -> Layout {
+  text = io.read(file, max_table_size)
+  draft = json.decode_strict<LayoutTable>(text) catch e { fail error.other("{file}: {e}") }
+  if draft.flaw() is some(flaw) { fail error.other("{file}: {flaw}") }
+  draft
+}
+
+fn read_firmware(file: Path) -> Firmware? {
+  bytes = io.read(file, max_firmware_size) catch io.Error { reason: :missing, .. } { return none }
+  if bytes.is_empty() { fail error.other("{file} is empty") }
+  Firmware(bytes)
+}
