@@ -1,4 +1,4 @@
-// keepcal --listen HOST:PORT --catalog DIR [--data DIR]
+// keepcal --listen HOST:PORT --catalog DIR --tokens FILE [--data DIR]
 //
 // Updates the firmware of laboratory balances, and carries each one's calibration over.
 import cli
@@ -8,6 +8,7 @@ import tasks
 import server/config
 import server/listener
 import server/saved_state
+import ./access { Roster }
 import ./catalog { Catalog }
 import ./state { database }
 import ./talk
@@ -15,16 +16,17 @@ import ./talk
 data Options is cli.Cli {
   listen: net.Address,  // where balances and technicians connect
   catalog: cli.File,    // the folder of the maker's layout tables and firmware
+  tokens: cli.File,     // the file that lists each balance and technician with a token
   data: cli.File?,      // the folder for updates and saved calibrations (data by default)
 }
 
-fn serve(address: net.Address, releases: Catalog) {
+fn serve(address: net.Address, roster: Roster, releases: Catalog) {
   has_listened = listener.serve(
     address.host,
     address.port,
     talk.options,
     port => Console.line("listening on {address.line_with_port(port)}"),
-    connection => talk.handle_connection(edit connection, releases),
+    connection => talk.handle_connection(edit connection, roster, releases),
     talk.send_goodbye,
   )
   if not has_listened { tasks.quit(1) }
@@ -35,9 +37,10 @@ fn serve(address: net.Address, releases: Catalog) {
 fn main() {
   system.private_file_modes()  // so that this machine's other users can't read what it saves
   options = cli.read<Options>("keepcal")
+  roster = access.load(options.tokens.path()) catch e { fail config.exit_error(2, "{e}") }
   releases = catalog.load(options.catalog.path()) catch e { fail config.exit_error(2, "{e}") }
   data: Path = options.data?.path() else "data"
   with saved_state.Store = database.open_in(data, saved_state.Options {}) {
-    database.upkeep().run(() => serve(options.listen, releases))
+    database.upkeep().run(() => serve(options.listen, roster, releases))
   }
 }

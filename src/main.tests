@@ -1,19 +1,20 @@
 // These tests run the real main on a simulated network, disk and clock.
 import tasks
 import server/scenarios {
-  checkpoint, power_loss, run_command, send_sigterm, start, write_bytes, write_file,
+  checkpoint, close, power_loss, run_command, send_sigterm, start, write_bytes, write_file,
 }
 import ./samples
 
 with scenarios
 
-const arguments: Str = "--listen 127.0.0.1:8090 --catalog catalog"
+const arguments: Str = "--listen 127.0.0.1:8090 --catalog catalog --tokens tokens"
 
 fn with_server(scenario: fn()) {
   scenarios.run(
     main,
     settings: arguments.words().list(),
     files: [
+      ("tokens", samples.tokens),
       ("catalog/MX5/1.4/layout.json", samples.old_table),
       ("catalog/MX5/2.0/layout.json", samples.new_table),
       ("catalog/MX5/2.0/firmware.bin", samples.firmware),
@@ -22,25 +23,74 @@ fn with_server(scenario: fn()) {
   )
 }
 
-// Sends a request on the named connection, which stays open. The reply is empty if there was none.
-fn send(connection: Str, request: Str) -> Text {
-  write_bytes(connection, "{request}\n", 10s).bytes().utf8_lossy().trim_end()
+data Client { connection: Text }
+
+// The reply is empty if there was none.
+fn Client.send(self, request: Str) -> Text {
+  write_bytes(@connection, "{request}\n", 10s).bytes().utf8_lossy().trim_end()
+}
+
+// Each call makes a new connection.
+fn sign_in(name: Str) -> Client {
+  client = Client { connection: "{name} at {checkpoint().at}" }
+  role = if name == "ann" { "TECHNICIAN" } else { "BALANCE" }
+  expect client.send("{role} {name} example-token-of-{name}") == "OK"
+  client
+}
+
+// Has Ann order release 2.0 for a balance, and returns the update's id.
+fn order(serial: Str) -> Text {
+  reply = sign_in("ann").send("ORDER {serial} MX5 2.0")
+  expect reply.starts_with("OK ")
+  reply.trim_prefix("OK ")
 }
 
 // ## Connections
 
 test "a line that isn't a request closes the connection, and the lines after it aren't run" {
   with_server(() => {
-    reply = write_bytes("stranger", "HELLO\nORDER B1001 MX5 2.0\n", 1s)
+    reply = write_bytes(sign_in("ann").connection, "HELLO\nORDER B1001 MX5 2.0\n", 1s)
     expect reply.bytes() == "ERR syntax\n"
     expect reply.is_closed()
-    expect send("ann", "ORDER B1001 MX5 2.0").starts_with("OK ")
+    _ = order("B1001")
+  })
+}
+
+test "a token is good only for its own name and role" {
+  with_server(() => {
+    for first_line in [
+      "TECHNICIAN ann guess",
+      "TECHNICIAN B1001 example-token-of-B1001",
+      "BALANCE ann example-token-of-ann",
+      "BALANCE B1002 example-token-of-B1001",
+    ] {
+      reply = write_bytes(first_line, "{first_line}\nORDER B1001 MX5 2.0\n", 1s)
+      expect reply.bytes() == "ERR denied\n"
+      expect reply.is_closed()
+    }
+  })
+}
+
+test "only a technician can order an update" {
+  with_server(() => {
+    expect Client { connection: "stranger" }.send("ORDER B1001 MX5 2.0") == "ERR syntax"
+    expect sign_in("B1001").send("ORDER B1001 MX5 2.0") == "ERR syntax"
+  })
+}
+
+test "the server won't start if a token's role is unclear" {
+  (line, complaint) = each(("B1001 2", "has two roles"), ("bo 3", "needs role 1 or 2"))
+  with_server(() => {
+    send_sigterm()
+    write_file("tokens", "{samples.tokens}{line} one-more-example-token\n")
+    ended = run_command(arguments)
+    expect ended.exit_code == 2 and ended.stderr.contains(complaint)
   })
 }
 
 test "a shutdown doesn't wait for an idle client" {
   with_server(() => {
-    expect send("ann", "ORDER B1001 MX5 2.0").starts_with("OK ")
+    _ = sign_in("ann")
     since = checkpoint()
     send_sigterm()
     expect since.exit_codes() == [0]
@@ -76,26 +126,28 @@ test "the server won't start with a mistake in its catalog, and says where it is
 
 test "an order needs firmware that the instrument can take" {
   with_server(() => {
-    expect send("ann", "ORDER B1001 MX5 3.0") == "ERR release"
-    expect send("ann", "ORDER B1001 MX5 1.4") == "ERR release"
-    expect send("ann", "ORDER B1234567890 MX5 2.0") == "ERR long_serial"
+    ann = sign_in("ann")
+    expect ann.send("ORDER B1001 MX5 3.0") == "ERR release"
+    expect ann.send("ORDER B1001 MX5 1.4") == "ERR release"
+    expect ann.send("ORDER B1234567890 MX5 2.0") == "ERR long_serial"
   })
 }
 
 test "an order survives a power failure" {
   with_server(() => {
-    id = send("before", "ORDER B1001 MX5 2.0").trim_prefix("OK ")
+    id = order("B1001")
     power_loss()
     start([])
-    expect send("after", "ORDER B1001 MX5 2.0") == "ERR busy {id}"
+    expect sign_in("ann").send("ORDER B1001 MX5 2.0") == "ERR busy {id}"
   })
 }
 
 test "of several orders for one instrument at once, only one is taken" {
   with_server(() => {
+    clients = List.filled_by(3, _ => sign_in("ann"))
     replies = simulate(
       only: [],
-      () => tasks.map_index(3, i => send("client-{i}", "ORDER B1001 MX5 2.0")),
+      () => tasks.map(clients, client => client.send("ORDER B1001 MX5 2.0")),
     ).sorted()
     id = replies[2].trim_prefix("OK ")
     expect replies == ["ERR busy {id}", "ERR busy {id}", "OK {id}"]

@@ -1,7 +1,7 @@
 // The changes that a technician makes.
 import server/saved_state { Tx }
 import ./catalog { Catalog }
-import ./names { ReleaseName, Serial }
+import ./names { Name, ReleaseName, Serial }
 import ./refusal { Refusal }
 import ./state { State, Update }
 
@@ -10,6 +10,7 @@ pub fn order(
   edit state: State,
   edit tx: Tx,
   releases: Catalog,
+  technician: Name,
   serial: Serial,
   target: ReleaseName,
 ) -> Text {
@@ -17,6 +18,6 @@ pub fn order(
   if state.updates.all().under(serial).keys().first() is some((_, open)) { fail Refusal.busy(open) }
 
   id = tx.new_id()
-  state.updates.insert((serial, id), Update { target, ordered_at: tx.now })
+  state.updates.insert((serial, id), Update { target, ordered_by: technician, ordered_at: tx.now })
   id
 }

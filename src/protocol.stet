@@ -1,8 +1,17 @@
 // Parses the lines that clients send.
+import ./access { SignIn }
 import ./names { Name, ReleaseName, Serial }
 import ./refusal { Refusal }
 
 pub type TechnicianRequest = | order(serial: Serial, target: ReleaseName)
+
+pub fn parse_sign_in(line: [u8]) -> SignIn {
+  match words(line) {
+    ["BALANCE", serial, token] => SignIn { role: :balance, name: name(serial), token }
+    ["TECHNICIAN", person, token] => SignIn { role: :technician, name: name(person), token }
+    else => fail Refusal.syntax
+  }
+}
 
 pub fn parse_technician_request(line: [u8]) -> TechnicianRequest {
   match words(line) {

@@ -1,13 +1,13 @@
 // The stored data, and the rules that every change to it has to follow.
 import server/saved_state
 import server/store
-import ./names { ReleaseName, Serial }
+import ./names { Name, ReleaseName, Serial }
 
 // An instrument's serial number and the id of one of its updates. Ids sort by age.
 pub type UpdateKey = (Serial, Text)
 
 // A technician's order to bring one instrument to a release.
-pub data Update { target: ReleaseName, ordered_at: Moment }
+pub data Update { target: ReleaseName, ordered_by: Name, ordered_at: Moment }
 
 pub type State { pub updates: store.Table<UpdateKey, Update> = store.Table() }
 

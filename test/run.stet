@@ -11,16 +11,29 @@ fn main() {
   io.make_folders("catalog/MX5/2.0")
   io.save("catalog/MX5/2.0/layout.json", table)
   io.save("catalog/MX5/2.0/firmware.bin", "firmware")
+  io.save("tokens", "ann 2 example-token-of-ann\n")
 
   program = Env.get("PROGRAM") else panic("PROGRAM isn't set")
   port = settings.port("PORT") else panic("PORT isn't set")
-  command = exec.any_program(program, ["--listen", "127.0.0.1:{port}", "--catalog", "catalog"])
+  command = exec.any_program(program, [
+    "--listen",
+    "127.0.0.1:{port}",
+    "--catalog",
+    "catalog",
+    "--tokens",
+    "tokens",
+  ])
   :started(server) = exec.start(command, exec.Start { output: :pipe, error: :inherit })
     else panic("the server didn't start")
   if Exec.stream(server, :output)?.next() is none { panic("the server didn't start") }
 
   var clients = List<net.Conn>()
   for _ in 0..100 { clients.push(net.connect("127.0.0.1", port)) }
+  for client in clients {
+    client.add("TECHNICIAN ann example-token-of-ann\n".bytes)
+    if (client.next() else []) != "OK\n" { panic("a sign-in was refused") }
+  }
+
   for number, client in clients { client.add("ORDER B{number} MX5 2.0\n".bytes) }
   for client in clients {
     if not (client.next() else []).starts_with("OK ") { panic("an order was refused") }
