@@ -3,7 +3,7 @@ import tasks
 import server/scenarios {
   checkpoint, close, power_loss, run_command, send_sigterm, start, write_bytes, write_file,
 }
-import ./samples
+import ./samples { old_b1001, old_b1002, unfit_b1001 }
 
 with scenarios
 
@@ -151,5 +151,58 @@ test "of several orders for one instrument at once, only one is taken" {
     ).sorted()
     id = replies[2].trim_prefix("OK ")
     expect replies == ["ERR busy {id}", "ERR busy {id}", "OK {id}"]
+  })
+}
+
+// ## Pulling the old memory
+
+test "a balance is asked for its memory once an update is ordered" {
+  with_server(() => {
+    balance = sign_in("B1001")
+    expect balance.send("STATUS") == "OK idle"
+
+    id = order("B1001")
+    expect balance.send("STATUS") == "OK pulling {id}"
+    expect sign_in("B1002").send("STATUS") == "OK idle"
+    expect balance.send("MEMORY {id} MX5 1.4 {old_b1001}") == "OK saved"
+    expect balance.send("STATUS") == "OK ready {id}"
+  })
+}
+
+test "a memory that doesn't pass verification isn't saved, and can be sent again" {
+  with_server(() => {
+    id = order("B1001")
+    balance = sign_in("B1001")
+    damaged = old_b1001.replace("ff85", "ff84")
+    expect balance.send("MEMORY {id} MX5 1.4 {damaged}") == "ERR memory checksum"
+    expect balance.send("MEMORY {id} MX5 1.4 {old_b1001}00") == "ERR memory size"
+    expect balance.send("MEMORY {id} MX5 1.4 {old_b1002}") == "ERR memory serial"
+    expect balance.send("MEMORY {id} MX5 1.3 {old_b1001}") == "ERR release"
+    expect balance.send("MEMORY {id} MX6 1.4 {old_b1001}") == "ERR model"
+    expect balance.send("STATUS") == "OK pulling {id}"
+    expect balance.send("MEMORY {id} MX5 1.4 {old_b1001}") == "OK saved"
+  })
+}
+
+test "a saved memory can be repeated, but not replaced" {
+  with_server(() => {
+    id = order("B1001")
+    balance = sign_in("B1001")
+    expect balance.send("MEMORY {id} MX5 1.4 {old_b1001}") == "OK saved"
+    expect balance.send("MEMORY {id} MX5 1.4 {unfit_b1001}") == "ERR changed"
+    expect balance.send("MEMORY {id} MX5 1.4 {old_b1001}") == "OK saved"
+  })
+}
+
+test "a value that doesn't fit stops the update, and is named" {
+  with_server(() => {
+    id = order("B1001")
+    balance = sign_in("B1001")
+    for _ in 0..2 {
+      expect balance.send("MEMORY {id} MX5 1.4 {unfit_b1001}") == "ERR stopped drift overflow"
+    }
+
+    expect balance.send("STATUS") == "OK idle"
+    expect order("B1001") != id
   })
 }

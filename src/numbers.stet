@@ -56,6 +56,7 @@ pub fn encode(number: Raw, kind: NumberType, order: ByteOrder) -> List<u8> {
 fn from_big_endian(bytes: [u8]) -> i128 {
   require bytes.size <= 8
   claim result == big_endian(bytes)
+  claim terminates
 
   last = bytes.last() else return 0
   from_big_endian(bytes[..bytes.size - 1]) * 256 + last
@@ -64,6 +65,7 @@ fn from_big_endian(bytes: [u8]) -> i128 {
 fn to_big_endian(number: i128, size: Size) -> List<u8> {
   require number >= 0
   claim result == big_endian_bytes(number, size)
+  claim terminates
 
   if size == 0 { return [] }
   to_big_endian(number / 256, size - 1) + [u8(number % 256)]

@@ -15,7 +15,7 @@ pub fn order(
   target: ReleaseName,
 ) -> Text {
   _ = releases.target(target, serial)
-  if state.updates.all().under(serial).keys().first() is some((_, open)) { fail Refusal.busy(open) }
+  if state.open_update(serial) is some((open, _)) { fail Refusal.busy(open) }
 
   id = tx.new_id()
   state.updates.insert((serial, id), Update { target, ordered_by: technician, ordered_at: tx.now })

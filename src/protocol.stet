@@ -1,7 +1,13 @@
 // Parses the lines that clients send.
+import codec
 import ./access { SignIn }
 import ./names { Name, ReleaseName, Serial }
 import ./refusal { Refusal }
+import ./state { Backup }
+
+pub type BalanceRequest = status | update(id: Text, request: UpdateRequest)
+
+pub type UpdateRequest = | memory(Backup)
 
 pub type TechnicianRequest = | order(serial: Serial, target: ReleaseName)
 
@@ -9,6 +15,19 @@ pub fn parse_sign_in(line: [u8]) -> SignIn {
   match words(line) {
     ["BALANCE", serial, token] => SignIn { role: :balance, name: name(serial), token }
     ["TECHNICIAN", person, token] => SignIn { role: :technician, name: name(person), token }
+    else => fail Refusal.syntax
+  }
+}
+
+pub fn parse_balance_request(line: [u8]) -> BalanceRequest {
+  match words(line) {
+    ["STATUS"] => :status
+    ["MEMORY", id, model, version, hex] => {
+      :update(
+        name(id),
+        :memory(Backup { source: release_name(model, version), memory: bytes(hex) }),
+      )
+    }
     else => fail Refusal.syntax
   }
 }
@@ -26,6 +45,8 @@ fn words(line: [u8]) -> List<Str> {
 }
 
 fn name(word: Str) -> Name { Name.of(word) else fail Refusal.syntax }
+
+fn bytes(hex: Str) -> List<u8> { codec.from_hex(hex) else fail Refusal.syntax }
 
 fn release_name(model: Str, version: Str) -> ReleaseName {
   ReleaseName { model: name(model), version: name(version) }

@@ -1,4 +1,6 @@
 // Why a request was refused.
+import ./conversion { Obstacle }
+import ./memory { Fault }
 
 pub type Refusal =
   | syntax  // The line isn't a request.
@@ -7,6 +9,11 @@ pub type Refusal =
   | busy(open: Text)  // The instrument has an update open already.
   | release  // The catalog doesn't have that release.
   | long_serial  // The new layout has no room for the instrument's serial number.
+  | missing  // The instrument has no such update.
+  | model  // The update was ordered for another model.
+  | memory(Fault)  // The old memory didn't pass verification.
+  | stopped(Obstacle)  // A field can't be converted.
+  | changed  // The balance's memory isn't the one that was saved.
 
 // The words that follow "ERR" in the reply.
 pub fn Refusal.words(self) -> Text {
@@ -17,6 +24,11 @@ pub fn Refusal.words(self) -> Text {
     :busy(open) => "busy {open}"
     :release => "release"
     :long_serial => "long_serial"
+    :missing => "missing"
+    :model => "model"
+    :memory(fault) => "memory {fault.name}"
+    :stopped(obstacle) => "stopped {obstacle.field} {obstacle.reason}"
+    :changed => "changed"
   }
 }
 

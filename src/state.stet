@@ -1,20 +1,66 @@
 // The stored data, and the rules that every change to it has to follow.
 import server/saved_state
 import server/store
+import ./conversion { Entry }
 import ./names { Name, ReleaseName, Serial }
+import ./refusal { Refusal }
+import ./stage { Stage }
 
-// An instrument's serial number and the id of one of its updates. Ids sort by age.
+// An instrument's serial number and the id of one of its updates. Ids sort by age. Every table has
+// this key, so an id alone never leads to another instrument's rows.
 pub type UpdateKey = (Serial, Text)
 
-// A technician's order to bring one instrument to a release.
-pub data Update { target: ReleaseName, ordered_by: Name, ordered_at: Moment }
+// A technician's order to bring one instrument to a release, and how far it has got.
+pub data Update {
+  target: ReleaseName,
+  ordered_by: Name,
+  ordered_at: Moment,
+  stage: Stage = :pulling,
+}
 
-pub type State { pub updates: store.Table<UpdateKey, Update> = store.Table() }
+// The verified copy of the old calibration memory.
+pub data Backup { source: ReleaseName, memory: List<u8> }
+
+// What the conversion made of each field.
+pub data Account { entries: List<Entry> }
+
+pub data UpdateIndexes { open: store.Index<Text> }
+
+pub UpdateIndexes is store.Indexes<UpdateKey, Update> {
+  fn add_keys(edit self, key: UpdateKey, update: Update) {
+    if update.stage.is_open { @open.add_unique(key.0) }
+  }
+}
+
+pub type State {
+  pub updates: store.Table<UpdateKey, Update, store.InMemory, UpdateIndexes> = store.Table(),
+  pub backups: store.Table<UpdateKey, Backup> = store.Table(),
+  pub accounts: store.Table<UpdateKey, Account> = store.Table(),
+}
 
 pub State is store.Tables
 
 pub const database = saved_state.Database<State>.new()
 
 pub State is saved_state.Stored {
-  fn rules(_before: State, _after: State, edit _tx: saved_state.Tx) {}
+  // This runs after every change, and nothing is saved if a rule is broken.
+  fn rules(before: State, after: State, edit tx: saved_state.Tx) {
+    is_fixed = after.backups.all_old_rows(before.backups, _ => false)
+      and after.accounts.all_old_rows(before.accounts, _ => false)
+    kept_fixed =
+      tx.keeps_rule("what's saved of a calibration is never changed or removed", is_fixed)
+    proved require kept_fixed
+  }
+}
+
+pub fn State.update(self, key: UpdateKey) -> Update { @updates.get(key) else fail Refusal.missing }
+
+// An instrument has at most one open update. Returns it with its id.
+pub fn State.open_update(self, serial: Serial) -> (Text, Update)? {
+  ((_, id), update) = try @updates.find(it => it.open, serial)
+  (id, update)
+}
+
+pub fn State.move_to(edit self, key: UpdateKey, stage: Stage) {
+  @updates.put(key, Update { ..@update(key), stage })
 }

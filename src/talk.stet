@@ -3,24 +3,27 @@
 import error
 import net
 import server/listener
-import server/rules
 import ./access { Caller, Roster }
+import ./balance
 import ./catalog { Catalog }
-import ./names { Name }
-import ./orders
+import ./layout
 import ./protocol
 import ./refusal { Refusal }
-import ./state { database }
+import ./technician
 
-const max_line_size = 512
+const max_sign_in_size = 512
+const max_line_size = 2 * layout.max_memory_size + 512
 
 pub const options: listener.Options = listener.Options {
+  idle_timeout: 5m,          // A balance is silent while it erases.
+  request_read_timeout: 5m,  // The largest memory takes over two minutes at 9,600 baud.
   shutdown_timeout: 4s,
   files_per_connection: 0,
+  memory_per_connection: 4 * max_line_size,
 }
 
 pub fn handle_connection(edit connection: listener.Connection, roster: Roster, releases: Catalog) {
-  first_line = next_line(edit connection, max_line_size)
+  first_line = next_line(edit connection, max_sign_in_size)
   caller = roster.sign_in(connection.socket, protocol.parse_sign_in(first_line)) catch reason {
     return connection.send("ERR {reason.words()}\n")
   }
@@ -45,24 +48,13 @@ fn next_line(edit connection: listener.Connection, max_size: Size) -> List<u8> {
 fn answer(caller: Caller, line: [u8], releases: Catalog) -> Text {
   {
     match caller.role {
-      :balance => fail Refusal.syntax
-      :technician => answer_technician(caller.name, line, releases)
+      :balance => balance.answer(caller.name, protocol.parse_balance_request(line), releases)
+      :technician =>
+        technician.answer(caller.name, protocol.parse_technician_request(line), releases)
     }
   } catch error.Error(failure) {
     Log.line("can't save a change: {failure}")
     fail Refusal.down
-  }
-}
-
-fn answer_technician(technician: Name, line: [u8], releases: Catalog) -> Text {
-  match protocol.parse_technician_request(line) {
-    :order(serial, target) => {
-      id = database.change(
-        rules.no_caller(),
-        (state, tx) => orders.order(edit state, edit tx, releases, technician, serial, target),
-      )
-      "OK {id}"
-    }
   }
 }
 
