@@ -1,11 +1,12 @@
 // Answers a balance. Its requests name no instrument, so it only reaches the one it signed in as.
+import codec
 import server/rules
 import ./catalog { Catalog }
 import ./names { Serial }
 import ./protocol { BalanceRequest, UpdateRequest }
 import ./refusal { Refusal }
 import ./state { database, UpdateKey }
-import ./steps
+import ./steps { Delivery }
 
 pub fn answer(serial: Serial, request: BalanceRequest, releases: Catalog) -> Text {
   match request {
@@ -27,5 +28,12 @@ fn take_step(key: UpdateKey, request: UpdateRequest, releases: Catalog) -> Text 
       obstacle = found else return "OK saved"
       fail Refusal.stopped(obstacle)
     }
+    :image => describe(steps.delivery(database.state(), releases, key))
   }
+}
+
+fn describe(delivery: Delivery) -> Text {
+  Delivery { image: built, firmware } = delivery
+  sizes = "{firmware.bytes.size} {built.memory.size} {built.block_count(firmware)}"
+  "OK {sizes} {codec.hex(built.digest)}"
 }

@@ -50,6 +50,25 @@ spec fn means_the_same(source: Field, old_raw: Int, target: Field, new_raw: Int)
     and scale.is_same_amount(old_raw, source.step, new_raw, target.step)
 }
 
+// The new firmware finds every old value, and it means exactly the same.
+pub spec fn keeps_every_value(
+  old_memory: [u8],
+  from: Layout,
+  new_memory: [u8],
+  to: Layout,
+) -> Bool {
+  every source in from.fields {
+    any target in to.fields {
+      means_the_same(
+        source,
+        number_at(old_memory, from, source),
+        target,
+        number_at(new_memory, to, target),
+      )
+    }
+  }
+}
+
 // The field has the value of the old one with its name, or its default if there's no such field.
 spec fn Entry.explains(self, field: Field, old_memory: [u8], from: Layout) -> Bool {
   match self {
@@ -68,18 +87,9 @@ spec fn Entry.explains(self, field: Field, old_memory: [u8], from: Layout) -> Bo
 pub fn convert(old_memory: [u8], from: Layout, to: Layout, serial: Serial) -> Conversion {
   require old_memory.size == from.size and serial.size <= to.serial.size
 
-  // **Nothing is lost.** The new firmware finds every old value, and it means exactly the same.
+  // **Nothing is lost.**
   claim if result.new_memory is some(new_memory) {
-    every source in from.fields {
-      any target in to.fields {
-        means_the_same(
-          source,
-          number_at(old_memory, from, source),
-          target,
-          number_at(new_memory, to, target),
-        )
-      }
-    }
+    keeps_every_value(old_memory, from, new_memory, to)
   }
 
   claim if result.new_memory is some(new_memory) { is_genuine(new_memory, to, serial) }

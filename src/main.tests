@@ -1,13 +1,18 @@
 // These tests run the real main on a simulated network, disk and clock.
+import codec
+import sha256
 import tasks
 import server/scenarios {
   checkpoint, close, power_loss, run_command, send_sigterm, start, write_bytes, write_file,
 }
-import ./samples { old_b1001, old_b1002, unfit_b1001 }
+import ./samples { new_b1001, new_b1002, old_b1001, old_b1002, unfit_b1001 }
 
 with scenarios
 
 const arguments: Str = "--listen 127.0.0.1:8090 --catalog catalog --tokens tokens"
+
+// The image has three blocks, and its memory begins in the second.
+const firmware: List<u8> = List.filled_by(2030, at => u8(at % 251))
 
 fn with_server(scenario: fn()) {
   scenarios.run(
@@ -17,7 +22,7 @@ fn with_server(scenario: fn()) {
       ("tokens", samples.tokens),
       ("catalog/MX5/1.4/layout.json", samples.old_table),
       ("catalog/MX5/2.0/layout.json", samples.new_table),
-      ("catalog/MX5/2.0/firmware.bin", samples.firmware),
+      ("catalog/MX5/2.0/firmware.bin", firmware),
     ],
     scenario,
   )
@@ -202,7 +207,30 @@ test "a value that doesn't fit stops the update, and is named" {
       expect balance.send("MEMORY {id} MX5 1.4 {unfit_b1001}") == "ERR stopped drift overflow"
     }
 
+    expect balance.send("IMAGE {id}") == "ERR stage stopped"
     expect balance.send("STATUS") == "OK idle"
     expect order("B1001") != id
+  })
+}
+
+// ## The image
+
+// Takes an update as far as `ready`, and returns its id.
+fn prepare(serial: Str, old_memory: Str) -> Text {
+  id = order(serial)
+  expect sign_in(serial).send("MEMORY {id} MX5 1.4 {old_memory}") == "OK saved"
+  id
+}
+
+fn image_with(new_memory: Str) -> List<u8> { firmware + samples.unhex(new_memory) }
+
+fn digest_with(new_memory: Str) -> Text { codec.hex(sha256.sha256(image_with(new_memory))) }
+
+test "each balance gets an image of its own" {
+  with_server(() => {
+    first = prepare("B1001", old_b1001)
+    second = prepare("B1002", old_b1002)
+    expect sign_in("B1001").send("IMAGE {first}") == "OK 2030 32 3 {digest_with(new_b1001)}"
+    expect sign_in("B1002").send("IMAGE {second}") == "OK 2030 32 3 {digest_with(new_b1002)}"
   })
 }

@@ -7,7 +7,7 @@ import ./state { Backup }
 
 pub type BalanceRequest = status | update(id: Text, request: UpdateRequest)
 
-pub type UpdateRequest = | memory(Backup)
+pub type UpdateRequest = memory(Backup) | image
 
 pub type TechnicianRequest = | order(serial: Serial, target: ReleaseName)
 
@@ -28,6 +28,7 @@ pub fn parse_balance_request(line: [u8]) -> BalanceRequest {
         :memory(Backup { source: release_name(model, version), memory: bytes(hex) }),
       )
     }
+    ["IMAGE", id] => :update(name(id), :image)
     else => fail Refusal.syntax
   }
 }

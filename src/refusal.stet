@@ -1,15 +1,17 @@
 // Why a request was refused.
 import ./conversion { Obstacle }
 import ./memory { Fault }
+import ./stage { Stage }
 
 pub type Refusal =
   | syntax  // The line isn't a request.
   | denied  // The token doesn't belong to that name and role.
   | down  // The server can't do it now. The request may have taken effect, and is safe to repeat.
   | busy(open: Text)  // The instrument has an update open already.
-  | release  // The catalog doesn't have that release.
+  | release  // The catalog doesn't have that release, or its firmware has changed.
   | long_serial  // The new layout has no room for the instrument's serial number.
   | missing  // The instrument has no such update.
+  | stage(Stage)  // The update is at a stage that doesn't allow it.
   | model  // The update was ordered for another model.
   | memory(Fault)  // The old memory didn't pass verification.
   | stopped(Obstacle)  // A field can't be converted.
@@ -25,6 +27,7 @@ pub fn Refusal.words(self) -> Text {
     :release => "release"
     :long_serial => "long_serial"
     :missing => "missing"
+    :stage(stage) => "stage {stage.name}"
     :model => "model"
     :memory(fault) => "memory {fault.name}"
     :stopped(obstacle) => "stopped {obstacle.field} {obstacle.reason}"

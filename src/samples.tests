@@ -5,7 +5,6 @@ import ./layout { Layout, LayoutTable }
 
 pub const old_table: Str = embed "../example/catalog/MX5/1.4/layout.json"
 pub const new_table: Str = embed "../example/catalog/MX5/2.0/layout.json"
-pub const firmware: [u8] = embed "../example/catalog/MX5/2.0/firmware.bin"
 pub const tokens: Str = embed "../example/tokens"
 
 pub fn old_layout() -> Layout { read_layout(old_table) }

@@ -2,6 +2,7 @@
 import server/saved_state
 import server/store
 import ./conversion { Entry }
+import ./image { Image }
 import ./names { Name, ReleaseName, Serial }
 import ./refusal { Refusal }
 import ./stage { Stage }
@@ -36,6 +37,7 @@ pub type State {
   pub updates: store.Table<UpdateKey, Update, store.InMemory, UpdateIndexes> = store.Table(),
   pub backups: store.Table<UpdateKey, Backup> = store.Table(),
   pub accounts: store.Table<UpdateKey, Account> = store.Table(),
+  pub images: store.Table<UpdateKey, Image> = store.Table(),
 }
 
 pub State is store.Tables
@@ -47,6 +49,7 @@ pub State is saved_state.Stored {
   fn rules(before: State, after: State, edit tx: saved_state.Tx) {
     is_fixed = after.backups.all_old_rows(before.backups, _ => false)
       and after.accounts.all_old_rows(before.accounts, _ => false)
+      and after.images.all_old_rows(before.images, _ => false)
     kept_fixed =
       tx.keeps_rule("what's saved of a calibration is never changed or removed", is_fixed)
     proved require kept_fixed

@@ -1,7 +1,8 @@
 // The steps that a balance takes through its update. Each edits a draft of the State, which is
 // discarded if the step is refused. Each is safe to repeat, since its reply may have been lost.
-import ./catalog { Catalog }
+import ./catalog { Catalog, Firmware }
 import ./conversion { Obstacle }
+import ./image { Image }
 import ./memory
 import ./refusal { Refusal }
 import ./state { Account, Backup, State, UpdateKey }
@@ -21,8 +22,18 @@ pub fn take_memory(
       and memory.is_genuine(sent.memory, layout, key.0)
   }
 
-  update = state.update(key)
-  match update.stage {
+  // **Personal.** An image holds this instrument's serial number, and every value of its backup.
+  claim if succeeds
+      and (old state).images.row(key) is none
+      and state.images.row(key) is some(built) {
+    state.updates.row(key) is some(update)
+      and releases.layouts.get(sent.source) is some(from)
+      and releases.layouts.get(update.target) is some(to)
+      and memory.is_genuine(built.memory, to, key.0)
+      and conversion.keeps_every_value(sent.memory, from, built.memory, to)
+  }
+
+  match state.update(key).stage {
     :pulling => save_and_convert(edit state, releases, key, sent)
     :ready | :stopped => if state.backups.get(key) != sent { fail Refusal.changed }
   }
@@ -45,5 +56,19 @@ fn save_and_convert(edit state: State, releases: Catalog, key: UpdateKey, sent: 
   converted = conversion.convert(sent.memory, old_layout, target.layout, serial)
   state.backups.insert(key, sent)
   state.accounts.insert(key, Account { entries: converted.entries })
-  state.move_to(key, if converted.new_memory is none { :stopped } else { :ready })
+
+  new_memory = converted.new_memory else return state.move_to(key, :stopped)
+  state.images.insert(key, Image(target.firmware, new_memory))
+  state.move_to(key, :ready)
+}
+
+// An update's image, with the firmware that it was built on.
+pub data Delivery { image: Image, firmware: read Firmware }
+
+pub fn delivery(state: State, releases: Catalog, key: UpdateKey) -> Delivery {
+  update = state.update(key)
+  built = state.images.get(key) else fail Refusal.stage(update.stage)
+  firmware = releases.firmware.get(update.target) else fail Refusal.release
+  if not built.was_built_on(firmware) { fail Refusal.release }
+  Delivery { image: built, firmware }
 }

@@ -1,0 +1,53 @@
+// A personal image is a release's firmware, followed by one instrument's new calibration memory.
+import crc
+import ./catalog { Firmware }
+import ./names { Serial }
+
+pub const block_size = 1_024
+
+pub type Digest = [u8; 32]
+
+// The firmware stays in the catalog. Its digest is kept here, so that an update can't be begun with
+// one file and resumed with another.
+pub data Image { firmware_digest: Digest, memory: List<u8>, digest: Digest }
+
+pub fn Image.new(firmware: Firmware, memory: [u8]) -> Image {
+  Image {
+    firmware_digest: firmware.hash.digest(),
+    memory,
+    digest: firmware.hash.digest_with(memory),
+  }
+}
+
+pub fn Image.was_built_on(self, firmware: Firmware) -> Bool {
+  @firmware_digest == firmware.hash.digest()
+}
+
+pub fn Image.block_count(self, firmware: Firmware) -> Int {
+  (firmware.bytes.size + @memory.size).ceil_div(block_size)
+}
+
+pub spec fn block_of(whole: [u8], index: Size) -> [u8] {
+  whole[min(index * block_size, whole.size)..min((index + 1) * block_size, whole.size)]
+}
+
+// Only the last block may be short.
+pub fn Image.block(self, firmware: Firmware, index: Size) -> List<u8>? {
+  claim (result is none) == (index * block_size >= firmware.bytes.size + @memory.size)
+  claim if result is some(bytes) { bytes == block_of(firmware.bytes + @memory, index) }
+
+  if index >= @block_count(firmware) { return none }
+
+  start = index * block_size
+  concat([covered(firmware.bytes, start), covered(@memory, start - firmware.bytes.size)])
+}
+
+// The bytes of `part` in a block that begins at `start`, which may be before or after the part.
+fn covered(part: [u8], start: Int) -> [u8] {
+  part[start.clamp(0, part.size)..(start + block_size).clamp(0, part.size)]
+}
+
+// A block fails its check if it's damaged, or is for another instrument, update or position.
+pub fn block_check(serial: Serial, id: Str, index: Size, bytes: [u8]) -> u32 {
+  crc.crc32(crc.crc32(0, "{serial} {id} {index} "), bytes)
+}
