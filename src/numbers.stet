@@ -56,17 +56,29 @@ pub fn encode(number: Raw, kind: NumberType, order: ByteOrder) -> List<u8> {
 fn from_big_endian(bytes: [u8]) -> i128 {
   require bytes.size <= 8
   claim result == big_endian(bytes)
-  claim terminates
 
-  last = bytes.last() else return 0
-  from_big_endian(bytes[..bytes.size - 1]) * 256 + last
+  var number: i128 = 0
+  for done, byte in bytes {
+    invariant number == big_endian(bytes[..done])
+
+    number = number * 256 + byte
+  }
+
+  number
 }
 
 fn to_big_endian(number: i128, size: Size) -> List<u8> {
   require number >= 0
   claim result == big_endian_bytes(number, size)
-  claim terminates
 
-  if size == 0 { return [] }
-  to_big_endian(number / 256, size - 1) + [u8(number % 256)]
+  var bytes = List<u8>(), rest = number
+  for done in 0..size {
+    invariant rest >= 0
+      and big_endian_bytes(rest, size - done) + bytes == big_endian_bytes(number, size)
+
+    bytes.insert(0, u8(rest % 256))
+    rest /= 256
+  }
+
+  bytes
 }
