@@ -29,6 +29,13 @@ fn take_step(key: UpdateKey, request: UpdateRequest, releases: Catalog) -> Text 
       fail Refusal.stopped(obstacle)
     }
     :image => describe(steps.delivery(database.state(), releases, key))
+    :erase(current) => {
+      database.change(
+        rules.no_caller(),
+        (state, _) => steps.allow_erasing(edit state, releases, key, current),
+      )
+      "OK erase"
+    }
   }
 }
 

@@ -3,7 +3,8 @@ import codec
 import sha256
 import tasks
 import server/scenarios {
-  checkpoint, close, power_loss, run_command, send_sigterm, start, write_bytes, write_file,
+  checkpoint, close, power_loss, run_command, send_sigterm, set_disk_fault, start, write_bytes,
+  write_file,
 }
 import ./samples { new_b1001, new_b1002, old_b1001, old_b1002, unfit_b1001 }
 
@@ -208,6 +209,7 @@ test "a value that doesn't fit stops the update, and is named" {
     }
 
     expect balance.send("IMAGE {id}") == "ERR stage stopped"
+    expect balance.send("ERASE {id} {unfit_b1001}") == "ERR stage stopped"
     expect balance.send("STATUS") == "OK idle"
     expect order("B1001") != id
   })
@@ -232,5 +234,58 @@ test "each balance gets an image of its own" {
     second = prepare("B1002", old_b1002)
     expect sign_in("B1001").send("IMAGE {first}") == "OK 2030 32 3 {digest_with(new_b1001)}"
     expect sign_in("B1002").send("IMAGE {second}") == "OK 2030 32 3 {digest_with(new_b1002)}"
+  })
+}
+
+// ## Erasing
+
+test "erasing is allowed only once the memory is saved" {
+  with_server(() => {
+    id = order("B1001")
+    balance = sign_in("B1001")
+    expect balance.send("ERASE {id} {old_b1001}") == "ERR stage pulling"
+    expect balance.send("MEMORY {id} MX5 1.4 {old_b1001}") == "OK saved"
+    for _ in 0..2 { expect balance.send("ERASE {id} {old_b1001}") == "OK erase" }
+    expect balance.send("STATUS") == "OK writing {id}"
+  })
+}
+
+test "a memory that didn't reach the disk allows nothing" {
+  with_server(() => {
+    id = order("B1001")
+    set_disk_fault(:full)
+    expect sign_in("B1001").send("MEMORY {id} MX5 1.4 {old_b1001}") == "ERR down"
+    set_disk_fault(:ok)
+    expect sign_in("B1001").send("ERASE {id} {old_b1001}") == "ERR stage pulling"
+  })
+}
+
+test "a balance that was calibrated after its backup may not erase" {
+  with_server(() => {
+    id = prepare("B1001", old_b1001)
+    balance = sign_in("B1001")
+    missed_a_reply = each(false, true)
+    if missed_a_reply { _ = balance.send("ERASE {id} {old_b1001}") }
+    expect balance.send("ERASE {id} {unfit_b1001}") == "ERR changed"
+  })
+}
+
+// This runs many times, with a crash, a power loss or a disk fault at each write in turn.
+test "whatever fails, a balance that was told to erase can still get its image" {
+  with_server(() => {
+    id = order("B1001")
+    balance = sign_in("B1001")
+    reply = simulate(() => {
+      _ = balance.send("MEMORY {id} MX5 1.4 {old_b1001}")
+      balance.send("ERASE {id} {old_b1001}")
+    })
+
+    power_loss()
+    start([])
+    if reply == "OK erase" {
+      resumed = sign_in("B1001")
+      expect resumed.send("STATUS") == "OK writing {id}"
+      expect resumed.send("IMAGE {id}") == "OK 2030 32 3 {digest_with(new_b1001)}"
+    }
   })
 }

@@ -7,7 +7,7 @@ import ./state { Backup }
 
 pub type BalanceRequest = status | update(id: Text, request: UpdateRequest)
 
-pub type UpdateRequest = memory(Backup) | image
+pub type UpdateRequest = memory(Backup) | image | erase(memory: List<u8>)
 
 pub type TechnicianRequest = | order(serial: Serial, target: ReleaseName)
 
@@ -29,6 +29,7 @@ pub fn parse_balance_request(line: [u8]) -> BalanceRequest {
       )
     }
     ["IMAGE", id] => :update(name(id), :image)
+    ["ERASE", id, hex] => :update(name(id), :erase(bytes(hex)))
     else => fail Refusal.syntax
   }
 }

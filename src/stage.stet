@@ -2,5 +2,6 @@
 pub table Stage | is_open: Bool {
   pulling       | true   // The server wants the old memory.
   ready         | true   // The old memory is saved and converted.
+  writing       | true   // The balance has been allowed to erase, and is fetching blocks.
   stopped       | false  // The old memory is saved, but a field can't be converted.
 }

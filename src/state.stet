@@ -53,7 +53,20 @@ pub State is saved_state.Stored {
     kept_fixed =
       tx.keeps_rule("what's saved of a calibration is never changed or removed", is_fixed)
     proved require kept_fixed
+
+    // Looking in `before` makes sure that the copy was saved by an earlier change.
+    is_backed_up = after.updates.all_changes(before.updates, (key, was, now) => {
+      not enters(:writing, was, now) or (before.backups.has(key) and before.images.has(key))
+    })
+
+    kept_backed_up =
+      tx.keeps_rule("erasing is allowed only after a backup and an image are saved", is_backed_up)
+    proved require kept_backed_up
   }
+}
+
+fn enters(stage: Stage, was: Update?, now: Update?) -> Bool {
+  now?.stage == stage and was?.stage != stage
 }
 
 pub fn State.update(self, key: UpdateKey) -> Update { @updates.get(key) else fail Refusal.missing }

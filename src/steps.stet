@@ -35,7 +35,7 @@ pub fn take_memory(
 
   match state.update(key).stage {
     :pulling => save_and_convert(edit state, releases, key, sent)
-    :ready | :stopped => if state.backups.get(key) != sent { fail Refusal.changed }
+    :ready | :writing | :stopped => if state.backups.get(key) != sent { fail Refusal.changed }
   }
 
   account = state.accounts.get(key) else panic("an account is saved with each backup")
@@ -60,6 +60,26 @@ fn save_and_convert(edit state: State, releases: Catalog, key: UpdateKey, sent: 
   new_memory = converted.new_memory else return state.move_to(key, :stopped)
   state.images.insert(key, Image(target.firmware, new_memory))
   state.move_to(key, :ready)
+}
+
+// `current` is the memory as the balance has just read it again. It differs from the backup if the
+// balance has been calibrated since, and erasing would then lose the newer values.
+pub fn allow_erasing(edit state: State, releases: Catalog, key: UpdateKey, current: [u8]) {
+  // **Erasing.** What's about to be erased is already saved, and an image is ready to replace it.
+  claim if succeeds {
+    (old state).backups.row(key) is some(backup)
+      and backup.memory == current
+      and (old state).images.row(key) is not none
+  }
+
+  stage = state.update(key).stage
+  if stage is not :ready | :writing { fail Refusal.stage(stage) }
+
+  backup = state.backups.get(key) else panic("an update that's ready has a backup")
+  if backup.memory != current { fail Refusal.changed }
+
+  _ = delivery(state, releases, key)  // Nothing is erased for firmware that has left the catalog.
+  state.move_to(key, :writing)
 }
 
 // An update's image, with the firmware that it was built on.
