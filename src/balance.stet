@@ -2,6 +2,7 @@
 import codec
 import server/rules
 import ./catalog { Catalog }
+import ./image
 import ./names { Serial }
 import ./protocol { BalanceRequest, UpdateRequest }
 import ./refusal { Refusal }
@@ -35,6 +36,10 @@ fn take_step(key: UpdateKey, request: UpdateRequest, releases: Catalog) -> Text 
         (state, _) => steps.allow_erasing(edit state, releases, key, current),
       )
       "OK erase"
+    }
+    :block(index) => {
+      bytes = steps.block(database.state(), releases, key, index)
+      "OK {codec.hex(bytes)} {image.block_check(key.0, key.1, index, bytes).hex(8)}"
     }
   }
 }

@@ -1,5 +1,6 @@
 // These tests run the real main on a simulated network, disk and clock.
 import codec
+import crc
 import sha256
 import tasks
 import server/scenarios {
@@ -287,5 +288,98 @@ test "whatever fails, a balance that was told to erase can still get its image" 
       expect resumed.send("STATUS") == "OK writing {id}"
       expect resumed.send("IMAGE {id}") == "OK 2030 32 3 {digest_with(new_b1001)}"
     }
+  })
+}
+
+// ## Blocks
+
+// Takes an update as far as `writing`, and returns its id.
+fn erase(serial: Str, old_memory: Str) -> Text {
+  id = prepare(serial, old_memory)
+  expect sign_in(serial).send("ERASE {id} {old_memory}") == "OK erase"
+  id
+}
+
+// Checks the reply to a BLOCK as a balance does, and returns its bytes.
+fn checked_block(reply: Str, serial: Str, id: Str, index: Int) -> List<u8> {
+  ["OK", hex, check] = reply.words().list() else panic("a block was refused: {reply}")
+  bytes = samples.unhex(hex)
+  expect check == crc.crc32(0, concat(["{serial} {id} {index} ", bytes])).hex(8)
+  bytes
+}
+
+// Fetches one block, on a connection of its own.
+fn fetch(serial: Str, id: Str, index: Int) -> List<u8> {
+  checked_block(sign_in(serial).send("BLOCK {id} {index}"), serial, id, index)
+}
+
+test "a transfer resumes after a power failure at every block" {
+  with_server(() => {
+    id = erase("B1001", old_b1001)
+    var received = List<u8>()
+    for index in 0..3 {
+      power_loss()
+      start([])
+      received.append(fetch("B1001", id, index))
+    }
+
+    expect received == image_with(new_b1001)
+  })
+}
+
+test "there are no blocks before erasing is allowed, or past the image's end" {
+  with_server(() => {
+    id = prepare("B1001", old_b1001)
+    balance = sign_in("B1001")
+    expect balance.send("BLOCK {id} 0") == "ERR stage ready"
+    expect balance.send("ERASE {id} {old_b1001}") == "OK erase"
+    expect balance.send("BLOCK {id} 3") == "ERR range"
+    expect balance.send("BLOCK {id} {1 << 56}") == "ERR range"
+    expect balance.send("BLOCK {id} -1") == "ERR syntax"
+  })
+}
+
+test "a balance can't resume another's update" {
+  with_server(() => {
+    theirs = erase("B1001", old_b1001)
+    own = erase("B1002", old_b1002)
+    balance = sign_in("B1002")
+    for request in [
+      "MEMORY {theirs} MX5 1.4 {old_b1001}",
+      "IMAGE {theirs}",
+      "ERASE {theirs} {old_b1001}",
+      "BLOCK {theirs} 2",
+    ] {
+      expect balance.send(request) == "ERR missing"
+    }
+
+    expect fetch("B1002", own, 2) == image_with(new_b1002)[2048..]
+  })
+}
+
+fn restart_with(file: Str, contents: [u8]) {
+  send_sigterm()
+  write_file("catalog/MX5/2.0/{file}", contents)
+  start([])
+}
+
+test "an update waits while its firmware file is a different one" {
+  with_server(() => {
+    erased = erase("B1001", old_b1001)
+    ready = prepare("B1002", old_b1002)
+    restart_with("firmware.bin", firmware.reversed())
+    expect sign_in("B1001").send("BLOCK {erased} 0") == "ERR release"
+    expect sign_in("B1002").send("ERASE {ready} {old_b1002}") == "ERR release"
+
+    restart_with("firmware.bin", firmware)
+    expect fetch("B1001", erased, 0) == firmware[..1024]
+  })
+}
+
+test "an image stays as it was built if its table is edited" {
+  with_server(() => {
+    id = erase("B1001", old_b1001)
+    restart_with("layout.json", samples.new_table.replace("1/16", "1/32"))
+    expect fetch("B1001", id, 2) == image_with(new_b1001)[2048..]
   })
 }

@@ -7,7 +7,7 @@ import ./state { Backup }
 
 pub type BalanceRequest = status | update(id: Text, request: UpdateRequest)
 
-pub type UpdateRequest = memory(Backup) | image | erase(memory: List<u8>)
+pub type UpdateRequest = memory(Backup) | image | erase(memory: List<u8>) | block(index: Size)
 
 pub type TechnicianRequest = | order(serial: Serial, target: ReleaseName)
 
@@ -30,6 +30,7 @@ pub fn parse_balance_request(line: [u8]) -> BalanceRequest {
     }
     ["IMAGE", id] => :update(name(id), :image)
     ["ERASE", id, hex] => :update(name(id), :erase(bytes(hex)))
+    ["BLOCK", id, index] => :update(name(id), :block(number(index)))
     else => fail Refusal.syntax
   }
 }
@@ -47,6 +48,11 @@ fn words(line: [u8]) -> List<Str> {
 }
 
 fn name(word: Str) -> Name { Name.of(word) else fail Refusal.syntax }
+
+fn number(digits: Str) -> Size {
+  parsed = digits.parse_digits(10) else fail Refusal.syntax
+  Size.of(parsed) else fail Refusal.syntax
+}
 
 fn bytes(hex: Str) -> List<u8> { codec.from_hex(hex) else fail Refusal.syntax }
 

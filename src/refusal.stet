@@ -16,6 +16,7 @@ pub type Refusal =
   | memory(Fault)  // The old memory didn't pass verification.
   | stopped(Obstacle)  // A field can't be converted.
   | changed  // The balance's memory isn't the one that was saved.
+  | range  // The image has no such block.
 
 // The words that follow "ERR" in the reply.
 pub fn Refusal.words(self) -> Text {
@@ -32,6 +33,7 @@ pub fn Refusal.words(self) -> Text {
     :memory(fault) => "memory {fault.name}"
     :stopped(obstacle) => "stopped {obstacle.field} {obstacle.reason}"
     :changed => "changed"
+    :range => "range"
   }
 }
 

@@ -92,3 +92,20 @@ pub fn delivery(state: State, releases: Catalog, key: UpdateKey) -> Delivery {
   if not built.was_built_on(firmware) { fail Refusal.release }
   Delivery { image: built, firmware }
 }
+
+// The server keeps no position. A balance resumes by asking for the first block that it lacks.
+pub fn block(state: State, releases: Catalog, key: UpdateKey, index: Size) -> List<u8> {
+  // **Resuming.** A block has nothing but the release's firmware and this update's own memory.
+  claim if succeeds {
+    state.updates.row(key) is some(update)
+      and releases.firmware.get(update.target) is some(firmware)
+      and state.images.row(key) is some(built)
+      and result == image.block_of(firmware.bytes + built.memory, index)
+  }
+
+  stage = state.update(key).stage
+  if stage is not :writing { fail Refusal.stage(stage) }
+
+  found = delivery(state, releases, key)
+  found.image.block(found.firmware, index) else fail Refusal.range
+}
