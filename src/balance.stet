@@ -41,6 +41,18 @@ fn take_step(key: UpdateKey, request: UpdateRequest, releases: Catalog) -> Text 
       bytes = steps.block(database.state(), releases, key, index)
       "OK {codec.hex(bytes)} {image.block_check(key.0, key.1, index, bytes).hex(8)}"
     }
+    :read_back(found) => {
+      wrong = database.change(
+        rules.no_caller(),
+        (state, _) => steps.check_read_back(edit state, key, found),
+      )
+      mismatch = wrong else return "OK activate"
+      fail Refusal.mismatch(mismatch)
+    }
+    :running(release) => {
+      database.change(rules.no_caller(), (state, _) => steps.finish(edit state, key, release))
+      "OK done"
+    }
   }
 }
 

@@ -35,11 +35,11 @@ pub fn Entry.obstacle(self) -> Obstacle? {
   }
 }
 
-fn Entry.new_value(self) -> Raw {
+pub fn Entry.new_reading(self) -> Reading {
   require @obstacle() is none
 
   match self {
-    :carried(_, target) | :added(target) => target.raw
+    :carried(_, target) | :added(target) => target
     :unfit(_, _, _) | :no_default(_) | :no_place(_) => panic("an obstacle has no new value")
   }
 }
@@ -99,7 +99,7 @@ pub fn convert(old_memory: [u8], from: Layout, to: Layout, serial: Serial) -> Co
   claim if result.new_memory is some(new_memory) {
     result.entries.size == to.fields.size and every i in 0..to.fields.size {
       result.entries[i].explains(to.fields[i], old_memory, from)
-        and result.entries[i].new_value() == number_at(new_memory, to, to.fields[i])
+        and result.entries[i].new_reading().raw == number_at(new_memory, to, to.fields[i])
     }
   }
 
@@ -110,12 +110,12 @@ pub fn convert(old_memory: [u8], from: Layout, to: Layout, serial: Serial) -> Co
     return Conversion { entries: entries + lost, new_memory: none }
   }
 
-  new_memory = memory.build(to, serial, entries.map(entry => entry.new_value()))
+  new_memory = memory.build(to, serial, entries.map(entry => entry.new_reading().raw))
   prove every source in from.fields {
     to.fields.find_where(target => target.name == source.name) is some(at)
       and from.field_named(source.name) == source
       and entries[at].explains(to.fields[at], old_memory, from)
-      and entries[at].new_value() == number_at(new_memory, to, to.fields[at])
+      and entries[at].new_reading().raw == number_at(new_memory, to, to.fields[at])
   }
 
   Conversion { entries, new_memory }

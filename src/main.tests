@@ -349,6 +349,8 @@ test "a balance can't resume another's update" {
       "IMAGE {theirs}",
       "ERASE {theirs} {old_b1001}",
       "BLOCK {theirs} 2",
+      read_back(theirs, new_b1001),
+      "RUNNING {theirs} MX5 2.0",
     ] {
       expect balance.send(request) == "ERR missing"
     }
@@ -381,5 +383,48 @@ test "an image stays as it was built if its table is edited" {
     id = erase("B1001", old_b1001)
     restart_with("layout.json", samples.new_table.replace("1/16", "1/32"))
     expect fetch("B1001", id, 2) == image_with(new_b1001)[2048..]
+  })
+}
+
+// ## Reading back and activating
+
+fn read_back(id: Str, new_memory: Str) -> Text {
+  "READBACK {id} {digest_with(new_memory)} {new_memory}"
+}
+
+test "a balance may activate once it has read back its new values" {
+  with_server(() => {
+    id = prepare("B1001", old_b1001)
+    balance = sign_in("B1001")
+    expect balance.send(read_back(id, new_b1001)) == "ERR stage ready"
+    expect balance.send("ERASE {id} {old_b1001}") == "OK erase"
+    expect balance.send("RUNNING {id} MX5 2.0") == "ERR stage writing"
+
+    for _ in 0..2 {
+      expect balance.send(read_back(id, new_b1001)) == "OK activate"
+    }
+
+    expect balance.send("RUNNING {id} MX5 1.4") == "ERR mismatch release"
+    for _ in 0..2 { expect balance.send("RUNNING {id} MX5 2.0") == "OK done" }
+    expect balance.send("STATUS") == "OK idle"
+    expect balance.send("ERASE {id} {old_b1001}") == "ERR stage done"
+  })
+}
+
+test "a wrong reading is named, and takes back any leave to activate" {
+  with_server(() => {
+    id = erase("B1001", old_b1001)
+    balance = sign_in("B1001")
+    for (request, what) in [
+      (read_back(id, new_b1001.replace("3cf6", "3df6")), "field drift"),
+      (read_back(id, new_b1002), "field span"),
+      (read_back(id, new_b1001.replace("ca02", "ca03")), "memory"),
+      (read_back(id, new_b1001[..40]), "memory"),
+      ("READBACK {id} {digest_with(new_b1002)} {new_b1001}", "image"),
+    ] {
+      expect balance.send(request) == "ERR mismatch {what}"
+      expect balance.send("RUNNING {id} MX5 2.0") == "ERR stage writing"
+      expect balance.send(read_back(id, new_b1001)) == "OK activate"
+    }
   })
 }

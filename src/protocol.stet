@@ -4,10 +4,17 @@ import ./access { SignIn }
 import ./names { Name, ReleaseName, Serial }
 import ./refusal { Refusal }
 import ./state { Backup }
+import ./steps { ReadBack }
 
 pub type BalanceRequest = status | update(id: Text, request: UpdateRequest)
 
-pub type UpdateRequest = memory(Backup) | image | erase(memory: List<u8>) | block(index: Size)
+pub type UpdateRequest =
+  | memory(Backup)
+  | image
+  | erase(memory: List<u8>)
+  | block(index: Size)
+  | read_back(ReadBack)
+  | running(ReleaseName)
 
 pub type TechnicianRequest = | order(serial: Serial, target: ReleaseName)
 
@@ -23,14 +30,16 @@ pub fn parse_balance_request(line: [u8]) -> BalanceRequest {
   match words(line) {
     ["STATUS"] => :status
     ["MEMORY", id, model, version, hex] => {
-      :update(
-        name(id),
-        :memory(Backup { source: release_name(model, version), memory: bytes(hex) }),
-      )
+      sent = Backup { source: release_name(model, version), memory: bytes(hex) }
+      :update(name(id), :memory(sent))
     }
     ["IMAGE", id] => :update(name(id), :image)
     ["ERASE", id, hex] => :update(name(id), :erase(bytes(hex)))
     ["BLOCK", id, index] => :update(name(id), :block(number(index)))
+    ["READBACK", id, digest, hex] => {
+      :update(name(id), :read_back(ReadBack { digest: bytes(digest), memory: bytes(hex) }))
+    }
+    ["RUNNING", id, model, version] => :update(name(id), :running(release_name(model, version)))
     else => fail Refusal.syntax
   }
 }

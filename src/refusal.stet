@@ -1,6 +1,7 @@
 // Why a request was refused.
 import ./conversion { Obstacle }
 import ./memory { Fault }
+import ./names { Name }
 import ./stage { Stage }
 
 pub type Refusal =
@@ -17,6 +18,13 @@ pub type Refusal =
   | stopped(Obstacle)  // A field can't be converted.
   | changed  // The balance's memory isn't the one that was saved.
   | range  // The image has no such block.
+  | mismatch(Mismatch)  // The balance doesn't hold what was built for it.
+
+pub type Mismatch =
+  | field(Name)  // This is the first field that holds another number.
+  | memory       // Some other part of the memory differs.
+  | image        // The memory is right, but the image's digest isn't.
+  | release      // The balance came up with other firmware.
 
 // The words that follow "ERR" in the reply.
 pub fn Refusal.words(self) -> Text {
@@ -34,6 +42,10 @@ pub fn Refusal.words(self) -> Text {
     :stopped(obstacle) => "stopped {obstacle.field} {obstacle.reason}"
     :changed => "changed"
     :range => "range"
+    :mismatch(:field(name)) => "mismatch field {name}"
+    :mismatch(:memory) => "mismatch memory"
+    :mismatch(:image) => "mismatch image"
+    :mismatch(:release) => "mismatch release"
   }
 }
 

@@ -56,7 +56,9 @@ pub State is saved_state.Stored {
 
     // Looking in `before` makes sure that the copy was saved by an earlier change.
     is_backed_up = after.updates.all_changes(before.updates, (key, was, now) => {
-      not enters(:writing, was, now) or (before.backups.has(key) and before.images.has(key))
+      may_have_erased(was)
+        or not may_have_erased(now)
+        or (before.backups.has(key) and before.images.has(key))
     })
 
     kept_backed_up =
@@ -65,8 +67,8 @@ pub State is saved_state.Stored {
   }
 }
 
-fn enters(stage: Stage, was: Update?, now: Update?) -> Bool {
-  now?.stage == stage and was?.stage != stage
+fn may_have_erased(update: Update?) -> Bool {
+  update?.stage is some(:writing | :activating | :done)
 }
 
 pub fn State.update(self, key: UpdateKey) -> Update { @updates.get(key) else fail Refusal.missing }

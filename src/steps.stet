@@ -4,7 +4,8 @@ import ./catalog { Catalog, Firmware }
 import ./conversion { Obstacle }
 import ./image { Image }
 import ./memory
-import ./refusal { Refusal }
+import ./names { ReleaseName }
+import ./refusal { Mismatch, Refusal }
 import ./state { Account, Backup, State, UpdateKey }
 
 // Verifies the old memory, saves it and converts it. Returns the first field that stops the update.
@@ -33,9 +34,11 @@ pub fn take_memory(
       and conversion.keeps_every_value(sent.memory, from, built.memory, to)
   }
 
-  match state.update(key).stage {
+  stage = state.update(key).stage
+  match stage {
     :pulling => save_and_convert(edit state, releases, key, sent)
     :ready | :writing | :stopped => if state.backups.get(key) != sent { fail Refusal.changed }
+    :activating | :done => fail Refusal.stage(stage)
   }
 
   account = state.accounts.get(key) else panic("an account is saved with each backup")
@@ -108,4 +111,51 @@ pub fn block(state: State, releases: Catalog, key: UpdateKey, index: Size) -> Li
 
   found = delivery(state, releases, key)
   found.image.block(found.firmware, index) else fail Refusal.range
+}
+
+// What a balance finds in its flash after writing: the digest of the whole image, and its memory.
+pub data ReadBack { digest: List<u8>, memory: List<u8> }
+
+// Allows activation, or else returns what's wrong. That isn't a refusal, because it has to be
+// saved: a bad reading takes back what an earlier good one allowed.
+pub fn check_read_back(edit state: State, key: UpdateKey, found: ReadBack) -> Mismatch? {
+  // **Activation.** It's allowed exactly when the balance holds what was built for it.
+  claim if succeeds {
+    (old state).images.row(key) is some(built)
+      and (result is none) == (found.memory == built.memory and found.digest == built.digest)
+      and (result is none) == (state.updates.row(key)?.stage == :activating)
+  }
+
+  stage = state.update(key).stage
+  if stage is not :writing | :activating { fail Refusal.stage(stage) }
+
+  mismatch = find_mismatch(state, key, found)
+  state.move_to(key, if mismatch is none { :activating } else { :writing })
+  mismatch
+}
+
+fn find_mismatch(state: State, key: UpdateKey, found: ReadBack) -> Mismatch? {
+  built = state.images.get(key) else panic("an update that's being written has an image")
+  if found.memory == built.memory {
+    return if found.digest == built.digest { none } else { :image }
+  }
+
+  if found.memory.size != built.memory.size { return :memory }
+
+  account = state.accounts.get(key) else panic("an account is saved with each image")
+  for field in account.entries.map(entry => entry.new_reading().field) {
+    span = field.span()
+    if found.memory[span.offset..span.end()] != built.memory[span.offset..span.end()] {
+      return :field(field.name)
+    }
+  }
+
+  :memory
+}
+
+pub fn finish(edit state: State, key: UpdateKey, running: ReleaseName) {
+  update = state.update(key)
+  if update.stage is not :activating | :done { fail Refusal.stage(update.stage) }
+  if running != update.target { fail Refusal.mismatch(:release) }
+  state.move_to(key, :done)
 }
