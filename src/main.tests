@@ -272,7 +272,7 @@ test "a balance that was calibrated after its backup may not erase" {
 }
 
 // This runs many times, with a crash, a power loss or a disk fault at each write in turn.
-test "whatever fails, a balance that was told to erase can still get its image" {
+test "whatever fails, a balance that was told to erase still has its backup and its image" {
   with_server(() => {
     id = order("B1001")
     balance = sign_in("B1001")
@@ -284,6 +284,8 @@ test "whatever fails, a balance that was told to erase can still get its image" 
     power_loss()
     start([])
     if reply == "OK erase" {
+      expect sign_in("ann").send("BACKUP B1001 {id}") == "OK MX5 1.4 {old_b1001}"
+
       resumed = sign_in("B1001")
       expect resumed.send("STATUS") == "OK writing {id}"
       expect resumed.send("IMAGE {id}") == "OK 2030 32 3 {digest_with(new_b1001)}"
@@ -426,5 +428,45 @@ test "a wrong reading is named, and takes back any leave to activate" {
       expect balance.send("RUNNING {id} MX5 2.0") == "ERR stage writing"
       expect balance.send(read_back(id, new_b1001)) == "OK activate"
     }
+  })
+}
+
+// ## Reports
+
+test "the technician gets the account and the backup of a stopped update, even after a restart" {
+  with_server(() => {
+    id = order("B1001")
+    expect sign_in("ann").send("ACCOUNT B1001 {id}") == "ERR stage pulling"
+    _ = sign_in("B1001").send("MEMORY {id} MX5 1.4 {unfit_b1001}")
+    power_loss()
+    start([])
+
+    ann = sign_in("ann")
+    expect ann.send("ACCOUNT B1001 {id}").lines().map(line => "{line.cut(':').0}") == [
+      "OK 5",
+      "span widened,rescaled",
+      "zero moved,widened,rescaled",
+      "drift STOP overflow",
+      "reference STOP precision",
+      "warmup added",
+    ]
+    expect ann.send("BACKUP B1001 {id}") == "OK MX5 1.4 {unfit_b1001}"
+    expect ann.send("BACKUP B1002 {id}") == "ERR missing"
+  })
+}
+
+test "a history has one instrument's updates, oldest first" {
+  with_server(() => {
+    first = order("B1001")
+    _ = sign_in("B1001").send("MEMORY {first} MX5 1.4 {unfit_b1001}")
+    second = order("B1001")
+
+    ann = sign_in("ann")
+    expect ann.send("HISTORY B1001").lines().map(line => "{line.cut_text(" at ").0}") == [
+      "OK 2",
+      "{first} stopped MX5 2.0, ordered by ann",
+      "{second} pulling MX5 2.0, ordered by ann",
+    ]
+    expect ann.send("HISTORY B100") == "OK 0"
   })
 }

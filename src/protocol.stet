@@ -3,7 +3,7 @@ import codec
 import ./access { SignIn }
 import ./names { Name, ReleaseName, Serial }
 import ./refusal { Refusal }
-import ./state { Backup }
+import ./state { Backup, UpdateKey }
 import ./steps { ReadBack }
 
 pub type BalanceRequest = status | update(id: Text, request: UpdateRequest)
@@ -16,7 +16,11 @@ pub type UpdateRequest =
   | read_back(ReadBack)
   | running(ReleaseName)
 
-pub type TechnicianRequest = | order(serial: Serial, target: ReleaseName)
+pub type TechnicianRequest =
+  | order(serial: Serial, target: ReleaseName)
+  | history(Serial)
+  | account(UpdateKey)
+  | backup(UpdateKey)
 
 pub fn parse_sign_in(line: [u8]) -> SignIn {
   match words(line) {
@@ -47,6 +51,9 @@ pub fn parse_balance_request(line: [u8]) -> BalanceRequest {
 pub fn parse_technician_request(line: [u8]) -> TechnicianRequest {
   match words(line) {
     ["ORDER", serial, model, version] => :order(name(serial), release_name(model, version))
+    ["HISTORY", serial] => :history(name(serial))
+    ["ACCOUNT", serial, id] => :account((name(serial), name(id)))
+    ["BACKUP", serial, id] => :backup((name(serial), name(id)))
     else => fail Refusal.syntax
   }
 }

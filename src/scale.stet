@@ -33,6 +33,10 @@ fn read_decimal(text: Str) -> Step? {
 
 fn read_positive(digits: Str) -> Positive? { Positive.of(try digits.parse_digits(10)) }
 
+pub fn Step.is_worth(self, other: Step) -> Bool {
+  i128(@numerator) * other.denominator == i128(other.numerator) * @denominator
+}
+
 // ## Rescaling
 
 pub type Rescaled = exact(Raw) | overflow | imprecise

@@ -4,6 +4,7 @@ import ./catalog { Catalog }
 import ./names { Name }
 import ./orders
 import ./protocol { TechnicianRequest }
+import ./report
 import ./state { database }
 
 pub fn answer(technician: Name, request: TechnicianRequest, releases: Catalog) -> Text {
@@ -15,5 +16,14 @@ pub fn answer(technician: Name, request: TechnicianRequest, releases: Catalog) -
 
       "OK {id}"
     }
+    :history(serial) => listing(report.history(database.state(), serial))
+    :account(key) => listing(report.account(database.state(), key))
+    :backup(key) => "OK {report.backup(database.state(), key)}"
   }
+}
+
+fn listing(lines: [Text]) -> Text {
+  var reply = "OK {lines.size}"
+  for line in lines { reply.add("\n{line}") }
+  reply
 }

@@ -1,0 +1,66 @@
+// The lines that tell a technician about an update.
+import codec
+import ./conversion { Entry, Reading }
+import ./layout { Field }
+import ./names { Serial }
+import ./refusal { Refusal }
+import ./state { State, Update, UpdateKey }
+
+// An instrument's updates, oldest first.
+pub fn history(state: State, serial: Serial) -> List<Text> {
+  state.updates.all().under(serial).to_list().map(((key, update)) => summary(key.1, update))
+}
+
+fn summary(id: Str, update: Update) -> Text {
+  Update { stage, target, ordered_by, ordered_at } = update
+  "{id} {stage.name} {target.model} {target.version}, ordered by {ordered_by} at {ordered_at}"
+}
+
+// The saved copy of the old memory, in the words that MEMORY takes.
+pub fn backup(state: State, key: UpdateKey) -> Text {
+  saved = state.backups.get(key) else fail Refusal.stage(state.update(key).stage)
+  "{saved.source.model} {saved.source.version} {codec.hex(saved.memory)}"
+}
+
+// A line for each field of the new layout, and then for each old field that has no place in it.
+pub fn account(state: State, key: UpdateKey) -> List<Text> {
+  saved = state.accounts.get(key) else fail Refusal.stage(state.update(key).stage)
+  saved.entries.map(entry => entry_line(entry))
+}
+
+fn entry_line(entry: Entry) -> Text {
+  match entry {
+    :carried(source, target) => {
+      verbs = changes(source.field, target.field)
+      "{target.field.name} {verbs}: {value(source)} -> {value(target)}"
+    }
+    :added(target) => "{target.field.name} added: none -> {value(target)}"
+    :unfit(source, target, why) =>
+      "{target.name} STOP {why.name}: {value(source)} -> ({place(target)})"
+    :no_default(target) => "{target.name} STOP no_default: none -> ({place(target)})"
+    :no_place(source) => "{source.field.name} STOP no_place: {value(source)} -> none"
+  }
+}
+
+fn changes(source: Field, target: Field) -> Text {
+  var verbs = List<Text>()
+  if target.offset != source.offset { verbs.push("moved") }
+  if target.kind.size > source.kind.size { verbs.push("widened") }
+  if target.kind.size < source.kind.size { verbs.push("narrowed") }
+  if target.kind.size == source.kind.size and target.kind != source.kind { verbs.push("retyped") }
+  if not target.step.is_worth(source.step) { verbs.push("rescaled") }
+  if verbs.is_empty() { "kept" } else { verbs.join(",") }
+}
+
+fn value(reading: Reading) -> Text {
+  "{amount(reading)} ({reading.raw} in {place(reading.field)})"
+}
+
+fn place(field: Field) -> Text {
+  "{field.kind.name} at {field.offset}, step {amount(Reading { field, raw: 1 })}"
+}
+
+fn amount(reading: Reading) -> Text {
+  number = reading.field.step.show_amount(reading.raw)
+  if reading.field.unit is some(unit) { "{number} {unit}" } else { number }
+}
