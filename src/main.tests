@@ -470,3 +470,35 @@ test "a history has one instrument's updates, oldest first" {
     expect ann.send("HISTORY B100") == "OK 0"
   })
 }
+
+// ## Giving up
+
+test "of a cancel and an erase at once, only one goes through" {
+  with_server(() => {
+    id = prepare("B1001", old_b1001)
+    ann = sign_in("ann")
+    balance = sign_in("B1001")
+    replies = simulate(
+      only: [],
+      () => tasks.all(
+        () => ann.send("CANCEL B1001 {id}"),
+        () => balance.send("ERASE {id} {old_b1001}"),
+      ),
+    )
+    expect replies is ("OK canceled", "ERR stage canceled") | ("ERR stage writing", "OK erase")
+  })
+}
+
+test "an abandoned update keeps its backup, from which a new one can begin" {
+  with_server(() => {
+    first = erase("B1001", old_b1001)
+    ann = sign_in("ann")
+    balance = sign_in("B1001")
+    expect ann.send("ABANDON B1001 {first}") == "OK abandoned"
+    expect balance.send("BLOCK {first} 0") == "ERR stage abandoned"
+
+    second = order("B1001")
+    saved = ann.send("BACKUP B1001 {first}").trim_prefix("OK ")
+    expect balance.send("MEMORY {second} {saved}") == "OK saved"
+  })
+}

@@ -3,7 +3,7 @@ import server/saved_state { Tx }
 import ./catalog { Catalog }
 import ./names { Name, ReleaseName, Serial }
 import ./refusal { Refusal }
-import ./state { State, Update }
+import ./state { State, Update, UpdateKey }
 
 // Returns the new update's id.
 pub fn order(
@@ -20,4 +20,18 @@ pub fn order(
   id = tx.new_id()
   state.updates.insert((serial, id), Update { target, ordered_by: technician, ordered_at: tx.now })
   id
+}
+
+// This is always harmless, since it's refused once the balance may have erased.
+pub fn cancel(edit state: State, key: UpdateKey) {
+  stage = state.update(key).stage
+  if stage is not :pulling | :ready | :canceled { fail Refusal.stage(stage) }
+  state.move_to(key, :canceled)
+}
+
+// Gives up on a balance that may have erased. Its backup stays.
+pub fn abandon(edit state: State, key: UpdateKey) {
+  stage = state.update(key).stage
+  if stage is not :writing | :activating | :abandoned { fail Refusal.stage(stage) }
+  state.move_to(key, :abandoned)
 }

@@ -21,6 +21,8 @@ pub type TechnicianRequest =
   | history(Serial)
   | account(UpdateKey)
   | backup(UpdateKey)
+  | cancel(UpdateKey)
+  | abandon(UpdateKey)
 
 pub fn parse_sign_in(line: [u8]) -> SignIn {
   match words(line) {
@@ -54,6 +56,8 @@ pub fn parse_technician_request(line: [u8]) -> TechnicianRequest {
     ["HISTORY", serial] => :history(name(serial))
     ["ACCOUNT", serial, id] => :account((name(serial), name(id)))
     ["BACKUP", serial, id] => :backup((name(serial), name(id)))
+    ["CANCEL", serial, id] => :cancel((name(serial), name(id)))
+    ["ABANDON", serial, id] => :abandon((name(serial), name(id)))
     else => fail Refusal.syntax
   }
 }

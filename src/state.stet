@@ -5,7 +5,7 @@ import ./conversion { Entry }
 import ./image { Image }
 import ./names { Name, ReleaseName, Serial }
 import ./refusal { Refusal }
-import ./stage { Stage }
+import ./stage { can_follow, Stage }
 
 // An instrument's serial number and the id of one of its updates. Ids sort by age. Every table has
 // this key, so an id alone never leads to another instrument's rows.
@@ -64,6 +64,17 @@ pub State is saved_state.Stored {
     kept_backed_up =
       tx.keeps_rule("erasing is allowed only after a backup and an image are saved", is_backed_up)
     proved require kept_backed_up
+
+    is_in_order = after.updates.all_changes(
+      before.updates,
+      (_, was, now) => match (was?.stage, now?.stage) {
+        (none, first) => first == :pulling
+        (some(earlier), some(later)) => later == earlier or can_follow(earlier, later)
+        (some(_), none) => false
+      },
+    )
+    kept_in_order = tx.keeps_rule("an update skips no stage, and is never reopened", is_in_order)
+    proved require kept_in_order
   }
 }
 

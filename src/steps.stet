@@ -38,7 +38,7 @@ pub fn take_memory(
   match stage {
     :pulling => save_and_convert(edit state, releases, key, sent)
     :ready | :writing | :stopped => if state.backups.get(key) != sent { fail Refusal.changed }
-    :activating | :done => fail Refusal.stage(stage)
+    :activating | :done | :canceled | :abandoned => fail Refusal.stage(stage)
   }
 
   account = state.accounts.get(key) else panic("an account is saved with each backup")

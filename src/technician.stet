@@ -19,6 +19,14 @@ pub fn answer(technician: Name, request: TechnicianRequest, releases: Catalog) -
     :history(serial) => listing(report.history(database.state(), serial))
     :account(key) => listing(report.account(database.state(), key))
     :backup(key) => "OK {report.backup(database.state(), key)}"
+    :cancel(key) => {
+      database.change(rules.no_caller(), (state, _) => orders.cancel(edit state, key))
+      "OK canceled"
+    }
+    :abandon(key) => {
+      database.change(rules.no_caller(), (state, _) => orders.abandon(edit state, key))
+      "OK abandoned"
+    }
   }
 }
 
