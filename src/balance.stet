@@ -15,7 +15,11 @@ pub fn answer(serial: Serial, request: BalanceRequest, releases: Catalog) -> Tex
       (id, update) = database.state().open_update(serial) else return "OK idle"
       "OK {update.stage.name} {id}"
     }
-    :update(id, step) => take_step((serial, id), step, releases)
+    :update(id, step) => take_step((serial, id), step, releases) catch Refusal(reason) {
+      // A balance has little to show an error on, so the technician gets to see it too.
+      database.change(rules.no_caller(), (state, _) => state.note_trouble((serial, id), reason))
+      fail reason
+    }
   }
 }
 

@@ -471,6 +471,19 @@ test "a history has one instrument's updates, oldest first" {
   })
 }
 
+test "the technician sees what a balance is stuck on, until it gets past it" {
+  with_server(() => {
+    id = erase("B1001", old_b1001)
+    ann = sign_in("ann")
+    balance = sign_in("B1001")
+    _ = balance.send(read_back(id, new_b1002))
+    expect ann.send("HISTORY B1001").ends_with(", last refused: mismatch field span")
+
+    expect balance.send(read_back(id, new_b1001)) == "OK activate"
+    expect not ann.send("HISTORY B1001").contains("refused")
+  })
+}
+
 // ## Giving up
 
 test "of a cancel and an erase at once, only one goes through" {

@@ -12,8 +12,10 @@ pub fn history(state: State, serial: Serial) -> List<Text> {
 }
 
 fn summary(id: Str, update: Update) -> Text {
-  Update { stage, target, ordered_by, ordered_at } = update
-  "{id} {stage.name} {target.model} {target.version}, ordered by {ordered_by} at {ordered_at}"
+  Update { stage, target, ordered_by, ordered_at, trouble } = update
+  line =
+    "{id} {stage.name} {target.model} {target.version}, ordered by {ordered_by} at {ordered_at}"
+  if trouble is some(words) { "{line}, last refused: {words}" } else { line }
 }
 
 // The saved copy of the old memory, in the words that MEMORY takes.

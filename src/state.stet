@@ -17,6 +17,7 @@ pub data Update {
   ordered_by: Name,
   ordered_at: Moment,
   stage: Stage = :pulling,
+  trouble: Text? = none,  // The last refusal that the balance got since it took a step.
 }
 
 // The verified copy of the old calibration memory.
@@ -91,5 +92,11 @@ pub fn State.open_update(self, serial: Serial) -> (Text, Update)? {
 }
 
 pub fn State.move_to(edit self, key: UpdateKey, stage: Stage) {
-  @updates.put(key, Update { ..@update(key), stage })
+  @updates.put(key, Update { ..@update(key), stage, trouble: none })
+}
+
+pub fn State.note_trouble(edit self, key: UpdateKey, reason: Refusal) {
+  if @updates.get(key) is some(update) and update.stage.is_open {
+    @updates.put(key, Update { ..update, trouble: reason.words() })
+  }
 }
