@@ -515,3 +515,68 @@ test "an abandoned update keeps its backup, from which a new one can begin" {
     expect balance.send("MEMORY {second} {saved}") == "OK saved"
   })
 }
+
+// ## Whole updates
+
+// A balance that follows PROTOCOL.md. Its fields are what it keeps from one connection to the next.
+data Balance {
+  serial: Text,
+  memory: List<u8>,
+  erased_for: Text? = none,
+  flash: List<u8> = [],
+  blocks_written: Int = 0,
+  is_activated: Bool = false,
+}
+
+// Connects, and goes on with its update until that's done or a reply isn't the one that it needs.
+fn Balance.resume(edit self) {
+  line = Client { connection: "{@serial} at {checkpoint().at}" }
+  if line.send("BALANCE {@serial} example-token-of-{@serial}") != "OK" { return }
+
+  status = line.send("STATUS")
+  ["OK", _, id] = status.words().list() else return
+  if @erased_for != id {
+    if line.send("MEMORY {id} MX5 1.4 {codec.hex(@memory)}") != "OK saved" { return }
+    if line.send("ERASE {id} {codec.hex(@memory)}") != "OK erase" { return }
+    @erased_for = id
+    @memory.clear()
+  }
+
+  while @blocks_written < 3 {
+    reply = line.send("BLOCK {id} {@blocks_written}")
+    if not reply.starts_with("OK ") { return }
+    @flash.append(checked_block(reply, @serial, id, @blocks_written))
+    @blocks_written += 1
+  }
+
+  if not @is_activated {
+    @memory = copy @flash[firmware.size..]
+    digest = codec.hex(sha256.sha256(@flash))
+    if line.send("READBACK {id} {digest} {codec.hex(@memory)}") != "OK activate" { return }
+    @is_activated = true
+  }
+
+  _ = line.send("RUNNING {id} MX5 2.0")
+}
+
+test "whatever fails while two balances update at once, each resumes and ends with its own values" {
+  set_time_limit(120s)
+  with_server(() => {
+    var balances: List<Balance> = [
+      Balance { serial: "B1001", memory: samples.unhex(old_b1001) },
+      Balance { serial: "B1002", memory: samples.unhex(old_b1002) },
+    ]
+    ids = balances.map(balance => order(balance.serial))
+
+    simulate(() => tasks.each(edit balances, (_, balance) => balance.resume()))
+    for edit balance in balances { balance.resume() }
+
+    expect balances[0].flash == image_with(new_b1001)
+    expect balances[1].flash == image_with(new_b1002)
+    ann = sign_in("ann")
+    for i, balance in balances {
+      expect balance.is_activated
+      expect ann.send("HISTORY {balance.serial}").starts_with("OK 1\n{ids[i]} done ")
+    }
+  })
+}
