@@ -1,43 +1,159 @@
-// Checks the built server, for what a simulation can't show: real sockets, speed and memory.
+// Checks the built server, for what a simulation can't show: real sockets, many balances at once,
+// and the largest firmware, memory and layout tables. It packs the memories by itself.
+import codec
+import crc
 import exec
 import io
 import net
 import settings
+import sha256
+import tasks
 import unix
+import server/listener
 
-const table: [u8] = embed "../example/catalog/MX5/2.0/layout.json"
+// In version 1 of a model, each field is a big-endian uint16 in tenths. In version 2 they're in the
+// opposite order, and each is a little-endian uint64 in thousandths.
+data Model { name: Str, field_count: Size, memory_size: Size, firmware_size: Size }
+
+const usual = Model { name: "usual", field_count: 50, memory_size: 512, firmware_size: 100_000 }
+
+const largest = Model {
+  name: "largest",
+  field_count: 4_096,
+  memory_size: 65_536,
+  firmware_size: 64 << 20,
+}
+
+const balance_count = 100
+const header_size = 8  // A memory begins with its version and a serial number.
+
+fn Model.layout(self, version: u8) -> Text {
+  fields = List.filled_by(@field_count, index => {
+    (offset, kind, step) = if version == 1 {
+      (2 * index, "uint16", "0.1")
+    } else {
+      (8 * (@field_count - 1 - index), "uint64", "0.001")
+    }
+
+    """
+      \{"name": "{index.zero_pad(64)}", "offset": {header_size + offset},
+      "type": "{kind}", "step": "{step}", "unit": "{"u".repeat(64)}"}
+      """
+  })
+
+  order = if version == 1 { "big" } else { "little" }
+  """
+    \{"size": {@memory_size}, "byte_order": "{order}", "signature": "0{version}",
+    "serial": \{"offset": 1, "size": 7}, "checksum": "crc32", "fields": [{fields.join(",")}]}
+    """
+}
+
+fn Model.firmware(self) -> List<u8> { List.filled_by(@firmware_size, at => u8(at % 251)) }
+
+// Each balance has values of its own, which come from its number.
+fn Model.memory(self, version: u8, balance: Size) -> List<u8> {
+  var bytes: List<u8> = [version]
+  bytes.extend("B{balance}")
+  bytes.grow_to(header_size, 0)
+  for index in 0..@field_count {
+    if version == 1 {
+      bytes.put_be16(u16(balance + index))
+    } else {
+      bytes.put_le64(u64(100 * (balance + @field_count - 1 - index)))
+    }
+  }
+
+  bytes.grow_to(@memory_size - 4, 0xff)
+  checksum = crc.crc32(0, bytes)
+  if version == 1 { bytes.put_be32(checksum) } else { bytes.put_le32(checksum) }
+  bytes
+}
+
+fn write_settings() {
+  for model in [usual, largest] {
+    for version in [u8(1), u8(2)] {
+      io.make_folders("catalog/{model.name}/{version}")
+      io.save("catalog/{model.name}/{version}/layout.json", model.layout(version))
+    }
+
+    io.save("catalog/{model.name}/2/firmware.bin", model.firmware())
+  }
+
+  var tokens = "ann 2 example-token-of-ann\n"
+  for balance in 0..=balance_count { tokens.add("B{balance} 1 example-token-of-B{balance}\n") }
+  io.save("tokens", tokens)
+}
+
+fn receive(edit line: listener.Connection) -> Text { line.read_line(1 << 20).utf8_lossy() }
+
+fn expect_reply(edit line: listener.Connection, request: Str, expected: Str) {
+  line.send("{request}\n")
+  reply = receive(edit line)
+  if reply != expected {
+    panic("{request.first_bytes(60)} got {reply.first_bytes(60)}")
+  }
+}
+
+fn sign_in(socket: net.Conn, role: Str, name: Str) -> listener.Connection {
+  var line = listener.wrap_outgoing(socket.id(), 60s)
+  expect_reply(edit line, "{role} {name} example-token-of-{name}", "OK")
+  line
+}
+
+fn update(port: net.Port, model: Model, balance: Size) {
+  socket = net.connect("127.0.0.1", port)
+  var ann = sign_in(socket, "TECHNICIAN", "ann")
+  ann.send("ORDER B{balance} {model.name} 2\n")
+  ordered = receive(edit ann)
+  id = ordered.strip_prefix("OK ") else panic("an order got {ordered}")
+
+  play_balance(port, model, balance, id)
+
+  backup = codec.hex(model.memory(1, balance))
+  expect_reply(edit ann, "BACKUP B{balance} {id}", "OK {model.name} 1 {backup}")
+  expect_reply(edit ann, "ACCOUNT B{balance} {id}", "OK {model.field_count}")
+  for index in 0..model.field_count {
+    entry = receive(edit ann)
+    if not entry.starts_with(index.zero_pad(64)) { panic("field {index} has {entry}") }
+  }
+}
+
+fn play_balance(port: net.Port, model: Model, balance: Size, id: Str) {
+  old_memory = codec.hex(model.memory(1, balance))
+  new_memory = model.memory(2, balance)
+  image = model.firmware() + new_memory
+  digest = codec.hex(sha256.sha256(image))
+  sizes = "{model.firmware_size} {model.memory_size} {image.size.ceil_div(1024)}"
+
+  socket = net.connect("127.0.0.1", port)
+  var line = sign_in(socket, "BALANCE", "B{balance}")
+  expect_reply(edit line, "STATUS", "OK pulling {id}")
+  expect_reply(edit line, "MEMORY {id} {model.name} 1 {old_memory}", "OK saved")
+  expect_reply(edit line, "IMAGE {id}", "OK {sizes} {digest}")
+  expect_reply(edit line, "ERASE {id} {old_memory}", "OK erase")
+  for index, block in image.chunks(1024).list() {
+    check = crc.crc32(0, concat(["B{balance} {id} {index} ", block]))
+    expect_reply(edit line, "BLOCK {id} {index}", "OK {codec.hex(block)} {check.hex(8)}")
+  }
+
+  expect_reply(edit line, "READBACK {id} {digest} {codec.hex(new_memory)}", "OK activate")
+  expect_reply(edit line, "RUNNING {id} {model.name} 2", "OK done")
+}
 
 fn main() {
-  io.make_folders("catalog/MX5/2.0")
-  io.save("catalog/MX5/2.0/layout.json", table)
-  io.save("catalog/MX5/2.0/firmware.bin", "firmware")
-  io.save("tokens", "ann 2 example-token-of-ann\n")
-
   program = Env.get("PROGRAM") else panic("PROGRAM isn't set")
   port = settings.port("PORT") else panic("PORT isn't set")
-  command = exec.any_program(program, [
-    "--listen",
-    "127.0.0.1:{port}",
-    "--catalog",
-    "catalog",
-    "--tokens",
-    "tokens",
-  ])
+  write_settings()
+
+  command =
+    exec.any_program(program, ["--listen=127.0.0.1:{port}", "--catalog=catalog", "--tokens=tokens"])
   :started(server) = exec.start(command, exec.Start { output: :pipe, error: :inherit })
     else panic("the server didn't start")
   if Exec.stream(server, :output)?.next() is none { panic("the server didn't start") }
 
-  var clients = List<net.Conn>()
-  for _ in 0..100 { clients.push(net.connect("127.0.0.1", port)) }
-  for client in clients {
-    client.add("TECHNICIAN ann example-token-of-ann\n".bytes)
-    if (client.next() else []) != "OK\n" { panic("a sign-in was refused") }
-  }
-
-  for number, client in clients { client.add("ORDER B{number} MX5 2.0\n".bytes) }
-  for client in clients {
-    if not (client.next() else []).starts_with("OK ") { panic("an order was refused") }
-  }
+  _ = tasks.map_index(balance_count + 1, balance => {
+    update(port, if balance == 0 { largest } else { usual }, balance)
+  })
 
   // On Windows, :term is a kill.
   stopped = exec.stop(server, :term, 10s)
