@@ -35,7 +35,7 @@ pub fn Entry.obstacle(self) -> Obstacle? {
   }
 }
 
-pub fn Entry.new_reading(self) -> Reading {
+fn Entry.new_reading(self) -> Reading {
   require @obstacle() is none
 
   match self {
@@ -122,7 +122,10 @@ pub fn convert(old_memory: [u8], from: Layout, to: Layout, serial: Serial) -> Co
 }
 
 fn entry_for(target: Field, old_memory: [u8], from: Layout) -> Entry {
-  claim if result.obstacle() is none { result.explains(target, old_memory, from) }
+  proved require old_memory.size == from.size and target.holds_its_default()
+  claim if result.obstacle() is none {
+    result.explains(target, old_memory, from) and target.kind.holds(result.new_reading().raw)
+  }
 
   if from.field_named(target.name) is some(source) {
     return carry(reading(old_memory, from, source), target)
@@ -143,5 +146,7 @@ fn carry(source: Reading, target: Field) -> Entry {
 }
 
 fn reading(old_memory: [u8], from: Layout, field: Field) -> Reading {
+  require field.span().end() <= old_memory.size
+
   Reading { field, raw: memory.read_field(old_memory, from, field) }
 }

@@ -39,11 +39,12 @@ pub fn Image.block(self, firmware: Firmware, index: Size) -> List<u8>? {
   if index >= @block_count(firmware) { return none }
 
   start = index * block_size
-  concat([covered(firmware.bytes, start), covered(@memory, start - firmware.bytes.size)])
+  concat([overlap(start, firmware.bytes, 0), overlap(start, @memory, firmware.bytes.size)])
 }
 
-// The bytes of `part` in a block that begins at `start`, which may be before or after the part.
-fn covered(part: [u8], start: Int) -> [u8] {
+// The bytes that a block has of one part of the image.
+fn overlap(block_start: Size, part: [u8], part_start: Size) -> [u8] {
+  start = block_start - part_start
   part[start.clamp(0, part.size)..(start + block_size).clamp(0, part.size)]
 }
 

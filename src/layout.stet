@@ -30,6 +30,10 @@ pub Field is Json { kind as "type" }
 
 pub fn Field.span(self) -> Span { Span { offset: @offset, size: @kind.size } }
 
+pub spec fn Field.holds_its_default(self) -> Bool {
+  if @default is some(default) { @kind.holds(default) } else { true }
+}
+
 // A memory ends with a checksum of all that comes before.
 pub table Checksum | kind: NumberType {
   crc16            | :uint16
@@ -82,16 +86,21 @@ pub fn LayoutTable.has_room_for(self, span: Span) -> Bool {
   @signature.bytes.size <= span.offset and span.end() <= @body_size()
 }
 
-// Every part of the memory has a place and a name of its own.
+// Every part of the memory has a place and a name of its own, and every default fits.
 pub spec fn LayoutTable.is_sound(self) -> Bool {
   @has_room_for(@serial) and every i in 0..@fields.size { @is_sound_at(i) }
 }
 
 spec fn LayoutTable.is_sound_at(self, index: Int) -> Bool {
   field = @fields.get(index) else return false
-  @has_room_for(field.span()) and not field.span().overlaps(@serial) and every i in 0..index {
+  is_distinct = every i in 0..index {
     @fields[i].name != field.name and not @fields[i].span().overlaps(field.span())
   }
+
+  @has_room_for(field.span())
+    and not field.span().overlaps(@serial)
+    and is_distinct
+    and field.holds_its_default()
 }
 
 // Describes the table's first mistake, for its author.

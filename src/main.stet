@@ -1,6 +1,8 @@
 // keepcal --listen HOST:PORT --catalog DIR --tokens FILE [--data DIR]
 //
 // Updates the firmware of laboratory balances, and carries each one's calibration over.
+must only panic explicitly
+
 import cli
 import net
 import system

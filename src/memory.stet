@@ -46,6 +46,10 @@ pub fn find_fault(memory: [u8], layout: Layout, serial: Serial) -> Fault? {
 }
 
 fn padded(serial: Serial, layout: Layout) -> List<u8> {
+  claim if serial.size <= layout.serial.size {
+    result == serial.bytes + repeated_byte(0, layout.serial.size - serial.size)
+  }
+
   List.filled_by(layout.serial.size, at => if at < serial.size { serial[at] } else { u8(0) })
 }
 
@@ -59,6 +63,7 @@ pub fn read_field(memory: [u8], layout: Layout, field: Field) -> Raw {
 // Makes an instrument's memory, given a number for each of the layout's fields.
 pub fn build(layout: Layout, serial: Serial, values: [Raw]) -> List<u8> {
   require serial.size <= layout.serial.size and values.size == layout.fields.size
+  proved require every i in 0..values.size { layout.fields[i].kind.holds(values[i]) }
   claim is_genuine(result, layout, serial)
   claim every i in 0..values.size { number_at(result, layout, layout.fields[i]) == values[i] }
 
@@ -78,5 +83,7 @@ pub fn build(layout: Layout, serial: Serial, values: [Raw]) -> List<u8> {
 }
 
 fn overwrite(edit memory: List<u8>, offset: Size, bytes: [u8]) {
+  require offset + bytes.size <= memory.size
+
   memory[offset..offset + bytes.size].copy_from(bytes)
 }

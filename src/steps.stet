@@ -3,6 +3,7 @@
 import ./catalog { Catalog, Firmware }
 import ./conversion { Obstacle }
 import ./image { Image }
+import ./layout { Field }
 import ./memory
 import ./names { ReleaseName }
 import ./refusal { Mismatch, Refusal }
@@ -143,14 +144,18 @@ fn find_mismatch(state: State, key: UpdateKey, found: ReadBack) -> Mismatch? {
   if found.memory.size != built.memory.size { return :memory }
 
   account = state.accounts.get(key) else panic("an account is saved with each image")
-  for field in account.entries.map(entry => entry.new_reading().field) {
-    span = field.span()
-    if found.memory[span.offset..span.end()] != built.memory[span.offset..span.end()] {
-      return :field(field.name)
+  for entry in account.entries {
+    if entry is :carried(_, target) | :added(target)
+        and bytes_of(target.field, found.memory) != bytes_of(target.field, built.memory) {
+      return :field(target.field.name)
     }
   }
 
   :memory
+}
+
+fn bytes_of(field: Field, new_memory: [u8]) -> [u8] {
+  new_memory.slice(field.offset, field.span().end()) else panic("an account's fields fit its image")
 }
 
 pub fn finish(edit state: State, key: UpdateKey, running: ReleaseName) {
