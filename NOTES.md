@@ -13,3 +13,14 @@
 4. My balance never receives another instrument's values, however its update is interrupted and resumed.
 5. My balance is never told to activate until it has read back exactly what was built for it.
 6. The account shows every field, old and new, as it was really converted.
+
+## Other rules
+- Bytes of the old memory that no field covers are kept in the saved copy, but aren't carried over.
+- A field may be narrowed or given a coarser step, and an older release may be ordered, as long as this instrument's values fit exactly.
+- A balance that's calibrated again after its memory was saved gets `ERR changed`. A technician then ends that update and orders another.
+- An image stays as it was built, even if a table is corrected later. To use the correction, end the update and order another.
+- If a release's firmware file is changed or removed, its open updates wait until it's put back.
+- After an abandoned update, a new one needs the old memory again. A service tool can get it with `BACKUP`, and send it with the balance's token.
+- Any technician may work on any instrument, and may order for one that has no token yet.
+- Updates are kept forever, in memory as well as on disk. When either is full, changes get `ERR down`.
+- Names and serial numbers are case-sensitive.

@@ -1,0 +1,88 @@
+# The protocol and the catalog
+
+A request is one line of words over TCP. The reply is `OK …` or `ERR …`, and a listing is `OK n` followed by n lines. Bytes are written in hex. A connection that's silent for five minutes is closed.
+
+The first line signs in, and gets `OK`:
+
+    BALANCE serial token
+    TECHNICIAN name token
+
+An update goes through the stages `pulling`, `ready`, `writing`, `activating` and `done`, unless it ends as `stopped`, `canceled` or `abandoned`. An instrument has at most one open update.
+
+## A balance's requests
+
+| Request | Reply | Meaning |
+|-|-|-|
+| `STATUS` | `OK idle` or `OK stage id` | Is there an open update? At `pulling`, the server wants the memory. |
+| `MEMORY id model version memory` | `OK saved` | Here are my firmware version and my calibration memory. The server verifies, saves and converts it. |
+| `IMAGE id` | `OK firmware-size memory-size blocks sha256` | The image is the firmware, followed by this balance's new memory. |
+| `ERASE id memory` | `OK erase` | Here is my memory, read again just now. May I erase it? |
+| `BLOCK id n` | `OK bytes crc` | Send the image's 1,024 bytes from n × 1,024. Only the last block may be shorter. |
+| `READBACK id sha256 memory` | `OK activate` | Here are the digest of the image in my flash, and my new memory. May I activate? |
+| `RUNNING id model version` | `OK done` | The new firmware has started. |
+
+A block's `crc` is the CRC-32 of the text `serial id n ` (with its last space) followed by the bytes, as eight hex digits. The balance works it out from its own serial number and what it asked for, so a block that's meant for another instrument, update or position fails the check.
+
+**Resuming.** Any request may be repeated if its reply was lost. A balance keeps these rules:
+1. Erase only right after `OK erase`, and activate only right after `OK activate`. `STATUS` allows nothing.
+2. Before erasing, record the update's id where the erase won't reach it.
+3. After reconnecting, send `STATUS`. If it gives the recorded id, go on from the first block that isn't written. For any other id, start at `MEMORY`.
+4. If `READBACK` is refused with `mismatch`, write the blocks again.
+
+## A technician's requests
+
+| Request | Reply | Meaning |
+|-|-|-|
+| `ORDER serial model version` | `OK id` | Open an update to this release. |
+| `HISTORY serial` | a listing | The instrument's updates, each with its stage and any refusal that the balance is stuck on. |
+| `ACCOUNT serial id` | a listing | What the conversion made of each field. Those that stopped it are marked `STOP`. |
+| `BACKUP serial id` | `OK model version memory` | The saved copy of the old memory. |
+| `CANCEL serial id` | `OK canceled` | End an update. It's refused once erasing has been allowed. |
+| `ABANDON serial id` | `OK abandoned` | End one after that, though the balance may be left without firmware. |
+
+## Refusals
+
+The first three also close the connection.
+
+| `ERR` | Meaning |
+|-|-|
+| `syntax` | The line isn't a request that this caller can make. |
+| `denied` | The token doesn't belong to that name and role. |
+| `down` | The server can't do it now. The request may have taken effect, and is safe to repeat. |
+| `busy id` | The instrument already has this update open. |
+| `release` | The catalog doesn't have that release, or its firmware has changed since the image was built. |
+| `long_serial` | The new layout has no room for the serial number. |
+| `missing` | The instrument has no such update. |
+| `stage name` | The update is at a stage that doesn't allow the request. |
+| `model` | The update was ordered for another model. |
+| `memory size`, `checksum`, `signature` or `serial` | The old memory isn't right, and wasn't saved. It can be sent again. |
+| `stopped field reason` | The first field that can't be converted: `overflow`, `precision`, `unit`, `no_default` or `no_place`. |
+| `changed` | The balance's memory isn't the one that was saved. |
+| `range` | The image has no such block. |
+| `mismatch field name`, `memory`, `image` or `release` | The balance doesn't hold what was built for it. |
+
+## The catalog
+
+Each release is a folder `MODEL/VERSION` with a `layout.json`. One that balances may be updated to also has a `firmware.bin`. See example/catalog. A layout has:
+
+| Key | Value |
+|-|-|
+| `size` | The memory's size in bytes, including its checksum. |
+| `byte_order` | `little` or `big`, for the fields and the checksum. |
+| `signature` | The bytes that the memory begins with, in hex. Give each layout its own, or two of one size can't be told apart. |
+| `serial` | The `offset` and `size` of the serial number, which is ASCII padded with zeros. |
+| `checksum` | `crc16` (CCITT-FALSE) or `crc32`. It comes last, and covers all that comes before. |
+| `fill` | What the unused bytes of a new memory hold. It's 255 if left out. |
+| `fields` | A list of fields. |
+
+And a field has:
+
+| Key | Value |
+|-|-|
+| `name` | Fields of two releases hold the same value if they have the same name. |
+| `offset`, `type` | Where it is, and `int` or `uint` with 8, 16, 24, 32 or 64, as in `int16`. |
+| `step` | What one count is worth, such as `"0.001"` or `"1/65536"`. It's 1 if left out. |
+| `unit` | Optional, but it has to be the same in both releases. |
+| `default` | The count to store if the old release has no such field. Without one, that stops the update. |
+
+A memory may have 64 KiB and 4,096 fields, a table 4 MiB, and firmware 64 MiB. Serial numbers, models, versions, names and units are 1 to 64 letters, digits, dashes, underscores or dots.
