@@ -71,9 +71,9 @@ pub fn build(layout: Layout, serial: Serial, values: [Raw]) -> List<u8> {
   overwrite(edit body, 0, layout.signature.bytes)
   overwrite(edit body, layout.serial.offset, padded(serial, layout))
   for index, field in layout.fields {
-    invariant body.size == layout.body_size()
-    invariant appears_at(body, layout.signature.bytes, 0)
+    // Nothing in a layout overlaps, so each field leaves what was written before it alone.
     invariant appears_at(body, padded(serial, layout), layout.serial.offset)
+    invariant appears_at(body, layout.signature.bytes, 0)
     invariant every i in 0..index { number_at(body, layout, layout.fields[i]) == values[i] }
 
     overwrite(edit body, field.offset, numbers.encode(values[index], field.kind, layout.byte_order))

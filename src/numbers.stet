@@ -58,11 +58,7 @@ fn from_big_endian(bytes: [u8]) -> i128 {
   claim result == big_endian(bytes)
 
   var number: i128 = 0
-  for done, byte in bytes {
-    invariant number == big_endian(bytes[..done])
-
-    number = number * 256 + byte
-  }
+  for byte in bytes { number = number * 256 + byte }
 
   number
 }
