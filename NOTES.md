@@ -4,6 +4,7 @@
 - **Does every calibration memory hold its instrument's serial number and end in a checksum?** The spec says "verified" without saying how. We assume both, since without them a damaged or borrowed memory can't be told from a good one. We also assume that no two instruments share a serial number, even across models.
 - **May new firmware drop a field?** The spec lists only moving, widening, rescaling and adding. So an old field that has no place in the new layout stops the update, and so does a change of unit.
 - **Does any firmware store floating-point values?** We assume integers, each with an exact step such as 0.001 or 1/65536.
+- **Can the bootloader keep the old firmware from starting before it erases?** We assume so. Rule 7 rests on that and on the other resuming rules in PROTOCOL.md, which the server can't enforce.
 - **Is the network trusted?** We assume a service network or a tunnel. Callers sign in with tokens, but nothing is encrypted.
 
 ## Rules that must always hold
@@ -13,11 +14,12 @@
 4. My balance never receives another instrument's values, however its update is interrupted and resumed.
 5. My balance is never told to activate until it has read back exactly what was built for it.
 6. The account shows every field, old and new, as it was really converted.
+7. An update never writes older values over a newer calibration, wherever my balance loses power.
 
 ## Other rules
 - Bytes of the old memory that no field covers are kept in the saved copy, but aren't carried over.
 - A field may be narrowed or given a coarser step, and an older release may be ordered, as long as this instrument's values fit exactly.
-- A balance that's calibrated again after its memory was saved gets `ERR changed`. A technician then ends that update and orders another.
+- A balance that's calibrated again after its memory was saved gets `ERR changed`. A technician then ends that update, by `ABANDON` if erasing had been allowed, and orders another.
 - An image stays as it was built, even if a table is corrected later. To use the correction, end the update and order another.
 - If a release's firmware file is changed or removed, its open updates wait until it's put back.
 - After an abandoned update, a new one needs the old memory again. A service tool can get it with `BACKUP`, and send it with the balance's token.

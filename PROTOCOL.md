@@ -23,11 +23,23 @@ An update goes through the stages `pulling`, `ready`, `writing`, `activating` an
 
 A block's `crc` is the CRC-32 of the text `serial id n ` (with its last space) followed by the bytes, as eight hex digits. The balance works it out from its own serial number and what it asked for, so a block that's meant for another instrument, update or position fails the check.
 
-**Resuming.** Any request may be repeated if its reply was lost. A balance keeps these rules:
-1. Erase only right after `OK erase`, and activate only right after `OK activate`. `STATUS` allows nothing.
-2. Before erasing, record the update's id where the erase won't reach it.
-3. After reconnecting, send `STATUS`. If it gives the recorded id, go on from the first block that isn't written. For any other id, start at `MEMORY`.
-4. If `READBACK` is refused with `mismatch`, write the blocks again.
+**Resuming.** Any request may be repeated if its reply was lost. A balance whose firmware can start may have been calibrated since the server last heard from it, so it keeps these rules:
+1. Begin an erase only right after `OK erase`, with no chance to be calibrated since the memory was read for it. Activate only right after `OK activate`. `STATUS` allows nothing.
+2. Take these steps in order, and finish each before the next. Keep the record where the erase won't reach it.
+   1. Record the update's id, in place of any earlier record.
+   2. Make the old firmware unable to start. From here until activation, nothing may calibrate the balance.
+   3. Erase the firmware and the memory.
+   4. Record that the erase has finished.
+3. After reconnecting, send `STATUS`, and go on by the first row that fits:
+
+   | The id is the recorded one | Firmware can start | The erase has finished | Go on with |
+   |-|-|-|-|
+   | no | | | `MEMORY` |
+   | yes | yes | no | `MEMORY`, and then `ERASE` again. The earlier `OK erase` has lapsed. |
+   | yes | no | no | The erase, from its start. It needs no new `OK erase`. |
+   | yes | no | yes | The first block that isn't written, and then `READBACK`. |
+   | yes | yes | yes | `RUNNING` alone. It has activated, so it never reads back or writes for this update again. |
+4. If `READBACK` is refused with `mismatch`, record that the erase hasn't finished and no block is written, and go on from the erase.
 
 ## A technician's requests
 

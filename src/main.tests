@@ -7,7 +7,9 @@ import server/scenarios {
   checkpoint, close, power_loss, run_command, send_sigterm, set_disk_fault, start, write_bytes,
   write_file,
 }
-import ./samples { new_b1001, new_b1002, old_b1001, old_b1002, unfit_b1001 }
+import ./samples {
+  new_b1001, new_b1002, new_retuned, old_b1001, old_b1002, old_retuned, unfit_b1001,
+}
 
 with scenarios
 
@@ -518,54 +520,186 @@ test "an abandoned update keeps its backup, from which a new one can begin" {
 
 // ## Whole updates
 
-// A balance that follows PROTOCOL.md. Its fields are what it keeps from one connection to the next.
+// What a balance records where an erase won't reach it.
+data Record { id: Text, is_erased: Bool = false, blocks_written: Int = 0 }
+
+// A balance that follows PROTOCOL.md. Its flash has its firmware and then its memory, and is erased
+// and written a block at a time.
 data Balance {
   serial: Text,
-  memory: List<u8>,
-  erased_for: Text? = none,
-  flash: List<u8> = [],
-  blocks_written: Int = 0,
-  is_activated: Bool = false,
+  flash: List<u8>,
+  can_start: Bool = true,  // whether its firmware, old or new, can run and so be calibrated
+  record: Record = Record { id: "" },
+  writes_left: Int? = none,  // Its power fails after this many more writes.
 }
 
-// Connects, and goes on with its update until that's done or a reply isn't the one that it needs.
-fn Balance.resume(edit self) {
-  line = Client { connection: "{@serial} at {checkpoint().at}" }
-  if line.send("BALANCE {@serial} example-token-of-{@serial}") != "OK" { return }
+// The balance has lost its power, or got a reply that it can't go on from.
+type Interrupted {}
 
+fn Balance.new(serial: Str, old_memory: Str) -> Balance {
+  var flash = firmware.reversed() + samples.unhex(old_memory)
+  flash.grow_to(firmware.size + 32, 0xff)
+  Balance { serial, flash }
+}
+
+fn Balance.old_memory(self) -> Text { codec.hex(@flash[firmware.size..firmware.size + 20]) }
+
+fn Balance.new_memory(self) -> Text { codec.hex(@flash[firmware.size..]) }
+
+fn Balance.calibrate(edit self, memory: Str) {
+  for at, byte in samples.unhex(memory) { @flash[firmware.size + at] = byte }
+}
+
+// This follows each write, so that a test can cut the power between any two.
+fn Balance.wrote(edit self) {
+  left = @writes_left else return
+  @writes_left = if left > 1 { left - 1 } else { none }
+  if left == 1 { fail Interrupted {} }
+}
+
+fn Client.insist(self, request: Str, reply: Str) {
+  if @send(request) != reply { fail Interrupted {} }
+}
+
+// Connects, and goes on with its update until that's done or it's interrupted.
+fn Balance.resume(edit self) {
+  @follow_rules(Client { connection: "{@serial} at {checkpoint().at}" }) catch _ {}
+}
+
+fn Balance.follow_rules(edit self, line: Client) {
+  line.insist("BALANCE {@serial} example-token-of-{@serial}", "OK")
   status = line.send("STATUS")
   ["OK", _, id] = status.words().list() else return
-  if @erased_for != id {
-    if line.send("MEMORY {id} MX5 1.4 {codec.hex(@memory)}") != "OK saved" { return }
-    if line.send("ERASE {id} {codec.hex(@memory)}") != "OK erase" { return }
-    @erased_for = id
-    @memory.clear()
-  }
 
-  while @blocks_written < 3 {
-    reply = line.send("BLOCK {id} {@blocks_written}")
-    if not reply.starts_with("OK ") { return }
-    @flash.append(checked_block(reply, @serial, id, @blocks_written))
-    @blocks_written += 1
-  }
-
-  if not @is_activated {
-    @memory = copy @flash[firmware.size..]
-    digest = codec.hex(sha256.sha256(@flash))
-    if line.send("READBACK {id} {digest} {codec.hex(@memory)}") != "OK activate" { return }
-    @is_activated = true
-  }
-
+  if @record.id != id or (@can_start and not @record.is_erased) { @ask_to_erase(line, id) }
+  if not @record.is_erased { @erase() }
+  if not @can_start { @install(line) }
   _ = line.send("RUNNING {id} MX5 2.0")
+}
+
+fn Balance.ask_to_erase(edit self, line: Client, id: Str) {
+  line.insist("MEMORY {id} MX5 1.4 {@old_memory()}", "OK saved")
+  line.insist("ERASE {id} {@old_memory()}", "OK erase")
+  @record = Record { id }
+  @wrote()
+  @can_start = false
+  @wrote()
+}
+
+fn Balance.erase(edit self) {
+  for block in 0..3 {
+    for at in 1024 * block..min(1024 * (block + 1), @flash.size) { @flash[at] = 0xff }
+    @wrote()
+  }
+
+  @record.is_erased = true
+  @wrote()
+}
+
+fn Balance.install(edit self, line: Client) {
+  while @record.blocks_written < 3 {
+    index = @record.blocks_written
+    reply = line.send("BLOCK {@record.id} {index}")
+    if not reply.starts_with("OK ") { fail Interrupted {} }
+
+    // A write can only clear bits, so one over flash that wasn't erased is spoiled.
+    for at, byte in checked_block(reply, @serial, @record.id, index) {
+      @flash[1024 * index + at] &= byte
+    }
+
+    @wrote()
+    @record.blocks_written += 1
+    @wrote()
+  }
+
+  digest = codec.hex(sha256.sha256(@flash))
+  reply = line.send("READBACK {@record.id} {digest} {@new_memory()}")
+  if reply.starts_with("ERR mismatch") { @record = Record { id: @record.id } }
+  if reply != "OK activate" { fail Interrupted {} }
+  @can_start = true
+  @wrote()
+}
+
+// An update that isn't interrupted makes this many writes. The last one activates.
+const write_count = 13
+
+fn cut_after(writes: Int) -> Balance {
+  var balance = Balance("B1001", old_b1001)
+  balance.writes_left = writes
+  balance.resume()
+  expect balance.writes_left is none
+  balance
+}
+
+fn expect_updated(balance: Balance, new_memory: Str) {
+  expect balance.can_start and balance.flash == image_with(new_memory)
+  latest = sign_in("ann").send("HISTORY {balance.serial}").lines().last() else ""
+  expect latest.starts_with("{balance.record.id} done ")
+}
+
+test "a balance that loses power after any write, and again after the next, ends with its values" {
+  with_server(() => {
+    _ = order("B1001")
+    var balance = cut_after(each(1..=write_count))
+    balance.writes_left = each(none, some(1))
+    for _ in 0..2 { balance.resume() }
+    expect_updated(balance, new_b1001)
+  })
+}
+
+test "a balance can be calibrated only before its erase has begun, or once it has activated" {
+  with_server(() => {
+    _ = order("B1001")
+    writes = each(1..=write_count)
+    expect cut_after(writes).can_start == (writes == 1 or writes == write_count)
+  })
+}
+
+test "a balance that's calibrated between recording the id and erasing keeps the newer values" {
+  with_server(() => {
+    first = order("B1001")
+    var balance = cut_after(1)
+    expect balance.record.id == first
+    balance.calibrate(old_retuned)
+    balance.resume()
+    expect balance.can_start and balance.flash == Balance("B1001", old_retuned).flash
+
+    ann = sign_in("ann")
+    expect ann.send("HISTORY B1001").ends_with(", last refused: changed")
+    expect ann.send("ABANDON B1001 {first}") == "OK abandoned"
+    _ = order("B1001")
+    balance.resume()
+    expect_updated(balance, new_retuned)
+  })
+}
+
+test "a balance that's calibrated between activating and saying so keeps the newer values" {
+  with_server(() => {
+    _ = order("B1001")
+    var balance = cut_after(write_count)
+    balance.calibrate(new_retuned)
+    for _ in 0..2 { balance.resume() }
+    expect_updated(balance, new_retuned)
+  })
+}
+
+test "a block that was written badly is found by the read-back, and written again" {
+  with_server(() => {
+    _ = order("B1001")
+    var balance = cut_after(write_count - 1)
+    balance.flash[each(7, firmware.size + 14)] ^= 1
+    balance.resume()
+    expect not balance.can_start
+
+    balance.resume()
+    expect_updated(balance, new_b1001)
+  })
 }
 
 test "whatever fails while two balances update at once, each resumes and ends with its own values" {
   set_time_limit(120s)
   with_server(() => {
-    var balances: List<Balance> = [
-      Balance { serial: "B1001", memory: samples.unhex(old_b1001) },
-      Balance { serial: "B1002", memory: samples.unhex(old_b1002) },
-    ]
+    var balances: List<Balance> = [Balance("B1001", old_b1001), Balance("B1002", old_b1002)]
     ids = balances.map(balance => order(balance.serial))
 
     simulate(() => tasks.each(edit balances, (_, balance) => balance.resume()))
@@ -575,7 +709,7 @@ test "whatever fails while two balances update at once, each resumes and ends wi
     expect balances[1].flash == image_with(new_b1002)
     ann = sign_in("ann")
     for i, balance in balances {
-      expect balance.is_activated
+      expect balance.can_start
       expect ann.send("HISTORY {balance.serial}").starts_with("OK 1\n{ids[i]} done ")
     }
   })

@@ -21,6 +21,10 @@ pub fn unhex(hex: Text) -> List<u8> { codec.from_hex(hex) else panic("that isn't
 pub const old_b1001: Str = "ca014231303031000000ff858010ff0600d71755"
 pub const new_b1001: Str = "ca024231303031000000000000200001f4cfffff3cf658011effffff8425edfc"
 
+// This is B1001 calibrated again, to zero -9.8 mg, span 1.00067138671875 and reference 22 degC.
+pub const old_retuned: Str = "ca014231303031000000ff9e8016ff0600dc17ef"
+pub const new_retuned: Str = "ca0242313030310000000000002c0001b8d9ffff3cf660011effffff59fd1b22"
+
 // B1002 has zero 4.7 mg, span 0.9979248046875, drift 12 ppm and reference 23 degC.
 pub const old_b1002: Str = "ca014231303032000000002f7fbc04b000e6ae4b"
 pub const new_b1002: Str = "ca02423130303200000000000078ff005c120000e02e70011effffff8a84c356"
