@@ -69,18 +69,87 @@ pub spec fn keeps_every_value(
   }
 }
 
-// The field has the value of the old one with its name, or its default if there's no such field.
+// Some number that the new field can hold means exactly what the old one does.
+spec fn can_carry(source: Field, old_raw: Int, target: Field) -> Bool {
+  any new_raw: Raw {
+    target.kind.holds(new_raw) and means_the_same(source, old_raw, target, new_raw)
+  }
+}
+
+spec fn can_fill(target: Field, old_memory: [u8], from: Layout) -> Bool {
+  source = from.field_named(target.name) else return target.default is not none
+  can_carry(source, number_at(old_memory, from, source), target)
+}
+
+// Every old field has a place, and every new one can hold its old value or else has a default.
+pub spec fn everything_fits(old_memory: [u8], from: Layout, to: Layout) -> Bool {
+  has_places = every source in from.fields { to.field_named(source.name) is not none }
+  has_places and every target in to.fields { can_fill(target, old_memory, from) }
+}
+
+spec fn misfit_of(source: Field, old_raw: Int, target: Field) -> Misfit {
+  if source.unit != target.unit { return :unit }
+  if scale.is_out_of_range(old_raw, source.step, target.step, target.kind) { return :overflow }
+  :precision
+}
+
+// The field with that name really can't be converted, and for that reason.
+pub spec fn Obstacle.is_real(self, old_memory: [u8], from: Layout, to: Layout) -> Bool {
+  match (from.field_named(@field), to.field_named(@field)) {
+    (some(source), some(target)) => {
+      old_raw = number_at(old_memory, from, source)
+      not can_carry(source, old_raw, target) and @reason == misfit_of(source, old_raw, target).name
+    }
+    (none, some(target)) => target.default is none and @reason == "no_default"
+    (some(_), none) => @reason == "no_place"
+    (none, none) => false
+  }
+}
+
+// This is the old layout's field of that name, with the number that the old memory has there.
+spec fn Reading.is_old(self, name: Name, old_memory: [u8], from: Layout) -> Bool {
+  from.field_named(name) == @field and @raw == number_at(old_memory, from, @field)
+}
+
+// The new field has the value of the old one with its name, or its default if there's no such
+// field. Or else it can have neither, and the entry says why.
 spec fn Entry.explains(self, field: Field, old_memory: [u8], from: Layout) -> Bool {
   match self {
     :carried(source, target) => target.field == field
-      and from.field_named(field.name) == source.field
-      and source.raw == number_at(old_memory, from, source.field)
+      and source.is_old(field.name, old_memory, from)
       and means_the_same(source.field, source.raw, field, target.raw)
     :added(target) => target.field == field
       and from.field_named(field.name) is none
       and field.default is some(default)
       and target.raw == default
-    :unfit(_, _, _) | :no_default(_) | :no_place(_) => false
+    :unfit(source, target, why) => target == field
+      and source.is_old(field.name, old_memory, from)
+      and not can_carry(source.field, source.raw, field)
+      and why == misfit_of(source.field, source.raw, field)
+    :no_default(target) =>
+      target == field and from.field_named(field.name) is none and field.default is none
+    :no_place(_) => false
+  }
+}
+
+// The entries explain each new field in turn, and then list the old fields that have no place.
+pub spec fn is_true_account(entries: [Entry], old_memory: [u8], from: Layout, to: Layout) -> Bool {
+  left_over = from.fields.filter(source => to.field_named(source.name) is none)
+  if entries.size != to.fields.size + left_over.size { return false }
+
+  has_new = every i in 0..to.fields.size { entries[i].explains(to.fields[i], old_memory, from) }
+  has_new and every i in 0..left_over.size {
+    entries[to.fields.size + i] is :no_place(source)
+      and source.field == left_over[i]
+      and source.raw == number_at(old_memory, from, source.field)
+  }
+}
+
+// Each new field has an entry, with the number that's really stored in the new memory.
+pub spec fn shows_new_memory(entries: [Entry], new_memory: [u8], to: Layout) -> Bool {
+  entries.size == to.fields.size and every i in 0..to.fields.size {
+    entries[i] is :carried(_, target) | :added(target)
+      and target.raw == number_at(new_memory, to, to.fields[i])
   }
 }
 
@@ -95,12 +164,16 @@ pub fn convert(old_memory: [u8], from: Layout, to: Layout, serial: Serial) -> Co
   claim if result.new_memory is some(new_memory) { is_genuine(new_memory, to, serial) }
   claim (result.new_memory is none) == result.entries.any(entry => entry.obstacle() is not none)
 
-  // **The account is true.** It has each new field, with the numbers that are really stored.
+  // **Nothing stops it without cause,** and what's named is the cause.
+  claim (result.new_memory is not none) == everything_fits(old_memory, from, to)
+  claim every entry in result.entries {
+    if entry.obstacle() is some(obstacle) { obstacle.is_real(old_memory, from, to) }
+  }
+
+  // **The account is true,** whether or not the conversion succeeds.
+  claim is_true_account(result.entries, old_memory, from, to)
   claim if result.new_memory is some(new_memory) {
-    result.entries.size == to.fields.size and every i in 0..to.fields.size {
-      result.entries[i].explains(to.fields[i], old_memory, from)
-        and result.entries[i].new_reading().raw == number_at(new_memory, to, to.fields[i])
-    }
+    shows_new_memory(result.entries, new_memory, to)
   }
 
   entries = to.fields.map(target => entry_for(target, old_memory, from))
@@ -123,9 +196,9 @@ pub fn convert(old_memory: [u8], from: Layout, to: Layout, serial: Serial) -> Co
 
 fn entry_for(target: Field, old_memory: [u8], from: Layout) -> Entry {
   proved require old_memory.size == from.size and target.holds_its_default()
-  claim if result.obstacle() is none {
-    result.explains(target, old_memory, from) and target.kind.holds(result.new_reading().raw)
-  }
+  claim result.explains(target, old_memory, from)
+  claim (result.obstacle() is none) == can_fill(target, old_memory, from)
+  claim if result.obstacle() is none { target.kind.holds(result.new_reading().raw) }
 
   if from.field_named(target.name) is some(source) {
     return carry(reading(old_memory, from, source), target)

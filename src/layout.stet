@@ -79,6 +79,9 @@ pub type Layout = LayoutTable where it.flaw() is none
 pub fn LayoutTable.body_size(self) -> Int { @size - @checksum.kind.size }
 
 pub fn LayoutTable.field_named(self, name: Name) -> read Field? {
+  claim if result is some(found) { found.name == name and @fields.has(found) }
+  claim (result is none) == every field in @fields { field.name != name }
+
   @fields.first_where(field => field.name == name)
 }
 

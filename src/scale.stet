@@ -46,6 +46,14 @@ pub spec fn is_same_amount(a: Int, a_step: Step, b: Int, b_step: Step) -> Bool {
   a * a_step.numerator * b_step.denominator == b * b_step.numerator * a_step.denominator
 }
 
+// Whether `raw` counts of one step are worth less or more than this kind can hold in another. The
+// two sides are over a common denominator.
+pub spec fn is_out_of_range(raw: Int, from: Step, to: Step, kind: NumberType) -> Bool {
+  amount = raw * from.numerator * to.denominator
+  new_step = to.numerator * from.denominator
+  amount < kind.lowest * new_step or amount > kind.highest * new_step
+}
+
 // Finds the number of this kind that is worth, in steps of `to`, what `raw` is in steps of `from`.
 pub fn rescale(raw: Raw, from: Step, to: Step, kind: NumberType) -> Rescaled {
   claim if result is :exact(counts) { kind.holds(counts) and is_same_amount(raw, from, counts, to) }
@@ -55,11 +63,8 @@ pub fn rescale(raw: Raw, from: Step, to: Step, kind: NumberType) -> Rescaled {
     if kind.holds(counts) and is_same_amount(raw, from, counts, to) { result is :exact(_) }
   }
 
-  // The reason is the true one. These two are over a common denominator.
-  spec amount = raw * from.numerator * to.denominator
-  spec new_step = to.numerator * from.denominator
-  claim (result is :overflow)
-    == (amount < kind.lowest * new_step or amount > kind.highest * new_step)
+  // The reason is the true one.
+  claim (result is :overflow) == is_out_of_range(raw, from, to, kind)
 
   numerator = Integer.from_i128(raw).mul_int(from.numerator).mul_int(to.denominator)
   denominator = Integer.from_int(to.numerator).mul_int(from.denominator)
