@@ -13,10 +13,15 @@ const max_table_size = 4 << 20
 
 // `hash` has had the bytes added, so that an image's digest doesn't have to go over them again.
 pub type Firmware { pub readonly bytes: List<u8>, pub readonly hash: Sha256 }
+  claim @hash.has_input(@bytes)
 
 pub fn Firmware.new(take bytes: List<u8>) -> Firmware {
+  claim result.bytes == old bytes
+
   var hash = Sha256.new()
+  spec empty = hash
   hash.add(bytes)
+  proof hash.add_appends_input(empty, [], bytes)
   Firmware { bytes, hash }
 }
 

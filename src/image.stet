@@ -1,5 +1,6 @@
 // A personal image is a release's firmware, followed by one instrument's new calibration memory.
 import crc
+import sha256 { sha256_of }
 import ./catalog { Firmware }
 import ./names { Serial }
 
@@ -11,7 +12,17 @@ pub type Digest = [u8; 32]
 // one file and resumed with another.
 pub data Image { firmware_digest: Digest, memory: List<u8>, digest: Digest }
 
+// The image's digests are the SHA-256 of this firmware, and of this firmware followed by its
+// memory.
+pub spec fn Image.has_digests_of(self, firmware: [u8]) -> Bool {
+  @firmware_digest == sha256_of(firmware) and @digest == sha256_of(firmware + @memory)
+}
+
 pub fn Image.new(firmware: Firmware, memory: [u8]) -> Image {
+  claim result.memory == memory and result.has_digests_of(firmware.bytes)
+
+  proof firmware.hash.digest_matches_spec(firmware.bytes)
+  proof firmware.hash.digest_after_matches_spec(firmware.bytes, memory)
   Image {
     firmware_digest: firmware.hash.digest(),
     memory,
@@ -20,10 +31,15 @@ pub fn Image.new(firmware: Firmware, memory: [u8]) -> Image {
 }
 
 pub fn Image.was_built_on(self, firmware: Firmware) -> Bool {
+  claim result == (@firmware_digest == sha256_of(firmware.bytes))
+
+  proof firmware.hash.digest_matches_spec(firmware.bytes)
   @firmware_digest == firmware.hash.digest()
 }
 
 pub fn Image.block_count(self, firmware: Firmware) -> Int {
+  claim (result - 1) * block_size < firmware.bytes.size + @memory.size <= result * block_size
+
   (firmware.bytes.size + @memory.size).ceil_div(block_size)
 }
 

@@ -1,5 +1,6 @@
 // The steps that a balance takes through its update. Each edits a draft of the State, which is
 // discarded if the step is refused. Each is safe to repeat, since its reply may have been lost.
+import sha256 { sha256_of }
 import ./catalog { Catalog, Firmware }
 import ./conversion { Obstacle }
 import ./image { Image }
@@ -33,6 +34,33 @@ pub fn take_memory(
       and releases.layouts.get(update.target) is some(to)
       and memory.is_genuine(built.memory, to, key.0)
       and conversion.keeps_every_value(sent.memory, from, built.memory, to)
+  }
+
+  // **Recorded.** The account and the digests that are saved are those of this very conversion.
+  claim if succeeds and (old state).backups.row(key) is none {
+    state.updates.row(key) is some(update)
+      and releases.layouts.get(sent.source) is some(from)
+      and releases.layouts.get(update.target) is some(to)
+      and releases.firmware.get(update.target) is some(firmware)
+      and state.accounts.row(key) is some(account)
+      and conversion.is_true_account(account.entries, sent.memory, from, to)
+      and if result is none {
+        state.images.row(key) is some(built)
+          and conversion.shows_new_memory(account.entries, built.memory, to)
+          and built.has_digests_of(firmware.bytes)
+      }
+  }
+
+  // **Named.** It goes on exactly when every value fits. If not, it names a field that doesn't.
+  claim if succeeds and (old state).backups.row(key) is none {
+    state.updates.row(key) is some(update)
+      and releases.layouts.get(sent.source) is some(from)
+      and releases.layouts.get(update.target) is some(to)
+      and (result is none) == conversion.everything_fits(sent.memory, from, to)
+      and match result {
+        none => update.stage == :ready
+        some(obstacle) => update.stage == :stopped and obstacle.is_real(sent.memory, from, to)
+      }
   }
 
   stage = state.update(key).stage
@@ -99,11 +127,13 @@ pub fn delivery(state: State, releases: Catalog, key: UpdateKey) -> Delivery {
 
 // The server keeps no position. A balance resumes by asking for the first block that it lacks.
 pub fn block(state: State, releases: Catalog, key: UpdateKey, index: Size) -> List<u8> {
-  // **Resuming.** A block has nothing but the release's firmware and this update's own memory.
+  // **Resuming.** A block has nothing but this update's own memory and the firmware that its image
+  // was built on, even if the catalog has changed since.
   claim if succeeds {
     state.updates.row(key) is some(update)
       and releases.firmware.get(update.target) is some(firmware)
       and state.images.row(key) is some(built)
+      and sha256_of(firmware.bytes) == built.firmware_digest
       and result == image.block_of(firmware.bytes + built.memory, index)
   }
 
