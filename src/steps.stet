@@ -8,6 +8,7 @@ import ./layout { Field }
 import ./memory
 import ./names { ReleaseName }
 import ./refusal { Mismatch, Refusal }
+import ./stage { Stage }
 import ./state { Account, Backup, State, UpdateKey }
 
 // Verifies the old memory, saves it and converts it. Returns the first field that stops the update.
@@ -23,6 +24,18 @@ pub fn take_memory(
   claim if succeeds and (old state).backups.row(key) is none {
     releases.layouts.get(sent.source) is some(layout)
       and memory.is_genuine(sent.memory, layout, key.0)
+  }
+
+  // A good memory isn't refused.
+  claim if (old state).updates.row(key) is some(update)
+      and update.stage == :pulling
+      and sent.source.model == update.target.model
+      and releases.layouts.get(sent.source) is some(from)
+      and memory.is_genuine(sent.memory, from, key.0)
+      and releases.layouts.get(update.target) is some(to)
+      and releases.firmware.has(update.target)
+      and key.0.size <= to.serial.size {
+    never fails Refusal
   }
 
   // **Personal.** An image holds this instrument's serial number, and every value of its backup.
@@ -102,6 +115,16 @@ pub fn allow_erasing(edit state: State, releases: Catalog, key: UpdateKey, curre
     (old state).backups.row(key) is some(backup)
       and backup.memory == current
       and (old state).images.row(key) is not none
+      and has_its_firmware(old state, releases, key)
+      and stage_of(state, key) == :writing
+  }
+
+  // Nothing else stands in its way.
+  claim if stage_of(old state, key) is some(:ready | :writing)
+      and (old state).backups.row(key) is some(backup)
+      and backup.memory == current
+      and has_its_firmware(old state, releases, key) {
+    never fails Refusal
   }
 
   stage = state.update(key).stage
@@ -112,6 +135,16 @@ pub fn allow_erasing(edit state: State, releases: Catalog, key: UpdateKey, curre
 
   _ = delivery(state, releases, key)  // Nothing is erased for firmware that has left the catalog.
   state.move_to(key, :writing)
+}
+
+spec fn stage_of(state: State, key: UpdateKey) -> Stage? { state.updates.row(key)?.stage }
+
+// The update has an image, and the catalog still has the firmware that it was built on.
+spec fn has_its_firmware(state: State, releases: Catalog, key: UpdateKey) -> Bool {
+  state.updates.row(key) is some(update)
+    and state.images.row(key) is some(built)
+    and releases.firmware.get(update.target) is some(firmware)
+    and sha256_of(firmware.bytes) == built.firmware_digest
 }
 
 // An update's image, with the firmware that it was built on.
@@ -137,6 +170,15 @@ pub fn block(state: State, releases: Catalog, key: UpdateKey, index: Size) -> Li
       and result == image.block_of(firmware.bytes + built.memory, index)
   }
 
+  // A balance that has been allowed to erase can have every block of its image, and no other can.
+  claim succeeds
+    == (stage_of(state, key) == :writing
+      and has_its_firmware(state, releases, key)
+      and state.updates.row(key) is some(update)
+      and releases.firmware.get(update.target) is some(firmware)
+      and state.images.row(key) is some(built)
+      and index * 1_024 < firmware.bytes.size + built.memory.size)
+
   stage = state.update(key).stage
   if stage is not :writing { fail Refusal.stage(stage) }
 
@@ -154,8 +196,10 @@ pub fn check_read_back(edit state: State, key: UpdateKey, found: ReadBack) -> Mi
   claim if succeeds {
     (old state).images.row(key) is some(built)
       and (result is none) == (found.memory == built.memory and found.digest == built.digest)
-      and (result is none) == (state.updates.row(key)?.stage == :activating)
+      and (result is none) == (stage_of(state, key) == :activating)
   }
+
+  claim fails == (stage_of(old state, key) is not some(:writing | :activating))
 
   stage = state.update(key).stage
   if stage is not :writing | :activating { fail Refusal.stage(stage) }
@@ -189,6 +233,12 @@ fn bytes_of(field: Field, new_memory: [u8]) -> [u8] {
 }
 
 pub fn finish(edit state: State, key: UpdateKey, running: ReleaseName) {
+  claim if succeeds { stage_of(state, key) == :done }
+  claim (succeeds)
+    == ((old state).updates.row(key) is some(update)
+      and update.stage is :activating | :done
+      and update.target == running)
+
   update = state.update(key)
   if update.stage is not :activating | :done { fail Refusal.stage(update.stage) }
   if running != update.target { fail Refusal.mismatch(:release) }
