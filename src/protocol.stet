@@ -8,11 +8,14 @@ import ./steps { ReadBack }
 
 pub type BalanceRequest = status | update(id: Text, request: UpdateRequest)
 
-pub type UpdateRequest =
+// A query only reads the saved data, so it doesn't wait for the disk.
+pub type UpdateRequest = query(Query) | change(Change)
+
+pub type Query = image | block(index: Size)
+
+pub type Change =
   | memory(Backup)
-  | image
   | erase(memory: List<u8>)
-  | block(index: Size)
   | read_back(ReadBack)
   | running(ReleaseName)
 
@@ -37,15 +40,17 @@ pub fn parse_balance_request(line: [u8]) -> BalanceRequest {
     ["STATUS"] => :status
     ["MEMORY", id, model, version, hex] => {
       sent = Backup { source: release_name(model, version), memory: bytes(hex) }
-      :update(name(id), :memory(sent))
+      :update(name(id), :change(:memory(sent)))
     }
-    ["IMAGE", id] => :update(name(id), :image)
-    ["ERASE", id, hex] => :update(name(id), :erase(bytes(hex)))
-    ["BLOCK", id, index] => :update(name(id), :block(number(index)))
+    ["IMAGE", id] => :update(name(id), :query(:image))
+    ["ERASE", id, hex] => :update(name(id), :change(:erase(bytes(hex))))
+    ["BLOCK", id, index] => :update(name(id), :query(:block(number(index))))
     ["READBACK", id, digest, hex] => {
-      :update(name(id), :read_back(ReadBack { digest: bytes(digest), memory: bytes(hex) }))
+      found = ReadBack { digest: bytes(digest), memory: bytes(hex) }
+      :update(name(id), :change(:read_back(found)))
     }
-    ["RUNNING", id, model, version] => :update(name(id), :running(release_name(model, version)))
+    ["RUNNING", id, model, version] =>
+      :update(name(id), :change(:running(release_name(model, version))))
     else => fail Refusal.syntax
   }
 }

@@ -1,9 +1,9 @@
 test "a balance's requests are parsed" {
   sent = Backup { source: ReleaseName { model: "MX5", version: "1.4" }, memory: [0xca, 0x01] }
-  expect parse_balance_request("MEMORY abc MX5 1.4 Ca01") == :update("abc", :memory(sent))
-  expect parse_balance_request("BLOCK abc 12") == :update("abc", :block(12))
+  expect parse_balance_request("MEMORY abc MX5 1.4 Ca01") == :update("abc", :change(:memory(sent)))
+  expect parse_balance_request("BLOCK abc 12") == :update("abc", :query(:block(12)))
   expect parse_balance_request("READBACK abc 01 02")
-    == :update("abc", :read_back(ReadBack { digest: [1], memory: [2] }))
+    == :update("abc", :change(:read_back(ReadBack { digest: [1], memory: [2] })))
 }
 
 test "a malformed request is refused" {
