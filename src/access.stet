@@ -41,6 +41,13 @@ pub fn load(file: Path) -> Roster {
 // A balance gives its serial number as well as its token, so a token that was put on the wrong
 // instrument is refused.
 pub fn Roster.sign_in(self, socket: net.Conn, request: SignIn) -> Caller {
+  claim if succeeds {
+    @roles.get(result.name) == result.role
+      and result.name == request.name
+      and last auth_throttle.verify_token_text(_, request.token) returned :valid(name)
+      and name == result.name
+  }
+
   owner = match auth_throttle.verify_token_text(socket, request.token, @tokens) {
     :valid(name) => name
     :invalid => fail Refusal.denied

@@ -1,13 +1,33 @@
 // Answers a balance. Its requests name no instrument, so it only reaches the one it signed in as.
 import server/rules
+import server/saved_state
 import ./catalog { Catalog }
 import ./names { Serial }
 import ./protocol { BalanceRequest, UpdateRequest }
 import ./refusal { Refusal }
-import ./replies
-import ./state { database, UpdateKey }
+import ./replies { Reply }
+import ./state { database, State, UpdateKey }
+import ./steps
 
 pub fn answer(serial: Serial, request: BalanceRequest, releases: Catalog) -> Text {
+  // **Erasing.** It says so only if that step allowed it, for this instrument and the memory sent.
+  claim if succeeds and result == "OK erase" {
+    request is :update(id, :change(:erase(memory)))
+      and was_saved(result)
+      and any steps.allow_erasing(_, _, key, current) returned _ {
+        key == (serial, id) and current == memory
+      }
+  }
+
+  // **Activating.** It says so only if that step found nothing wrong with the read-back sent.
+  claim if succeeds and result == "OK activate" {
+    request is :update(id, :change(:read_back(sent)))
+      and was_saved(result)
+      and any steps.check_read_back(_, key, found) returned none {
+        key == (serial, id) and found == sent
+      }
+  }
+
   match request {
     :status => replies.status(database.state(), serial)
     :update(id, step) => take_step((serial, id), step, releases) catch Refusal(reason) {
@@ -16,6 +36,11 @@ pub fn answer(serial: Serial, request: BalanceRequest, releases: Catalog) -> Tex
       fail reason
     }
   }
+}
+
+// The change that made this reply has reached the disk.
+spec fn was_saved(reply: Str) -> Bool {
+  any saved_state.Database<State>.change<Reply>(_, _) returned :accepted(text) { text == reply }
 }
 
 fn take_step(key: UpdateKey, request: UpdateRequest, releases: Catalog) -> Text {

@@ -23,21 +23,57 @@ pub const options: listener.Options = listener.Options {
 }
 
 pub fn handle_connection(edit connection: listener.Connection, roster: Roster, releases: Catalog) {
+  // Requests are only served for whoever signed in on this connection.
+  claim before serve_request(_, served, _) {
+    last Roster.sign_in returned caller and served == caller
+  }
+
+  // Every reply is sent by one of these two, so their claims cover all that a client is told.
+  claim never uses network.io except [greet, serve_request]
+
+  caller = greet(edit connection, roster) else return
+  while serve_request(edit connection, caller, releases) {}
+}
+
+fn greet(edit connection: listener.Connection, roster: Roster) -> Caller? {
+  claim before listener.Connection.send(_, bytes) { bytes == "OK\n" or bytes.starts_with("ERR ") }
+  claim never uses network.io except [next_line, Roster.sign_in, listener.Connection.send]
+
   first_line = next_line(edit connection, max_sign_in_size)
   caller = roster.sign_in(connection.socket, protocol.parse_sign_in(first_line)) catch reason {
-    return connection.send("ERR {reason.words()}\n")
+    connection.send("ERR {reason.words()}\n")
+    return none
   }
 
   connection.send("OK\n")
-  loop {
-    line = next_line(edit connection, max_line_size)
-    reply = answer(caller, line, releases) catch reason {
-      if reason.ends_connection() { return connection.send("ERR {reason.words()}\n") }
-      "ERR {reason.words()}"
-    }
+  caller
+}
 
-    connection.send("{reply}\n")
+// Reads one request and replies to it. Returns false if that ends the connection.
+fn serve_request(edit connection: listener.Connection, caller: Caller, releases: Catalog) -> Bool {
+  // A balance is sent a refusal, or else the answer to this very request for its own instrument.
+  claim before listener.Connection.send(_, bytes) {
+    if caller.role is :balance and not bytes.starts_with("ERR ") {
+      last next_line returned received
+        and last protocol.parse_balance_request(parsed) returned request
+        and parsed == received
+        and last balance.answer(caller.name, request) returned answered
+        and bytes == answered.bytes + "\n".bytes
+    }
   }
+
+  // A balance can't make a technician's requests, which name any instrument.
+  claim before technician.answer(_, _, _) { caller.role is :technician }
+  claim never uses network.io except [next_line, listener.Connection.send]
+
+  line = next_line(edit connection, max_line_size)
+  reply = answer(caller, line, releases) catch reason {
+    connection.send("ERR {reason.words()}\n")
+    return not reason.ends_connection()
+  }
+
+  connection.send("{reply}\n")
+  true
 }
 
 fn next_line(edit connection: listener.Connection, max_size: Size) -> List<u8> {
@@ -59,6 +95,8 @@ fn answer(caller: Caller, line: [u8], releases: Catalog) -> Text {
 }
 
 pub fn send_goodbye(socket: net.Conn, reason: listener.EndReason) {
+  claim before Net.write(_, bytes) { bytes.starts_with("ERR ") }
+
   match reason {
     :full => _ = Net.write(socket, "ERR down\n")
     :too_long => _ = Net.write(socket, "ERR syntax\n")
