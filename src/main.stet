@@ -12,6 +12,7 @@ import server/listener
 import server/saved_state
 import ./access { Roster }
 import ./catalog { Catalog }
+import ./privacy
 import ./state { database }
 import ./talk
 

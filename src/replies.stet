@@ -1,4 +1,5 @@
-// The reply to each of a balance's requests, as a function of the saved data.
+// The reply to each of a balance's requests, as a function of the saved data. privacy.stet
+// proves that none depends on another instrument's rows.
 import codec
 import ./catalog { Catalog }
 import ./image
@@ -33,6 +34,9 @@ fn describe(delivery: Delivery) -> Text {
 pub type Reply = accepted(Text) | refused(Refusal)
 
 pub fn to_change(edit state: State, releases: Catalog, key: UpdateKey, change: Change) -> Reply {
+  // No other update's rows are touched.
+  claim state.differs_only_at(old state, key)
+
   match change {
     :memory(sent) => {
       obstacle =

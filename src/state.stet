@@ -83,6 +83,13 @@ fn may_have_erased(update: Update?) -> Bool {
   update?.stage is some(:writing | :activating | :done)
 }
 
+pub spec fn State.differs_only_at(self, was: State, key: UpdateKey) -> Bool {
+  @updates.differs_only_at(was.updates, key)
+    and @backups.differs_only_at(was.backups, key)
+    and @accounts.differs_only_at(was.accounts, key)
+    and @images.differs_only_at(was.images, key)
+}
+
 pub fn State.update(self, key: UpdateKey) -> Update { @updates.get(key) else fail Refusal.missing }
 
 // An instrument has at most one open update. Returns it with its id.
@@ -96,6 +103,8 @@ pub fn State.move_to(edit self, key: UpdateKey, stage: Stage) {
 }
 
 pub fn State.note_trouble(edit self, key: UpdateKey, reason: Refusal) {
+  claim @differs_only_at(old self, key)
+
   if @updates.get(key) is some(update) and update.stage.is_open {
     @updates.put(key, Update { ..update, trouble: reason.words() })
   }

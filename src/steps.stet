@@ -204,20 +204,20 @@ pub fn check_read_back(edit state: State, key: UpdateKey, found: ReadBack) -> Mi
   stage = state.update(key).stage
   if stage is not :writing | :activating { fail Refusal.stage(stage) }
 
-  mismatch = find_mismatch(state, key, found)
+  built = state.images.get(key) else panic("an update that's being written has an image")
+  account = state.accounts.get(key) else panic("an account is saved with each image")
+  mismatch = find_mismatch(built, account, found)
   state.move_to(key, if mismatch is none { :activating } else { :writing })
   mismatch
 }
 
-fn find_mismatch(state: State, key: UpdateKey, found: ReadBack) -> Mismatch? {
-  built = state.images.get(key) else panic("an update that's being written has an image")
+fn find_mismatch(built: Image, account: Account, found: ReadBack) -> Mismatch? {
   if found.memory == built.memory {
     return if found.digest == built.digest { none } else { :image }
   }
 
   if found.memory.size != built.memory.size { return :memory }
 
-  account = state.accounts.get(key) else panic("an account is saved with each image")
   for entry in account.entries {
     if entry is :carried(_, target) | :added(target)
         and bytes_of(target.field, found.memory) != bytes_of(target.field, built.memory) {
