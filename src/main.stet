@@ -13,8 +13,12 @@ import server/saved_state
 import ./access { Roster }
 import ./catalog { Catalog }
 import ./privacy
-import ./state { database }
+import ./state { database, State }
+import ./steps
 import ./talk
+
+// So the claims of `take_memory` cover every backup, account and image, whatever request is added.
+claim never uses State.save_calibration except [steps.take_memory]
 
 data Options is cli.Cli {
   listen: net.Address,  // where balances and technicians connect

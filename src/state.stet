@@ -36,9 +36,9 @@ pub UpdateIndexes is store.Indexes<UpdateKey, Update> {
 
 pub type State {
   pub updates: store.Table<UpdateKey, Update, store.InMemory, UpdateIndexes> = store.Table(),
-  pub backups: store.Table<UpdateKey, Backup> = store.Table(),
-  pub accounts: store.Table<UpdateKey, Account> = store.Table(),
-  pub images: store.Table<UpdateKey, Image> = store.Table(),
+  pub readonly backups: store.Table<UpdateKey, Backup> = store.Table(),
+  pub readonly accounts: store.Table<UpdateKey, Account> = store.Table(),
+  pub readonly images: store.Table<UpdateKey, Image> = store.Table(),
 }
 
 pub State is store.Tables
@@ -76,6 +76,13 @@ pub State is saved_state.Stored {
     )
     kept_in_order = tx.keeps_rule("an update skips no stage, and is never reopened", is_in_order)
     proved require kept_in_order
+
+    is_same_order = after.updates.all_changes(before.updates, (_, was, now) => {
+      was is none or was?.target == now?.target
+    })
+
+    kept_order = tx.keeps_rule("an update keeps the release that was ordered", is_same_order)
+    proved require kept_order
   }
 }
 
@@ -100,6 +107,24 @@ pub fn State.open_update(self, serial: Serial) -> (Text, Update)? {
 
 pub fn State.move_to(edit self, key: UpdateKey, stage: Stage) {
   @updates.put(key, Update { ..@update(key), stage, trouble: none })
+}
+
+// This is the only way to add a backup, an account or an image. Without an image, the update stops.
+pub fn State.save_calibration(
+  edit self,
+  key: UpdateKey,
+  take backup: Backup,
+  take account: Account,
+  take built: Image?,
+) {
+  claim @differs_only_at(old self, key)
+
+  @backups.insert(key, backup)
+  @accounts.insert(key, account)
+
+  personal = built else return @move_to(key, :stopped)
+  @images.insert(key, personal)
+  @move_to(key, :ready)
 }
 
 pub fn State.note_trouble(edit self, key: UpdateKey, reason: Refusal) {

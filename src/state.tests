@@ -51,3 +51,10 @@ test "an update can't skip its read-back, be reopened or vanish" {
   expect not is_allowed(state_at(:stopped), state => state.move_to(key, :ready))
   expect not is_allowed(state_at(:done), state => state.updates.remove(key))
 }
+
+test "an update can't be turned into one for another release" {
+  other = ReleaseName { model: "MX5", version: "3.0" }
+  expect not is_allowed(state_at(:writing), state => {
+    state.updates.put(key, Update { ..state.update(key), target: other })
+  })
+}

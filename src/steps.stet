@@ -6,7 +6,7 @@ import ./conversion { Obstacle }
 import ./image { Image }
 import ./layout { Field }
 import ./memory
-import ./names { ReleaseName }
+import ./names { ReleaseName, Serial }
 import ./refusal { Mismatch, Refusal }
 import ./stage { Stage }
 import ./state { Account, Backup, State, UpdateKey }
@@ -78,18 +78,29 @@ pub fn take_memory(
 
   stage = state.update(key).stage
   match stage {
-    :pulling => save_and_convert(edit state, releases, key, sent)
+    :pulling => {
+      (account, built) = verify_and_convert(releases, key.0, state.update(key).target, sent)
+      state.save_calibration(key, sent, account, built)
+    }
     :ready | :writing | :stopped => if state.backups.get(key) != sent { fail Refusal.changed }
     :activating | :done | :canceled | :abandoned => fail Refusal.stage(stage)
   }
 
   account = state.accounts.get(key) else panic("an account is saved with each backup")
+  first_obstacle(account)
+}
+
+fn first_obstacle(account: Account) -> Obstacle? {
   account.entries.filter_map(entry => entry.obstacle()).first()
 }
 
-fn save_and_convert(edit state: State, releases: Catalog, key: UpdateKey, sent: Backup) {
-  (serial, _) = key
-  wanted = state.update(key).target
+// There's no image if a field stops the update.
+fn verify_and_convert(
+  releases: Catalog,
+  serial: Serial,
+  wanted: ReleaseName,
+  sent: Backup,
+) -> (Account, Image?) {
   if sent.source.model != wanted.model { fail Refusal.model }
 
   old_layout = releases.layouts.get(sent.source) else fail Refusal.release
@@ -99,12 +110,8 @@ fn save_and_convert(edit state: State, releases: Catalog, key: UpdateKey, sent: 
 
   target = releases.target(wanted, serial)
   converted = conversion.convert(sent.memory, old_layout, target.layout, serial)
-  state.backups.insert(key, sent)
-  state.accounts.insert(key, Account { entries: converted.entries })
-
-  new_memory = converted.new_memory else return state.move_to(key, :stopped)
-  state.images.insert(key, Image(target.firmware, new_memory))
-  state.move_to(key, :ready)
+  built = converted.new_memory.map(new_memory => Image(target.firmware, new_memory))
+  (Account { entries: converted.entries }, built)
 }
 
 // `current` is the memory as the balance has just read it again. It differs from the backup if the
