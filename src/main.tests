@@ -7,16 +7,14 @@ import server/scenarios {
   checkpoint, close, power_loss, run_command, send_sigterm, set_disk_fault, start, write_bytes,
   write_file,
 }
+import ./model { Instrument, Request, Sent }
 import ./samples {
-  new_b1001, new_b1002, new_retuned, old_b1001, old_b1002, old_retuned, unfit_b1001,
+  firmware, new_b1001, new_b1002, new_retuned, old_b1001, old_b1002, old_retuned, unfit_b1001,
 }
 
 with scenarios
 
 const arguments: Str = "--listen 127.0.0.1:8090 --catalog catalog --tokens tokens"
-
-// The image has three blocks, and its memory begins in the second.
-const firmware: List<u8> = List.filled_by(2030, at => u8(at % 251))
 
 fn with_server(scenario: fn()) {
   scenarios.run(
@@ -713,4 +711,117 @@ test "whatever fails while two balances update at once, each resumes and ends wi
       expect ann.send("HISTORY {balance.serial}").starts_with("OK 1\n{ids[i]} done ")
     }
   })
+}
+
+// ## Against a plain model
+
+type Who = first | second
+
+// The update that a request names: the instrument's latest or oldest, or the other one's latest.
+type Named = latest | oldest | theirs
+
+type Action =
+  | advance(Who)  // Orders an update, or takes the open one to its next stage.
+  | order(Who)
+  | send(Who, Named, Request)
+  | lose_power
+
+type Actions = List<Action> where it.size <= 24
+
+// Takes each action on both the server and the model, and compares every reply in full.
+fn compare(actions: [Action]) {
+  var models: List<Instrument> = [Instrument { serial: "B1001" }, Instrument { serial: "B1002" }]
+  for action in actions {
+    match action {
+      :advance(who) => {
+        edit own = models[Int(who)]
+        if own.open() is some(update) {
+          compare_request(edit own, update.id, update.next_request())
+        } else {
+          compare_order(edit own)
+        }
+      }
+      :order(who) => compare_order(edit models[Int(who)])
+      :send(who, named, request) => {
+        update = match named {
+          :latest => models[Int(who)].updates.last()
+          :oldest => models[Int(who)].updates.first()
+          :theirs => models[1 - Int(who)].updates.last()
+        }
+
+        id = copy update?.id else "none"
+        compare_request(edit models[Int(who)], id, request)
+      }
+      :lose_power => {
+        power_loss()
+        start([])
+      }
+    }
+
+    for own in models { expect sign_in(own.serial).send("STATUS") == own.status() }
+  }
+
+  for edit own in models {
+    history = sign_in("ann")
+      .send("HISTORY {own.serial}")
+      .lines()[1..]
+      .map(line => "{line.cut_text(" MX5").0}")
+    expect history == own.updates.map(update => "{update.id} {update.stage}")
+    for id in own.updates.map(update => copy update.id) { compare_request(edit own, id, :backup) }
+  }
+}
+
+fn compare_order(edit own: Instrument) {
+  if own.open() is some(update) {
+    expect sign_in("ann").send("ORDER {own.serial} MX5 2.0") == "ERR busy {update.id}"
+  } else {
+    own.updates.push(model.Update { id: order(own.serial) })
+  }
+}
+
+fn compare_request(edit own: Instrument, id: Str, request: Request) {
+  sender = if request is :backup | :cancel | :abandon { "ann" } else { copy own.serial }
+  reply = sign_in(sender).send(own.line(id, request))
+  expect reply == own.reply(id, request)
+}
+
+test "every request gets the model's reply at every stage, beside another instrument's update" {
+  set_time_limit(120s)
+  go = Action.advance(:first)
+  to_stage: List<Action> = each(
+    [go],
+    [go, go],
+    [go, go, go],
+    [go, go, go, go],
+    [go, go, go, go, go],
+    [go, :send(:first, :latest, :memory(:unfit))],
+    [go, :send(:first, :latest, :cancel)],
+    [go, go, :send(:first, :latest, :cancel)],
+    [go, go, go, :send(:first, :latest, :abandon)],
+  )
+
+  var requests: List<Request> = [
+    :image,
+    :block(2),
+    :block(3),
+    :running(true),
+    :running(false),
+    :cancel,
+    :abandon,
+  ]
+  for sent in Sent.all { requests += [:memory(sent), :erase(sent), :read_back(sent)] }
+
+  request = each(requests)
+  with_server(
+    () => compare(
+      List.filled(3, Action.advance(:second))
+        + to_stage
+        + [:send(:second, :theirs, request), :send(:first, :latest, request)]
+    )
+  )
+}
+
+test "any run of requests and power failures gets the model's replies" (actions: Actions) {
+  set_time_limit(120s)
+  with_server(() => compare(actions))
 }

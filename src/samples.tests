@@ -7,6 +7,9 @@ pub const old_table: Str = embed "../example/catalog/MX5/1.4/layout.json"
 pub const new_table: Str = embed "../example/catalog/MX5/2.0/layout.json"
 pub const tokens: Str = embed "../example/tokens"
 
+// The image has three blocks, and its memory begins in the second.
+pub const firmware: List<u8> = List.filled_by(2030, at => u8(at % 251))
+
 pub fn old_layout() -> Layout { read_layout(old_table) }
 
 pub fn new_layout() -> Layout { read_layout(new_table) }
@@ -31,3 +34,12 @@ pub const new_b1002: Str = "ca02423130303200000000000078ff005c120000e02e70011eff
 
 // This is B1001 with drift 40 ppm and reference 21.3 degC, neither of which release 2.0 can hold.
 pub const unfit_b1001: Str = "ca014231303031000000ff8580100fa000d5a766"
+
+// This is B1002 with span 0.998077392578125.
+pub const old_retuned_b1002: Str = "ca014231303032000000002f7fc104b000e692b7"
+
+pub const new_retuned_b1002: Str =
+  "ca02423130303200000000000082ff005c120000e02e70011effffff8bd31779"
+
+// This is B1002 with reference 23.1 degC, which release 2.0 can't hold.
+pub const unfit_b1002: Str = "ca014231303032000000002f7fbc04b000e7be6a"

@@ -1,0 +1,134 @@
+// A plain model of PROTOCOL.md, which main.tests compares the server with. It shares no code with
+// the server, and has just one instrument's data, so its replies can't depend on another's.
+import codec
+import crc
+import sha256
+import ./samples
+
+// Which memory a balance sends. `foreign` is the other instrument's.
+pub type Sent = measured | retuned | unfit | foreign
+
+pub type Request =
+  | memory(Sent)
+  | image
+  | erase(Sent)
+  | block(Index)
+  | read_back(Sent)
+  | running(is_new: Bool)
+  | backup
+  | cancel
+  | abandon
+
+pub type Index = Int where 0 <= it <= 3
+
+pub data Update { id: Text, stage: Text = "pulling", saved: Sent? = none }
+
+pub data Instrument { serial: Text, updates: List<Update> = [] }
+
+// The old memory, and the new one that it converts to.
+fn Instrument.memories(self, sent: Sent) -> (Text, Text) {
+  match (@serial, sent) {
+    ("B1001", :measured) | ("B1002", :foreign) => (samples.old_b1001, samples.new_b1001)
+    ("B1001", :retuned) => (samples.old_retuned, samples.new_retuned)
+    ("B1001", :unfit) => (samples.unfit_b1001, "00")
+    (_, :measured | :foreign) => (samples.old_b1002, samples.new_b1002)
+    (_, :retuned) => (samples.old_retuned_b1002, samples.new_retuned_b1002)
+    (_, :unfit) => (samples.unfit_b1002, "00")
+  }
+}
+
+fn Instrument.image(self, sent: Sent) -> List<u8> {
+  samples.firmware + samples.unhex(@memories(sent).1)
+}
+
+fn Instrument.digest(self, sent: Sent) -> Text { codec.hex(sha256.sha256(@image(sent))) }
+
+pub fn Instrument.line(self, id: Str, request: Request) -> Text {
+  match request {
+    :memory(sent) => "MEMORY {id} MX5 1.4 {@memories(sent).0}"
+    :image => "IMAGE {id}"
+    :erase(sent) => "ERASE {id} {@memories(sent).0}"
+    :block(index) => "BLOCK {id} {index}"
+    :read_back(sent) => "READBACK {id} {@digest(sent)} {@memories(sent).1}"
+    :running(is_new) => "RUNNING {id} MX5 {if is_new { "2.0" } else { "1.4" }}"
+    :backup => "BACKUP {@serial} {id}"
+    :cancel => "CANCEL {@serial} {id}"
+    :abandon => "ABANDON {@serial} {id}"
+  }
+}
+
+pub fn Instrument.open(self) -> Update? {
+  @updates.first_where(update => update.stage is "pulling" | "ready" | "writing" | "activating")
+}
+
+pub fn Instrument.status(self) -> Text {
+  if @open() is some(update) { "OK {update.stage} {update.id}" } else { "OK idle" }
+}
+
+// The request that takes an open update to its next stage.
+pub fn Update.next_request(self) -> Request {
+  saved = @saved else return :memory(:measured)
+  match @stage {
+    "ready" => :erase(saved)
+    "writing" => :read_back(saved)
+    else => :running(true)
+  }
+}
+
+pub fn Instrument.reply(edit self, id: Str, request: Request) -> Text {
+  at = @updates.find_where(update => update.id == id) else return "ERR missing"
+  var update = @updates[at]
+  reply = @answer(edit update, request)
+  @updates[at] = update
+  reply
+}
+
+fn Instrument.answer(self, edit update: Update, request: Request) -> Text {
+  match (request, copy update.stage, update.saved) {
+    (:memory(:foreign), "pulling", _) => "ERR memory serial"
+    (:memory(sent), "pulling", _) => {
+      update.saved = sent
+      update.move_to(if sent is :unfit { "stopped" } else { "ready" }, @reply_to_memory(sent))
+    }
+    (:memory(sent), "ready" | "writing" | "stopped", some(saved)) => if sent == saved {
+      @reply_to_memory(sent)
+    } else {
+      "ERR changed"
+    }
+    (:image, _, some(saved)) if saved is not :unfit => "OK 2030 32 3 {@digest(saved)}"
+    (:erase(sent), "ready" | "writing", some(saved)) => if sent == saved {
+      update.move_to("writing", "OK erase")
+    } else {
+      "ERR changed"
+    }
+    (:block(index), "writing", some(saved)) => {
+      bytes = copy @image(saved).chunks(1024).list().get(index) else return "ERR range"
+      check = crc.crc32(0, concat(["{@serial} {update.id} {index} ", bytes]))
+      "OK {codec.hex(bytes)} {check.hex(8)}"
+    }
+    (:read_back(sent), "writing" | "activating", some(saved)) => {
+      if sent == saved { return update.move_to("activating", "OK activate") }
+      update.move_to(
+        "writing",
+        if sent is :unfit { "ERR mismatch memory" } else { "ERR mismatch field span" },
+      )
+    }
+    (:running(true), "activating" | "done", _) => update.move_to("done", "OK done")
+    (:running(false), "activating" | "done", _) => "ERR mismatch release"
+    (:backup, _, some(saved)) => "OK MX5 1.4 {@memories(saved).0}"
+    (:cancel, "pulling" | "ready" | "canceled", _) => update.move_to("canceled", "OK canceled")
+    (:abandon, "writing" | "activating" | "abandoned", _) =>
+      update.move_to("abandoned", "OK abandoned")
+    else => "ERR stage {update.stage}"
+  }
+}
+
+fn Instrument.reply_to_memory(self, sent: Sent) -> Text {
+  if sent is not :unfit { return "OK saved" }
+  if @serial == "B1001" { "ERR stopped drift overflow" } else { "ERR stopped reference precision" }
+}
+
+fn Update.move_to(edit self, stage: Str, reply: Str) -> Text {
+  @stage = stage
+  reply
+}
