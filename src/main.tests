@@ -63,6 +63,14 @@ test "a line that isn't a request closes the connection, and the lines after it 
   })
 }
 
+test "a line that's too long closes the connection" {
+  with_server(() => {
+    reply = write_bytes(sign_in("B1001").connection, "ERASE abc {"00".repeat(66_000)}\n", 1s)
+    expect reply.bytes() == "ERR syntax\n"
+    expect reply.is_closed()
+  })
+}
+
 test "a token is good only for its own name and role" {
   with_server(() => {
     for first_line in [
@@ -380,6 +388,21 @@ test "an update waits while its firmware file is a different one" {
   })
 }
 
+test "an update waits while its firmware file is gone" {
+  with_server(() => {
+    erased = erase("B1001", old_b1001)
+    ready = prepare("B1002", old_b1002)
+    send_sigterm()
+    scenarios.remove_file("catalog/MX5/2.0/firmware.bin")
+    start([])
+    expect sign_in("B1001").send("BLOCK {erased} 0") == "ERR release"
+    expect sign_in("B1002").send("ERASE {ready} {old_b1002}") == "ERR release"
+
+    restart_with("firmware.bin", firmware)
+    expect sign_in("B1002").send("ERASE {ready} {old_b1002}") == "OK erase"
+  })
+}
+
 test "an image stays as it was built if its table is edited" {
   with_server(() => {
     id = erase("B1001", old_b1001)
@@ -431,6 +454,20 @@ test "a wrong reading is named, and takes back any leave to activate" {
   })
 }
 
+test "whatever fails, a balance that was told to activate can finish its update" {
+  with_server(() => {
+    id = erase("B1001", old_b1001)
+    balance = sign_in("B1001")
+    reply = simulate(() => balance.send(read_back(id, new_b1001)))
+
+    power_loss()
+    start([])
+    if reply == "OK activate" {
+      expect sign_in("B1001").send("RUNNING {id} MX5 2.0") == "OK done"
+    }
+  })
+}
+
 // ## Reports
 
 test "the technician gets the account and the backup of a stopped update, even after a restart" {
@@ -452,6 +489,22 @@ test "the technician gets the account and the backup of a stopped update, even a
     ]
     expect ann.send("BACKUP B1001 {id}") == "OK MX5 1.4 {unfit_b1001}"
     expect ann.send("BACKUP B1002 {id}") == "ERR missing"
+  })
+}
+
+test "an account has the numbers that were delivered, even after its table is edited" {
+  with_server(() => {
+    id = order("B1001")
+    var balance = Balance("B1001", old_b1001)
+    balance.resume()
+    expect_updated(balance, new_b1001)
+    restart_with("layout.json", samples.new_table.replace("1/16", "1/32"))
+
+    lines = sign_in("ann").send("ACCOUNT B1001 {id}").lines().map(line => "{line}")
+    expect lines.size == 6 and lines[0] == "OK 5"
+    for i, raw in [16_785_408, -12_300, -2_500, 344, 30] {
+      expect (lines[1 + i].cut_text(" -> ").1 else "").contains("({raw} in ")
+    }
   })
 }
 

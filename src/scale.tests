@@ -48,3 +48,28 @@ expect step("0.01").show_amount(1200) == "12"
 expect step("1/65536").show_amount(65_537) == "1.0000152587890625"
 expect step("1/3").show_amount(-2) == "-2/3"
 expect step("1/3").show_amount(6) == "2"
+
+// Reads an amount as a person would, into a numerator and a denominator.
+fn read_amount(shown: Str) -> (Integer, Integer) {
+  (decimal, divisor) = shown.cut('/')
+  (whole, rest) = decimal.trim_prefix("-").cut('.')
+  places = rest else ""
+  var numerator = Integer.from_int(0)
+  var denominator = Integer.from_int((divisor else "1").to_int() else panic("that isn't a divisor"))
+  sign = if shown.starts_with("-") { -1 } else { 1 }
+  for digit in "{whole}{places}".bytes {
+    numerator = numerator.mul_int(10).add(Integer.from_int(sign * (Int(digit) - '0')))
+  }
+
+  for _ in places.bytes { denominator = denominator.mul_int(10) }
+  (numerator, denominator)
+}
+
+test "an amount is shown exactly" (raw: Raw, drawn: Step, bits: u8) {
+  // Few drawn steps give a long decimal, as one over a power of two does.
+  for worth in [drawn, Step { ..drawn, denominator: 1 << (bits % 63) }] {
+    (numerator, denominator) = read_amount(worth.show_amount(raw))
+    expect numerator.mul_int(worth.denominator)
+      == denominator.mul(Integer.from_i128(raw)).mul_int(worth.numerator)
+  }
+}
