@@ -40,22 +40,36 @@ The account has lines such as these:
 
 ## What's proved
 
-These are about the server's decisions and its saved data. They take the maker's tables to be right, and the storage library to work as documented.
+The proofs take the maker's tables to be right, and the storage library to work as documented.
 
-- A memory is saved only if its size, checksum, signature and serial number are right.
-- Erasing is allowed only if the memory that the balance reports is byte for byte the saved copy, and its image is saved too.
-- A saved copy, account or image is never changed or removed. An update skips no stage, and is never reopened.
-- An image holds its instrument's serial number and every value of that instrument's saved copy, each meaning exactly the same. So there's no image if a value would overflow or lose precision. Rescaling refuses a value only if the new field can't hold it, and gives the right one of those two reasons.
-- A block holds nothing but the release's firmware and the memory that was saved for that instrument and that update.
-- A read-back allows activation only if its memory and digest are those of the image.
-- The account of a conversion that succeeds has every field, with the numbers that are really in the two memories.
-- No index or sum in this program's own code can go out of range. A few explicit panics remain, such as for a saved row whose companion is missing.
+**Converting**
+- A memory is saved only if its size, checksum, signature and serial number are right. No other path saves a copy, an account or an image.
+- An image holds its instrument's serial number and every value of that instrument's saved copy, each meaning exactly the same.
+- A conversion succeeds exactly when every old field has a place, and every new one can hold its old value or else has a default. If it stops, the field that it names really can't be converted, and the reason is the true one.
+- The account that's saved has every field, old and new, with the numbers that are really in the saved copy and the image. That of a stopped update marks each field that's unfit, and no other.
+- The digest that's saved is the SHA-256 of the firmware and that instrument's new memory.
+
+**Delivering**
+- A balance is sent `OK erase` only if the memory in that very request is byte for byte its saved copy, its image is saved, the catalog has that image's firmware, and the change is on disk.
+- It's sent `OK activate` only if the memory and the digest in that very request are those of its image, and the change is on disk.
+- A block is the right part of the image: the memory that was saved for that instrument and that update, after firmware with the same SHA-256 as the one that the image was built on.
+- No step refuses a request that's in order: a good memory, an erase of the saved copy, a block of the image, a right read-back, or the start of the ordered release. The disk may still fail.
+- A saved copy, account or image is never changed or removed. An update skips no stage, keeps its release, and is never reopened.
+
+**Keeping instruments apart**
+- A connection is served only under the name that its token belongs to, and a balance can't make a technician's requests.
+- The replies and refusals that are made for a balance, and what its steps save, depend on no other instrument's data. A step changes only its own update. This says nothing of timing, or of `ERR down` when a shared disk or memory is full.
+
+No index or sum in this program's own code can go out of range. A few explicit panics remain, such as for a saved row whose companion is missing.
 
 ## What's only tested
 
-- Signing in, which ties a connection to its instrument, and the parsing of requests and wording of replies. That includes which fields a refusal names, and the account's text.
-- The checksums and digests themselves, and that an update isn't resumed with a different firmware file.
-- That good updates go through, that a reply waits for the disk, and that updates resume after crashes, power losses and disk faults.
+- **The balance's side.** The server can't see what a balance really does. That an update never overwrites a newer calibration rests on the resuming rules in PROTOCOL.md. A simulated balance keeps them, and loses power after each of its writes in turn. No real one has been tried.
+- Reading the tables, the tokens and the words of a request.
+- The wording of the other replies and of the account, including a block's hex and check, and which field a bad read-back or a repeated `MEMORY` names.
+- The lines in src/balance.stet that hand the saved data to the proved functions and pass their refusals on, and a technician's requests. The whole server is compared with a plain model, at every stage and on generated runs.
+- That the CRCs are the standard ones. The claims use the same functions as the code.
+- That whole updates go through, and resume after the server crashes, loses power or has a disk fault.
 - Races between clients, a hundred balances at once, and the largest sizes.
 
-That an instrument has only one open update is checked on every change. The server can't see what a balance really does, so the balance has to keep the rules in PROTOCOL.md.
+That an instrument has only one open update is checked on every change.
