@@ -19,9 +19,7 @@ pub fn Firmware.new(take bytes: List<u8>) -> Firmware {
   claim result.bytes == old bytes
 
   var hash = Sha256.new()
-  spec empty = hash
   hash.add(bytes)
-  proof hash.add_appends_input(empty, [], bytes)
   Firmware { bytes, hash }
 }
 

@@ -21,7 +21,6 @@ pub spec fn Image.has_digests_of(self, firmware: [u8]) -> Bool {
 pub fn Image.new(firmware: Firmware, memory: [u8]) -> Image {
   claim result.memory == memory and result.has_digests_of(firmware.bytes)
 
-  proof firmware.hash.digest_matches_spec(firmware.bytes)
   proof firmware.hash.digest_after_matches_spec(firmware.bytes, memory)
   Image {
     firmware_digest: firmware.hash.digest(),
@@ -33,7 +32,6 @@ pub fn Image.new(firmware: Firmware, memory: [u8]) -> Image {
 pub fn Image.was_built_on(self, firmware: Firmware) -> Bool {
   claim result == (@firmware_digest == sha256_of(firmware.bytes))
 
-  proof firmware.hash.digest_matches_spec(firmware.bytes)
   @firmware_digest == firmware.hash.digest()
 }
 
