@@ -117,6 +117,7 @@ spec fn Entry.explains(self, field: Field, old_memory: [u8], from: Layout) -> Bo
   match self {
     :carried(source, target) => target.field == field
       and source.is_old(field.name, old_memory, from)
+      and field.kind.holds(target.raw)
       and means_the_same(source.field, source.raw, field, target.raw)
     :added(target) => target.field == field
       and from.field_named(field.name) is none
@@ -180,6 +181,10 @@ pub fn convert(old_memory: [u8], from: Layout, to: Layout, serial: Serial) -> Co
   left_over = from.fields.filter(source => to.field_named(source.name) is none)
   if not left_over.is_empty() or entries.any(entry => entry.obstacle() is not none) {
     lost = left_over.map(source => Entry.no_place(reading(old_memory, from, source)))
+
+    // This shows the prover where the obstacle is, which saves it a long search.
+    prove if not lost.is_empty() { (entries + lost)[entries.size].obstacle() is not none }
+    prove (entries + lost).any(entry => entry.obstacle() is not none)
     return Conversion { entries: entries + lost, new_memory: none }
   }
 
