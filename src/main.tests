@@ -597,6 +597,13 @@ fn Balance.old_memory(self) -> Text { codec.hex(@flash[firmware.size..firmware.s
 
 fn Balance.new_memory(self) -> Text { codec.hex(@flash[firmware.size..]) }
 
+fn Balance.has_new_firmware(self) -> Bool { @flash.starts_with(firmware) }
+
+// Its release and its memory, in the words that MEMORY takes.
+fn Balance.holding(self) -> Text {
+  if @has_new_firmware() { "MX5 2.0 {@new_memory()}" } else { "MX5 1.4 {@old_memory()}" }
+}
+
 fn Balance.calibrate(edit self, memory: Str) {
   for at, byte in samples.unhex(memory) { @flash[firmware.size + at] = byte }
 }
@@ -629,8 +636,10 @@ fn Balance.follow_rules(edit self, line: Client) {
 }
 
 fn Balance.ask_to_erase(edit self, line: Client, id: Str) {
-  line.insist("MEMORY {id} MX5 1.4 {@old_memory()}", "OK saved")
-  line.insist("ERASE {id} {@old_memory()}", "OK erase")
+  sent = @holding()
+  [_, _, memory] = sent.words().list() else panic("that isn't a release and a memory")
+  line.insist("MEMORY {id} {sent}", "OK saved")
+  line.insist("ERASE {id} {memory}", "OK erase")
   @record = Record { id }
   @wrote()
   @can_start = false
@@ -743,6 +752,38 @@ test "a block that was written badly is found by the read-back, and written agai
     expect not balance.can_start
 
     balance.resume()
+    expect_updated(balance, new_b1001)
+  })
+}
+
+test "a balance whose update is abandoned after any write gets its values from the next update" {
+  with_server(() => {
+    first = order("B1001")
+    var balance = cut_after(each(1..=write_count))
+    expect sign_in("ann").send("ABANDON B1001 {first}") == "OK abandoned"
+
+    _ = order("B1001")
+    balance.resume()
+    expect_updated(balance, new_b1001)
+  })
+}
+
+// By this table, the firmware would take `zero` for a tenth of what it is.
+fn wrong_table() -> Text {
+  samples.new_table.replace(`"step": "0.001", "unit": "mg"`, `"step": "0.01", "unit": "mg"`)
+}
+
+test "values that were written by a wrong table, and never activated, aren't carried on" {
+  with_server(() => {
+    restart_with("layout.json", wrong_table())
+    first = order("B1001")
+    var balance = cut_after(write_count - 1)
+    expect sign_in("ann").send("ABANDON B1001 {first}") == "OK abandoned"
+
+    restart_with("layout.json", samples.new_table)
+    _ = order("B1001")
+    balance.resume()
+    expect balance.new_memory() == new_b1001
     expect_updated(balance, new_b1001)
   })
 }
