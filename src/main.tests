@@ -807,6 +807,70 @@ test "whatever fails while two balances update at once, each resumes and ends wi
   })
 }
 
+// ## A balance's life, over several updates
+
+type Writes = Int where 1 <= it <= write_count
+
+// Each update is ordered unless one is open already, and the balance's power may fail during it.
+type Event =
+  | update(power_fails_after: Writes?)
+  | update_by_wrong_table(power_fails_after: Writes)  // It's given up before the balance activates.
+  | give_up
+  | calibrate
+
+type Events = List<Event> where it.size <= 8
+
+fn Balance.update(edit self, power_fails_after: Int?) {
+  _ = sign_in("ann").send("ORDER {@serial} MX5 2.0")
+  @writes_left = power_fails_after
+  @resume()
+}
+
+// Ends B1001's open update, if it has one.
+fn give_up() {
+  status = sign_in("B1001").send("STATUS")
+  ["OK", stage, id] = status.words().list() else return
+  verb = if stage is "pulling" | "ready" { "CANCEL" } else { "ABANDON" }
+  expect sign_in("ann").send("{verb} B1001 {id}").starts_with("OK ")
+}
+
+fn live_through(events: [Event]) {
+  var balance = Balance("B1001", old_b1001)
+  var latest = (old_b1001, new_b1001), next = (old_retuned, new_retuned)
+  for event in events {
+    match event {
+      :update(writes) => balance.update(writes)
+      :update_by_wrong_table(writes) => {
+        give_up()
+        restart_with("layout.json", wrong_table())
+        balance.update(min(writes, write_count - 1))
+        give_up()
+        restart_with("layout.json", samples.new_table)
+      }
+      :give_up => give_up()
+      :calibrate => if balance.can_start {
+        swap(edit latest, edit next)
+        balance.calibrate(if balance.has_new_firmware() { latest.1 } else { latest.0 })
+      }
+    }
+
+    if balance.can_start {
+      expect balance.holding() == "MX5 1.4 {latest.0}" or balance.flash == image_with(latest.1)
+    }
+  }
+
+  give_up()
+  balance.update(none)
+  expect_updated(balance, latest.1)
+}
+
+test "a balance only ever runs with its latest calibration, and can always be updated" (
+  events: Events,
+) {
+  set_time_limit(120s)
+  with_server(() => live_through(events))
+}
+
 // ## Against a plain model
 
 type Who = first | second
