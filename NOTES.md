@@ -4,7 +4,7 @@
 - **Does every calibration memory hold its instrument's serial number and end in a checksum?** The spec says "verified" without saying how. We assume both, since without them a damaged or borrowed memory can't be told from a good one. We also assume that no two instruments share a serial number, even across models.
 - **May new firmware drop a field?** The spec lists only moving, widening, rescaling and adding. So an old field that has no place in the new layout stops the update, and so does a change of unit.
 - **Does any firmware store floating-point values?** We assume integers, each with an exact step such as 0.001 or 1/65536.
-- **Can the bootloader keep the old firmware from starting before it erases?** We assume so. Rule 7 rests on that and on the other resuming rules in PROTOCOL.md, which the server can't enforce.
+- **Can the bootloader keep the old firmware from starting before it erases?** We assume so. Rules 7 and 8 rest on that and on the other resuming rules in PROTOCOL.md, which the server can't enforce.
 - **Is the network trusted?** We assume a service network or a tunnel. Callers sign in with tokens, but nothing is encrypted.
 
 ## Rules that must always hold
@@ -15,6 +15,7 @@
 5. My balance is never told to activate until it has read back exactly what was built for it.
 6. The account shows every field, old and new, as it was really converted.
 7. An update never writes older values over a newer calibration, wherever my balance loses power.
+8. If an update is abandoned after my balance has erased, the next one brings back its calibration.
 
 ## Other rules
 - Bytes of the old memory that no field covers are kept in the saved copy, but aren't carried over.
@@ -22,7 +23,6 @@
 - A balance that's calibrated again after its memory was saved gets `ERR changed`. A technician then ends that update, by `ABANDON` if erasing had been allowed, and orders another.
 - An image stays as it was built, even if a table is corrected later. To use the correction, end the update and order another.
 - If a release's firmware file is changed or removed, its open updates wait until it's put back.
-- After an abandoned update, a new one needs the old memory again. A service tool can get it with `BACKUP`, and send it with the balance's token.
 - Any technician may work on any instrument, and may order for one that has no token yet.
 - Updates are kept forever, in memory as well as on disk. When either is full, changes get `ERR down`.
 - Names and serial numbers are case-sensitive.

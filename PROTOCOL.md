@@ -15,6 +15,7 @@ An update goes through the stages `pulling`, `ready`, `writing`, `activating` an
 |-|-|-|
 | `STATUS` | `OK idle` or `OK stage id` | Is there an open update? At `pulling`, the server wants the memory. |
 | `MEMORY id model version memory` | `OK saved` | Here are my firmware version and my calibration memory. The server verifies, saves and converts it. |
+| `BACKUP id` | `OK model version memory` | I erased for this update, and it was abandoned. What was my calibration? |
 | `IMAGE id` | `OK firmware-size memory-size blocks sha256` | The image is the firmware, followed by this balance's new memory. |
 | `ERASE id memory` | `OK erase` | Here is my memory, read again just now. May I erase it? |
 | `BLOCK id n` | `OK bytes crc` | Send the image's 1,024 bytes from n × 1,024. Only the last block may be shorter. |
@@ -30,11 +31,12 @@ A block's `crc` is the CRC-32 of the text `serial id n ` (with its last space) f
    2. Make the old firmware unable to start. From here until activation, nothing may calibrate the balance.
    3. Erase the firmware and the memory.
    4. Record that the erase has finished.
-3. After reconnecting, send `STATUS`, and go on by the first row that fits:
+3. After reconnecting, send `STATUS`. If it's `OK idle`, ask again later. Otherwise go on by the row that fits. Firmware "can't start" only from step 2.2 until activation, and not because it's damaged.
 
    | The id is the recorded one | Firmware can start | The erase has finished | Go on with |
    |-|-|-|-|
-   | no | | | `MEMORY` |
+   | no | yes | | `MEMORY` |
+   | no | no | | `BACKUP` with the recorded id, and then `MEMORY` and `ERASE` with that reply in place of its own version and memory. What's in its flash is no calibration, even if the checksum is right. |
    | yes | yes | no | `MEMORY`, and then `ERASE` again. The earlier `OK erase` has lapsed. |
    | yes | no | no | The erase, from its start. It needs no new `OK erase`. |
    | yes | no | yes | The first block that isn't written, and then `READBACK`. |
@@ -50,7 +52,7 @@ A block's `crc` is the CRC-32 of the text `serial id n ` (with its last space) f
 | `ACCOUNT serial id` | a listing | What the conversion made of each field. Those that stopped it are marked `STOP`. |
 | `BACKUP serial id` | `OK model version memory` | The saved copy of the old memory. |
 | `CANCEL serial id` | `OK canceled` | End an update. It's refused once erasing has been allowed. |
-| `ABANDON serial id` | `OK abandoned` | End one after that, though the balance may be left without firmware. |
+| `ABANDON serial id` | `OK abandoned` | End one after that. The balance may be left without firmware until another update is ordered. |
 
 ## Refusals
 

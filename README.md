@@ -53,6 +53,7 @@ The proofs take the maker's tables to be right, and the storage library to work 
 - A balance is sent `OK erase` only if the memory in that very request is byte for byte its saved copy, its image is saved, the catalog has that image's firmware, and the change is on disk.
 - It's sent `OK activate` only if the memory and the digest in that very request are those of its image, and the change is on disk.
 - A block is the right part of the image: the memory that was saved for that instrument and that update, after firmware with the same SHA-256 as the one that the image was built on.
+- A balance can have back its saved copy from an abandoned update, to begin the next one with, and from no other.
 - No step refuses a request that's in order: a good memory, an erase of the saved copy, a block of the image, a right read-back, or the start of the ordered release. The disk may still fail.
 - A saved copy, account or image is never changed or removed. An update skips no stage, keeps its release, and is never reopened.
 
@@ -64,7 +65,7 @@ No index or sum in this program's own code can go out of range. A few explicit p
 
 ## What's only tested
 
-- **The balance's side.** The server can't see what a balance really does. That an update never overwrites a newer calibration rests on the resuming rules in PROTOCOL.md. A simulated balance keeps them, and loses power after each of its writes in turn. No real one has been tried.
+- **The balance's side.** The server can't see what a balance really does. That an update never overwrites a newer calibration, and that a balance recovers from an abandoned one, rest on the resuming rules in PROTOCOL.md. A simulated balance keeps them through generated runs of updates, calibrations and abandons, and loses power after each of its writes in turn. No real one has been tried.
 - Reading the tables, the tokens and the words of a request.
 - The wording of the other replies and of the account, including a block's hex and check, and which field a bad read-back or a repeated `MEMORY` names.
 - The lines in src/balance.stet that hand the saved data to the proved functions and pass their refusals on, and a technician's requests. The whole server is compared with a plain model, at every stage and on generated runs.

@@ -356,6 +356,7 @@ test "a balance can't resume another's update" {
     balance = sign_in("B1002")
     for request in [
       "MEMORY {theirs} MX5 1.4 {old_b1001}",
+      "BACKUP {theirs}",
       "IMAGE {theirs}",
       "ERASE {theirs} {old_b1001}",
       "BLOCK {theirs} 2",
@@ -636,7 +637,7 @@ fn Balance.follow_rules(edit self, line: Client) {
 }
 
 fn Balance.ask_to_erase(edit self, line: Client, id: Str) {
-  sent = @holding()
+  sent = if @can_start { @holding() } else { @fetch_backup(line) }
   [_, _, memory] = sent.words().list() else panic("that isn't a release and a memory")
   line.insist("MEMORY {id} {sent}", "OK saved")
   line.insist("ERASE {id} {memory}", "OK erase")
@@ -644,6 +645,11 @@ fn Balance.ask_to_erase(edit self, line: Client, id: Str) {
   @wrote()
   @can_start = false
   @wrote()
+}
+
+fn Balance.fetch_backup(self, line: Client) -> Text {
+  reply = line.send("BACKUP {@record.id}")
+  reply.strip_prefix("OK ") else fail Interrupted {}
 }
 
 fn Balance.erase(edit self) {
@@ -964,6 +970,7 @@ test "every request gets the model's reply at every stage, beside another instru
     :block(3),
     :running(true),
     :running(false),
+    :own_backup,
     :cancel,
     :abandon,
   ]

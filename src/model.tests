@@ -15,6 +15,7 @@ pub type Request =
   | block(Index)
   | read_back(Sent)
   | running(is_new: Bool)
+  | own_backup
   | backup
   | cancel
   | abandon
@@ -51,6 +52,7 @@ pub fn Instrument.line(self, id: Str, request: Request) -> Text {
     :block(index) => "BLOCK {id} {index}"
     :read_back(sent) => "READBACK {id} {@digest(sent)} {@memories(sent).1}"
     :running(is_new) => "RUNNING {id} MX5 {if is_new { "2.0" } else { "1.4" }}"
+    :own_backup => "BACKUP {id}"
     :backup => "BACKUP {@serial} {id}"
     :cancel => "CANCEL {@serial} {id}"
     :abandon => "ABANDON {@serial} {id}"
@@ -115,7 +117,8 @@ fn Instrument.answer(self, edit update: Update, request: Request) -> Text {
     }
     (:running(true), "activating" | "done", _) => update.move_to("done", "OK done")
     (:running(false), "activating" | "done", _) => "ERR mismatch release"
-    (:backup, _, some(saved)) => "OK MX5 1.4 {@memories(saved).0}"
+    (:backup, _, some(saved)) | (:own_backup, "abandoned", some(saved)) =>
+      "OK MX5 1.4 {@memories(saved).0}"
     (:cancel, "pulling" | "ready" | "canceled", _) => update.move_to("canceled", "OK canceled")
     (:abandon, "writing" | "activating" | "abandoned", _) =>
       update.move_to("abandoned", "OK abandoned")

@@ -11,7 +11,7 @@ pub type BalanceRequest = status | update(id: Text, request: UpdateRequest)
 // A query only reads the saved data, so it doesn't wait for the disk.
 pub type UpdateRequest = query(Query) | change(Change)
 
-pub type Query = image | block(index: Size)
+pub type Query = image | block(index: Size) | backup
 
 pub type Change =
   | memory(Backup)
@@ -42,6 +42,7 @@ pub fn parse_balance_request(line: [u8]) -> BalanceRequest {
       sent = Backup { source: release_name(model, version), memory: bytes(hex) }
       :update(name(id), :change(:memory(sent)))
     }
+    ["BACKUP", id] => :update(name(id), :query(:backup))
     ["IMAGE", id] => :update(name(id), :query(:image))
     ["ERASE", id, hex] => :update(name(id), :change(:erase(bytes(hex))))
     ["BLOCK", id, index] => :update(name(id), :query(:block(number(index))))

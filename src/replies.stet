@@ -21,6 +21,7 @@ pub fn to_query(state: State, releases: Catalog, key: UpdateKey, query: Query) -
       bytes = steps.block(state, releases, key, index)
       "OK {codec.hex(bytes)} {image.block_check(key.0, key.1, index, bytes).hex(8)}"
     }
+    :backup => "OK {steps.abandoned_backup(state, key).words()}"
   }
 }
 

@@ -1,5 +1,4 @@
 // The lines that tell a technician about an update.
-import codec
 import ./conversion { Entry, Reading }
 import ./layout { Field }
 import ./names { Serial }
@@ -18,10 +17,9 @@ fn summary(id: Str, update: Update) -> Text {
   if trouble is some(words) { "{line}, last refused: {words}" } else { line }
 }
 
-// The saved copy of the old memory, in the words that MEMORY takes.
 pub fn backup(state: State, key: UpdateKey) -> Text {
   saved = state.backups.get(key) else fail Refusal.stage(state.update(key).stage)
-  "{saved.source.model} {saved.source.version} {codec.hex(saved.memory)}"
+  saved.words()
 }
 
 // A line for each field of the new layout, and then for each old field that has no place in it.

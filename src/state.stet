@@ -1,4 +1,5 @@
 // The stored data, and the rules that every change to it has to follow.
+import codec
 import server/saved_state
 import server/store
 import ./conversion { Entry }
@@ -22,6 +23,9 @@ pub data Update {
 
 // The verified copy of the old calibration memory.
 pub data Backup { source: ReleaseName, memory: List<u8> }
+
+// The words that MEMORY takes.
+pub fn Backup.words(self) -> Text { "{@source.model} {@source.version} {codec.hex(@memory)}" }
 
 // What the conversion made of each field.
 pub data Account { entries: List<Entry> }

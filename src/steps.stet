@@ -114,6 +114,18 @@ fn verify_and_convert(
   (Account { entries: converted.entries }, built)
 }
 
+// A balance that erased for an update which was then abandoned has no calibration but this copy, so
+// its next update starts from it. The copy of an update that's done may be out of date.
+pub fn abandoned_backup(state: State, key: UpdateKey) -> Backup {
+  claim if succeeds { state.backups.row(key) == result }
+  claim succeeds == (stage_of(state, key) == :abandoned)
+
+  stage = state.update(key).stage
+  if stage is not :abandoned { fail Refusal.stage(stage) }
+
+  state.backups.get(key) else panic("an update that was allowed to erase has a backup")
+}
+
 // `current` is the memory as the balance has just read it again. It differs from the backup if the
 // balance has been calibrated since, and erasing would then lose the newer values.
 pub fn allow_erasing(edit state: State, releases: Catalog, key: UpdateKey, current: [u8]) {
