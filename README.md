@@ -59,6 +59,7 @@ The proofs take the maker's tables to be right, and the storage library to work 
 
 **Keeping instruments apart**
 - A connection is served only under the name that its token belongs to, and a balance can't make a technician's requests.
+- Each `OK` that a balance gets is made for that very request, from the instrument that it signed in as.
 - The replies and refusals that are made for a balance, and what its steps save, depend on no other instrument's data. A step changes only its own update. This says nothing of timing, or of `ERR down` when a shared disk or memory is full.
 
 No index or sum in this program's own code can go out of range. A few explicit panics remain, such as for a saved row whose companion is missing.
@@ -68,7 +69,7 @@ No index or sum in this program's own code can go out of range. A few explicit p
 - **The balance's side.** The server can't see what a balance really does. That an update never overwrites a newer calibration, and that a balance recovers from an abandoned one, rest on the resuming rules in PROTOCOL.md. A simulated balance keeps them through generated runs of updates, calibrations and abandons, and loses power after each of its writes in turn. No real one has been tried.
 - Reading the tables, the tokens and the words of a request.
 - The wording of the other replies and of the account, including a block's hex and check, and which field a bad read-back or a repeated `MEMORY` names.
-- The lines in src/balance.stet that hand the saved data to the proved functions and pass their refusals on, and a technician's requests. The whole server is compared with a plain model, at every stage and on generated runs.
+- That a step's refusal reaches the balance unchanged, and a technician's requests. The whole server is compared with a plain model, at every stage and on generated runs.
 - That the CRCs are the standard ones. The claims use the same functions as the code.
 - That whole updates go through, and resume after the server crashes, loses power or has a disk fault.
 - Races between clients, a hundred balances at once, and the largest sizes.

@@ -28,6 +28,23 @@ pub fn answer(serial: Serial, request: BalanceRequest, releases: Catalog) -> Tex
       }
   }
 
+  // **Its own.** Only this instrument's rows are asked about, and only what the request asks.
+  claim before replies.status(_, asked) { asked == serial }
+  claim before replies.to_query(_, _, key, query) {
+    key.0 == serial and request == :update(key.1, :query(query))
+  }
+
+  claim before replies.to_change(_, _, key, change) {
+    key.0 == serial and request == :update(key.1, :change(change))
+  }
+
+  // The reply comes from one of those calls, so privacy.stet's proofs apply to it.
+  claim if succeeds {
+    replies.status returned result
+      or replies.to_query returned result
+      or (any replies.to_change returned :accepted(text) { text == result })
+  }
+
   match request {
     :status => replies.status(database.state(), serial)
     :update(id, step) => take_step((serial, id), step, releases) catch Refusal(reason) {
