@@ -5,6 +5,9 @@
 - **May new firmware drop a field?** The spec lists only moving, widening, rescaling and adding. So an old field that has no place in the new layout stops the update, and so does a change of unit.
 - **Does any firmware store floating-point values?** We assume integers, each with an exact step such as 0.001 or 1/65536.
 - **Can the bootloader keep the old firmware from starting before it erases?** We assume so. Rules 7 and 8 rest on that and on the other resuming rules in PROTOCOL.md, which the server can't enforce.
+- **Should bytes that the old table doesn't list stop an update?** We take them to be padding, so they're kept in the saved copy, but aren't carried over or shown in the account. If a table leaves out a real field, the balance gets the new default without a warning. Tables could instead be made to list their padding.
+- **May two layouts of one model have the same size and signature?** We allow it, since a maker may have rescaled a field and changed neither. A balance that reports the wrong one of the two then has its values misread without a warning. Refusing such a catalog would rule those releases out.
+- **Does the maker publish a digest of each firmware file?** We take any firmware.bin that isn't empty. One that was cut short before the server started is delivered, and passes the read-back. A digest in layout.json would catch that.
 - **Is the network trusted?** We assume a service network or a tunnel. Callers sign in with tokens, but nothing is encrypted.
 
 ## Rules that must always hold
@@ -18,11 +21,11 @@
 8. If an update is abandoned after my balance has erased, the next one brings back its calibration.
 
 ## Other rules
-- Bytes of the old memory that no field covers are kept in the saved copy, but aren't carried over.
 - A field may be narrowed or given a coarser step, and an older release may be ordered, as long as this instrument's values fit exactly.
 - A balance that's calibrated again after its memory was saved gets `ERR changed`. A technician then ends that update, by `ABANDON` if erasing had been allowed, and orders another.
 - An image stays as it was built, even if a table is corrected later. To use the correction, end the update and order another.
-- If a release's firmware file is changed or removed, its open updates wait until it's put back.
+- An image is built on the firmware file that the catalog has when the memory arrives. If that file is then changed or removed, the balance can't erase or fetch blocks until it's put back. One that has all its blocks can still finish.
+- A bad `READBACK` takes back an earlier `OK activate`, even if it arrives late on an old connection. A balance that has activated by then keeps its values, but its `RUNNING` is refused, and a technician ends the update by `ABANDON`.
 - Any technician may work on any instrument, and may order for one that has no token yet.
-- Updates are kept forever, in memory as well as on disk. When either is full, changes get `ERR down`.
+- Updates are kept forever, in memory as well as on disk. When the disk is full, changes get `ERR down`. When memory is, those that add data do.
 - Names and serial numbers are case-sensitive.

@@ -48,7 +48,7 @@ A block's `crc` is the CRC-32 of the text `serial id n ` (with its last space) f
 | Request | Reply | Meaning |
 |-|-|-|
 | `ORDER serial model version` | `OK id` | Open an update to this release. |
-| `HISTORY serial` | a listing | The instrument's updates, each with its stage and any refusal that the balance is stuck on. |
+| `HISTORY serial` | a listing | The instrument's updates, each with its stage, and the balance's last refusal since it took a step. Fetching blocks and repeating `MEMORY` don't clear that, so it may be out of date. |
 | `ACCOUNT serial id` | a listing | What the conversion made of each field. Those that stopped it are marked `STOP`. |
 | `BACKUP serial id` | `OK model version memory` | The saved copy of the old memory. |
 | `CANCEL serial id` | `OK canceled` | End an update. It's refused once erasing has been allowed. |

@@ -40,11 +40,11 @@ The account has lines such as these:
 
 ## What's proved
 
-The proofs take the maker's tables to be right, and the storage library to work as documented.
+The proofs take the maker's tables and firmware files to be right, a balance to report its true version, and the storage library to work as documented.
 
 **Converting**
 - A memory is saved only if its size, checksum, signature and serial number are right. No other path saves a copy, an account or an image.
-- An image holds its instrument's serial number and every value of that instrument's saved copy, each meaning exactly the same.
+- An image holds its instrument's serial number and every field of that instrument's saved copy, each meaning exactly the same. Bytes that the old table doesn't list aren't carried over.
 - A conversion succeeds exactly when every old field has a place, and every new one can hold its old value or else has a default. If it stops, the field that it names really can't be converted, and the reason is the true one.
 - The account that's saved has every field, old and new, with the numbers that are really in the saved copy and the image. That of a stopped update marks each field that's unfit, and no other.
 - The digest that's saved is the SHA-256 of the firmware and that instrument's new memory.
@@ -68,7 +68,8 @@ No index or sum in this program's own code can go out of range. A few explicit p
 
 - **The balance's side.** The server can't see what a balance really does. That an update never overwrites a newer calibration, and that a balance recovers from an abandoned one, rest on the resuming rules in PROTOCOL.md. A simulated balance keeps them through generated runs of updates, calibrations and abandons, and loses power after each of its writes in turn. No real one has been tried.
 - Reading the tables, the tokens and the words of a request.
-- The wording of the other replies and of the account, including a block's hex and check, and which field a bad read-back or a repeated `MEMORY` names.
+- Turning a step's result into its reply, apart from `OK erase` and `OK activate`: that the block which was asked for is the one that's sent, with its hex and check, what `IMAGE` and `BACKUP` say, and the account's wording.
+- Which field a bad read-back names, and the reply to a repeated `MEMORY`.
 - That a step's refusal reaches the balance unchanged, and a technician's requests. The whole server is compared with a plain model, at every stage and on generated runs.
 - That the CRCs are the standard ones. The claims use the same functions as the code.
 - That whole updates go through, and resume after the server crashes, loses power or has a disk fault.
