@@ -137,6 +137,23 @@ test "the server won't start with a mistake in its catalog, and says where it is
   })
 }
 
+// Runs the server, which has to refuse its catalog, and returns what it says.
+fn refusal_at_startup() -> Text {
+  ended = run_command(arguments)
+  expect ended.exit_code == 2
+  ended.stderr
+}
+
+test "the server won't start if a table leaves a field out, and names its first byte" {
+  without_drift = samples.old_table.lines().filter(line => not line.contains("drift")).join("\n")
+  with_server(() => {
+    send_sigterm()
+    write_file("catalog/MX5/1.4/layout.json", without_drift)
+    complaint = refusal_at_startup()
+    expect complaint.contains("catalog/MX5/1.4/layout.json") and complaint.contains("offset 14 ")
+  })
+}
+
 // ## Orders
 
 test "an order needs firmware that the instrument can take" {
