@@ -50,21 +50,44 @@ spec fn means_the_same(source: Field, old_raw: Int, target: Field, new_raw: Int)
     and scale.is_same_amount(old_raw, source.step, new_raw, target.step)
 }
 
-// The new firmware finds every old value, and it means exactly the same.
+// The new firmware finds this old field's value, and it means exactly the same.
+spec fn is_kept(
+  source: Field,
+  old_memory: [u8],
+  from: Layout,
+  new_memory: [u8],
+  to: Layout,
+) -> Bool {
+  any target in to.fields {
+    means_the_same(
+      source,
+      number_at(old_memory, from, source),
+      target,
+      number_at(new_memory, to, target),
+    )
+  }
+}
+
 pub spec fn keeps_every_value(
   old_memory: [u8],
   from: Layout,
   new_memory: [u8],
   to: Layout,
 ) -> Bool {
-  every source in from.fields {
-    any target in to.fields {
-      means_the_same(
-        source,
-        number_at(old_memory, from, source),
-        target,
-        number_at(new_memory, to, target),
-      )
+  every source in from.fields { is_kept(source, old_memory, from, new_memory, to) }
+}
+
+// Each byte of the old calibration is part of a value that's kept, unless the maker says that it's
+// unused. This goes by the memory's bytes, so a field that the table doesn't list can't escape it.
+pub spec fn leaves_no_byte_behind(
+  old_memory: [u8],
+  from: Layout,
+  new_memory: [u8],
+  to: Layout,
+) -> Bool {
+  every at in 0..old_memory.size {
+    from.is_framing(at) or (any span in from.unused { span.has(at) }) or any source in from.fields {
+      source.span().has(at) and is_kept(source, old_memory, from, new_memory, to)
     }
   }
 }
@@ -160,6 +183,10 @@ pub fn convert(old_memory: [u8], from: Layout, to: Layout, serial: Serial) -> Co
   // **Nothing is lost.**
   claim if result.new_memory is some(new_memory) {
     keeps_every_value(old_memory, from, new_memory, to)
+  }
+
+  claim if result.new_memory is some(new_memory) {
+    leaves_no_byte_behind(old_memory, from, new_memory, to)
   }
 
   claim if result.new_memory is some(new_memory) { is_genuine(new_memory, to, serial) }

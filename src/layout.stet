@@ -15,6 +15,8 @@ pub data Span { offset: Offset, size: Offset }
 
 pub fn Span.end(self) -> Int { @offset + @size }
 
+pub spec fn Span.has(self, at: Int) -> Bool { @offset <= at < @end() }
+
 pub fn Span.overlaps(self, other: Span) -> Bool { @offset < other.end() and other.offset < @end() }
 
 pub data Field {
@@ -70,6 +72,7 @@ pub data LayoutTable is Json {
   checksum: Checksum,
   fill: u8 = 0xff,  // What the unused bytes of a new memory hold.
   fields: List<Field>,
+  unused: List<Span> = [],  // The bytes that hold nothing, and so aren't carried over.
 }
 
 // A table that has been checked.
@@ -87,6 +90,11 @@ pub fn LayoutTable.field_named(self, name: Name) -> read Field? {
 
 pub fn LayoutTable.has_room_for(self, span: Span) -> Bool {
   @signature.bytes.size <= span.offset and span.end() <= @body_size()
+}
+
+// The byte at this offset is in the signature, the serial number or the checksum.
+pub spec fn LayoutTable.is_framing(self, at: Int) -> Bool {
+  at < @signature.bytes.size or @serial.has(at) or at >= @body_size()
 }
 
 // Every part of the memory has a place and a name of its own, and every default fits.

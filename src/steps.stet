@@ -47,6 +47,7 @@ pub fn take_memory(
       and releases.layouts.get(update.target) is some(to)
       and memory.is_genuine(built.memory, to, key.0)
       and conversion.keeps_every_value(sent.memory, from, built.memory, to)
+      and conversion.leaves_no_byte_behind(sent.memory, from, built.memory, to)
   }
 
   // **Recorded.** The account and the digests that are saved are those of this very conversion.
