@@ -5,7 +5,6 @@
 - **May new firmware drop a field?** The spec lists only moving, widening, rescaling and adding. So an old field that has no place in the new layout stops the update, and so does a change of unit.
 - **Does any firmware store floating-point values?** We assume integers, each with an exact step such as 0.001 or 1/65536.
 - **Can the bootloader keep the old firmware from starting before it erases?** We assume so. Rules 7 and 8 rest on that and on the other resuming rules in PROTOCOL.md, which the server can't enforce.
-- **Should bytes that the old table doesn't list stop an update?** We take them to be padding, so they're kept in the saved copy, but aren't carried over or shown in the account. If a table leaves out a real field, the balance gets the new default without a warning. Tables could instead be made to list their padding.
 - **May two layouts of one model have the same size and signature?** We allow it, since a maker may have rescaled a field and changed neither. A balance that reports the wrong one of the two then has its values misread without a warning. Refusing such a catalog would rule those releases out.
 - **Does the maker publish a digest of each firmware file?** We take any firmware.bin that isn't empty. One that was cut short before the server started is delivered, and passes the read-back. A digest in layout.json would catch that.
 - **Is the network trusted?** We assume a service network or a tunnel. Callers sign in with tokens, but nothing is encrypted.
@@ -19,6 +18,7 @@
 6. The account shows every field, old and new, as it was really converted.
 7. An update never writes older values over a newer calibration, wherever my balance loses power.
 8. If an update is abandoned after my balance has erased, the next one brings back its calibration.
+9. No byte of my balance's calibration is left behind, unless the maker's table says that it's unused.
 
 ## Other rules
 - A field may be narrowed or given a coarser step, and an older release may be ordered, as long as this instrument's values fit exactly.

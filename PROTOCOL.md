@@ -88,8 +88,11 @@ Each release is a folder `MODEL/VERSION` with a `layout.json`. One that balances
 | `checksum` | `crc16` (CCITT-FALSE) or `crc32`. It comes last, and covers all that comes before. |
 | `fill` | What the unused bytes of a new memory hold. It's 255 if left out. |
 | `fields` | A list of fields. |
+| `unused` | The spans that hold nothing, each with an `offset` and a `size` of at least 1, in any order. It's empty if left out. |
 
-And a field has:
+Each byte of the memory belongs to exactly one of the signature, the serial number, a field, an unused span and the checksum. An old memory may hold anything in its unused bytes. They stay in the saved copy, but aren't carried over or shown in the account.
+
+A field has:
 
 | Key | Value |
 |-|-|

@@ -44,7 +44,8 @@ The proofs take the maker's tables and firmware files to be right, a balance to 
 
 **Converting**
 - A memory is saved only if its size, checksum, signature and serial number are right. No other path saves a copy, an account or an image.
-- An image holds its instrument's serial number and every field of that instrument's saved copy, each meaning exactly the same. Bytes that the old table doesn't list aren't carried over.
+- An image holds its instrument's serial number and every field of that instrument's saved copy, each meaning exactly the same.
+- No byte of the saved copy is left out of that: each is in one of those fields, the signature, the serial number, the checksum, or a span that the old table calls unused. A table is accepted only if each byte belongs to exactly one of them.
 - A conversion succeeds exactly when every old field has a place, and every new one can hold its old value or else has a default. If it stops, the field that it names really can't be converted, and the reason is the true one.
 - The account that's saved has every field, old and new, with the numbers that are really in the saved copy and the image. That of a stopped update marks each field that's unfit, and no other.
 - The digest that's saved is the SHA-256 of the firmware and that instrument's new memory.

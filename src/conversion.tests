@@ -21,6 +21,17 @@ test "a release with the same layout gets the same memory" {
   expect convert(same, new_layout(), new_layout(), "B1001").new_memory == same
 }
 
+test "unused bytes aren't carried over, and those of a new memory hold its fill" (
+  old_fill: u8,
+  new_fill: u8,
+) {
+  from = LayoutTable { ..new_layout(), fill: old_fill }
+  old_memory = memory.build(from, "B1001", [1, 2, 3, 4, 45])
+  converted = convert(old_memory, from, LayoutTable { ..from, fill: new_fill }, "B1001")
+  new_memory = converted.new_memory else panic("the conversion stopped")
+  expect new_memory[..28] == old_memory[..25] + [new_fill, new_fill, new_fill]
+}
+
 test "a default never replaces a measured value" {
   tuned = memory.build(new_layout(), "B1001", [1, 2, 3, 4, 45])
   expect convert(tuned, new_layout(), new_layout(), "B1001").new_memory == tuned

@@ -97,9 +97,21 @@ pub spec fn LayoutTable.is_framing(self, at: Int) -> Bool {
   at < @signature.bytes.size or @serial.has(at) or at >= @body_size()
 }
 
+spec fn LayoutTable.is_used(self, at: Int) -> Bool {
+  @is_framing(at) or any field in @fields { field.span().has(at) }
+}
+
 // Every part of the memory has a place and a name of its own, and every default fits.
 pub spec fn LayoutTable.is_sound(self) -> Bool {
   @has_room_for(@serial) and every i in 0..@fields.size { @is_sound_at(i) }
+}
+
+// Each byte that isn't used is in exactly one unused span, and those spans have no other bytes.
+pub spec fn LayoutTable.accounts_for_every_byte(self) -> Bool {
+  are_inside = every span in @unused { span.size > 0 and span.end() <= @size }
+  are_inside and every at in 0..@size {
+    @unused.count(span => span.has(at)) == if @is_used(at) { 0 } else { 1 }
+  }
 }
 
 spec fn LayoutTable.is_sound_at(self, index: Int) -> Bool {
@@ -116,7 +128,7 @@ spec fn LayoutTable.is_sound_at(self, index: Int) -> Bool {
 
 // Describes the table's first mistake, for its author.
 pub fn LayoutTable.flaw(self) -> Text? {
-  claim if result is none { @is_sound() }
+  claim if result is none { @is_sound() and @accounts_for_every_byte() }
 
   if @fields.size > max_fields { return "it has more than {max_fields} fields" }
   if not @has_room_for(@serial) {
@@ -127,7 +139,7 @@ pub fn LayoutTable.flaw(self) -> Text? {
     if @flaw_at(index) is some(flaw) { return flaw }
   }
 
-  none
+  @flaw_in_unused()
 }
 
 fn LayoutTable.flaw_at(self, index: Size) -> Text? {
@@ -150,4 +162,43 @@ fn LayoutTable.flaw_at(self, index: Size) -> Text? {
   }
 
   none
+}
+
+// This marks bytes, since a table may have too many unused spans to compare each pair of them.
+fn LayoutTable.flaw_in_unused(self) -> Text? {
+  proved require @is_sound()
+  claim (result is none) == @accounts_for_every_byte()
+
+  var is_listed = @used_bytes()
+  for index, span in @unused {
+    invariant is_listed.size == @size and every at in 0..@size {
+      owners = @unused[..index].count(earlier => earlier.has(at)) + if @is_used(at) { 1 } else { 0 }
+      owners == if is_listed[at] { 1 } else { 0 }
+    }
+
+    subject = "the unused span at offset {span.offset}"
+    if span.size == 0 { return "{subject} is empty" }
+    if span.end() > @size { return "{subject} goes past the end" }
+    if is_listed[span.offset..span.end()].has(true) { return "{subject} overlaps something else" }
+    mark(edit is_listed, span)
+  }
+
+  gap = try is_listed.find(false)
+  "the byte at offset {gap} isn't in any field or unused span"
+}
+
+fn LayoutTable.used_bytes(self) -> List<Bool> {
+  proved require @is_sound()
+  claim result.size == @size and every at in 0..@size { result[at] == @is_used(at) }
+
+  var is_used = List.filled_by(@size, at => at < @signature.bytes.size or at >= @body_size())
+  mark(edit is_used, @serial)
+  for field in @fields { mark(edit is_used, field.span()) }
+  is_used
+}
+
+fn mark(edit marks: List<Bool>, span: Span) {
+  require span.end() <= marks.size
+
+  marks[span.offset..span.end()].fill(true)
 }

@@ -34,8 +34,40 @@ test "a mistake in a table is named" {
 
 test "everything has to lie between the signature and the checksum" {
   outside = "isn't between the signature and the checksum"
-  expect flaw_after(draft => { draft.fields[4].offset = 27 }) == "no flaw"
+  expect flaw_after(draft => {
+    draft.fields[4].offset = 27
+    draft.unused[0].offset = 24
+  }) == "no flaw"
+
   expect flaw_after(draft => { draft.fields[4].offset = 28 }) == "warmup {outside}"
   expect flaw_after(draft => { draft.fields[4].offset = 1 }) == "warmup {outside}"
   expect flaw_after(draft => { draft.size = 0 }) == "the serial number {outside}"
+}
+
+// Each span is an offset and a size. The sample's fields end at 25, and its checksum begins at 28.
+fn flaw_with_unused(spans: [(Offset, Offset)]) -> Text {
+  flaw_after(draft => {
+    draft.unused = spans.map(((offset, size)) => Span { offset, size })
+  })
+}
+
+test "the first byte that belongs to nothing is named" {
+  unlisted = "isn't in any field or unused span"
+  expect flaw_with_unused([]) == "the byte at offset 25 {unlisted}"
+  expect flaw_with_unused([(25, 2)]) == "the byte at offset 27 {unlisted}"
+  expect flaw_with_unused([(27, 1), (25, 2)]) == "no flaw"
+  expect flaw_after(draft => { draft.serial.size = 9 }) == "the byte at offset 11 {unlisted}"
+  expect flaw_after(draft => { draft.signature.bytes = [] }) == "the byte at offset 0 {unlisted}"
+}
+
+test "an unused span can't be empty, go past the end or overlap anything" {
+  span = "the unused span at offset"
+  expect flaw_with_unused([(24, 4)]) == "{span} 24 overlaps something else"
+  expect flaw_with_unused([(25, 4)]) == "{span} 25 overlaps something else"
+  expect flaw_with_unused([(25, 3), (26, 1)]) == "{span} 26 overlaps something else"
+  expect flaw_with_unused([(25, 3), (1, 1)]) == "{span} 1 overlaps something else"
+  expect flaw_with_unused([(25, 3), (11, 1)]) == "{span} 11 overlaps something else"
+  expect flaw_with_unused([(25, 3), (25, 0)]) == "{span} 25 is empty"
+  expect flaw_with_unused([(25, 3), (32, 1)]) == "{span} 32 goes past the end"
+  expect flaw_with_unused([(25, 3), (65_536, 65_536)]) == "{span} 65536 goes past the end"
 }

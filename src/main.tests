@@ -154,6 +154,33 @@ test "the server won't start if a table leaves a field out, and names its first 
   })
 }
 
+// A table of 64 KiB with 4,096 fields, the first `span_count` of which have an unused span after.
+fn largest_table(span_count: Size) -> Text {
+  fields = List.filled_by(4_096, i => {
+    "\{\"name\": \"f{i}\", \"offset\": {16 * i + 8}, \"type\": \"uint32\"}"
+  })
+
+  unused = List.filled_by(span_count, i => {
+    "\{\"offset\": {16 * i + 12}, \"size\": {if i == 4_095 { 2 } else { 12 }}}"
+  })
+
+  """
+    \{"size": 65536, "byte_order": "big", "signature": "ca", "serial": \{"offset": 1, "size": 7},
+    "checksum": "crc16", "fields": [{fields.join(",")}], "unused": [{unused.join(",")}]}
+    """
+}
+
+test "the largest table is accepted with a span after each field, but not without its last" {
+  with_server(() => {
+    restart_with("layout.json", largest_table(4_096))
+    _ = order("B1001")
+
+    send_sigterm()
+    write_file("catalog/MX5/2.0/layout.json", largest_table(4_095))
+    expect refusal_at_startup().contains("offset 65532 ")
+  })
+}
+
 // ## Orders
 
 test "an order needs firmware that the instrument can take" {
@@ -523,6 +550,22 @@ test "an account has the numbers that were delivered, even after its table is ed
     for i, raw in [16_785_408, -12_300, -2_500, 344, 30] {
       expect (lines[1 + i].cut_text(" -> ").1 else "").contains("({raw} in ")
     }
+  })
+}
+
+test "unused bytes stay in the backup, but aren't in the account or the image" {
+  with_server(() => {
+    id = order("B1001")
+    balance = sign_in("B1001")
+    expect balance.send("MEMORY {id} MX5 2.0 {samples.littered_b1001}") == "OK saved"
+
+    ann = sign_in("ann")
+    expect ann.send("ACCOUNT B1001 {id}").lines().map(line => "{line.cut(':').0}")
+      == ["OK 5", "span kept", "zero kept", "drift kept", "reference kept", "warmup kept"]
+    expect ann.send("BACKUP B1001 {id}") == "OK MX5 2.0 {samples.littered_b1001}"
+
+    expect balance.send("ERASE {id} {samples.littered_b1001}") == "OK erase"
+    expect fetch("B1001", id, 1) + fetch("B1001", id, 2) == image_with(new_b1001)[1024..]
   })
 }
 

@@ -33,6 +33,7 @@ test "each kind of change has its word" {
   var draft: LayoutTable = new_layout()
   draft.fields[0].name = "gain"
   draft.fields[1].kind = :int16
+  draft.unused.push(layout.Span { offset: 18, size: 2 })
   draft.fields[2].step = Step { numerator: 2, denominator: 2000 }
   draft.fields[3].unit = "K"
   draft.fields[4].kind = :int8

@@ -24,6 +24,9 @@ pub fn unhex(hex: Text) -> List<u8> { codec.from_hex(hex) else panic("that isn't
 pub const old_b1001: Str = "ca014231303031000000ff858010ff0600d71755"
 pub const new_b1001: Str = "ca024231303031000000000000200001f4cfffff3cf658011effffff8425edfc"
 
+// This is the new B1001 with 01 02 03 in its unused bytes.
+pub const littered_b1001: Str = "ca024231303031000000000000200001f4cfffff3cf658011e010203995aae56"
+
 // This is B1001 calibrated again, to zero -9.8 mg, span 1.00067138671875 and reference 22 degC.
 pub const old_retuned: Str = "ca014231303031000000ff9e8016ff0600dc17ef"
 pub const new_retuned: Str = "ca0242313030310000000000002c0001b8d9ffff3cf660011effffff59fd1b22"

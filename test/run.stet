@@ -12,7 +12,8 @@ import unix
 import server/listener
 
 // In version 1 of a model, each field is a big-endian uint16 in tenths. In version 2 they're in the
-// opposite order, and each is a little-endian uint64 in thousandths.
+// opposite order, and each is a little-endian uint64 in thousandths. Each byte after them is an
+// unused span of its own, which makes the most spans.
 data Model { name: Str, field_count: Size, memory_size: Size, firmware_size: Size }
 
 const usual = Model { name: "usual", field_count: 50, memory_size: 512, firmware_size: 100_000 }
@@ -41,10 +42,16 @@ fn Model.layout(self, version: u8) -> Text {
       """
   })
 
+  fields_end = header_size + @field_count * (if version == 1 { 2 } else { 8 })
+  unused = List.filled_by(@memory_size - 4 - fields_end, index => {
+    "\{\"offset\": {fields_end + index}, \"size\": 1}"
+  })
+
   order = if version == 1 { "big" } else { "little" }
   """
     \{"size": {@memory_size}, "byte_order": "{order}", "signature": "0{version}",
-    "serial": \{"offset": 1, "size": 7}, "checksum": "crc32", "fields": [{fields.join(",")}]}
+    "serial": \{"offset": 1, "size": 7}, "checksum": "crc32", "fields": [{fields.join(",")}],
+    "unused": [{unused.join(",")}]}
     """
 }
 

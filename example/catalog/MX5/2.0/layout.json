@@ -10,5 +10,6 @@
     { "name": "drift", "offset": 20, "type": "int16", "step": "0.001", "unit": "ppm" },
     { "name": "reference", "offset": 22, "type": "int16", "step": "1/16", "unit": "degC" },
     { "name": "warmup", "offset": 24, "type": "uint8", "unit": "min", "default": 30 }
-  ]
+  ],
+  "unused": [{ "offset": 25, "size": 3 }]
 }
