@@ -154,6 +154,16 @@ test "the server won't start if a table leaves a field out, and names its first 
   })
 }
 
+test "the server won't start with firmware that's cut short or has a byte changed" {
+  var damaged = copy samples.example_firmware
+  if each(true, false) { damaged.truncate(8) } else { damaged[each(0..17)] ^= 1 }
+  with_server(() => {
+    send_sigterm()
+    write_file("catalog/MX5/2.0/firmware.bin", damaged)
+    expect refusal_at_startup().contains("catalog/MX5/2.0/firmware.bin")
+  })
+}
+
 // A table of 64 KiB with 4,096 fields, the first `span_count` of which have an unused span after.
 fn largest_table(span_count: Size) -> Text {
   fields = List.filled_by(4_096, i => {

@@ -5,6 +5,7 @@ import ./layout { Layout, LayoutTable }
 
 pub const old_table: Str = embed "../example/catalog/MX5/1.4/layout.json"
 pub const new_table: Str = embed "../example/catalog/MX5/2.0/layout.json"
+pub const example_firmware: [u8] = embed "../example/catalog/MX5/2.0/firmware.bin"
 pub const tokens: Str = embed "../example/tokens"
 
 // The image has three blocks, and its memory begins in the second.
