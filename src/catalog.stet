@@ -3,7 +3,7 @@
 import error
 import io
 import json
-import sha256 { Sha256 }
+import sha256 { Sha256, sha256_of }
 import ./layout { Layout, LayoutTable }
 import ./names { Name, ReleaseName, Serial }
 import ./refusal { Refusal }
@@ -23,9 +23,16 @@ pub fn Firmware.new(take bytes: List<u8>) -> Firmware {
   Firmware { bytes, hash }
 }
 
-pub data Catalog {
-  layouts: Map<ReleaseName, Layout> = Map(),
-  firmware: Map<ReleaseName, Firmware> = Map(),
+pub type Catalog {
+  pub readonly layouts: Map<ReleaseName, Layout> = Map(),
+  pub readonly firmware: Map<ReleaseName, Firmware> = Map(),
+}
+  // It holds no firmware but the maker's, so nothing else can be built into an image or sent.
+  claim every name, firmware in @firmware { is_published(firmware.bytes, @layouts.get(name)) }
+
+// These bytes have the digest that the release's table gives.
+pub spec fn is_published(bytes: [u8], table: Layout?) -> Bool {
+  table?.firmware_sha256 is some(digest) and digest.bytes == sha256_of(bytes)
 }
 
 // A release that an instrument can be updated to.

@@ -64,6 +64,22 @@ pub Signature is FromText {
   fn read(text: Str) -> Signature? { Signature { bytes: try codec.from_hex(text) } }
 }
 
+// The SHA-256 that the maker publishes for a firmware file. It's written in hex.
+pub data PublishedDigest { bytes: List<u8> }
+
+pub PublishedDigest is Shown {
+  fn text(self) -> Text { codec.hex(@bytes) }
+}
+
+pub PublishedDigest is FromText {
+  misfit = "is malformed: it must be 64 hex digits"
+
+  fn read(text: Str) -> PublishedDigest? {
+    if text.size != 64 { return none }
+    PublishedDigest { bytes: try codec.from_hex(text) }
+  }
+}
+
 pub data LayoutTable is Json {
   size: Offset,
   byte_order: ByteOrder,
@@ -73,6 +89,7 @@ pub data LayoutTable is Json {
   fill: u8 = 0xff,  // What the unused bytes of a new memory hold.
   fields: List<Field>,
   unused: List<Span> = [],  // The bytes that hold nothing, and so aren't carried over.
+  firmware_sha256: PublishedDigest? = none,
 }
 
 // A table that has been checked.

@@ -190,6 +190,13 @@ pub fn block(state: State, releases: Catalog, key: UpdateKey, index: Size) -> Li
       and result == image.block_of(firmware.bytes + built.memory, index)
   }
 
+  // **The maker's.** That firmware has the digest that the catalog gives for the ordered release.
+  claim if succeeds {
+    state.updates.row(key) is some(update)
+      and releases.firmware.get(update.target) is some(firmware)
+      and catalog.is_published(firmware.bytes, releases.layouts.get(update.target))
+  }
+
   // A balance that has been allowed to erase can have every block of its image, and no other can.
   claim succeeds
     == (stage_of(state, key) == :writing
