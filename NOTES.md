@@ -6,7 +6,6 @@
 - **Does any firmware store floating-point values?** We assume integers, each with an exact step such as 0.001 or 1/65536.
 - **Can the bootloader keep the old firmware from starting before it erases?** We assume so. Rules 7 and 8 rest on that and on the other resuming rules in PROTOCOL.md, which the server can't enforce.
 - **May two layouts of one model have the same size and signature?** We allow it, since a maker may have rescaled a field and changed neither. A balance that reports the wrong one of the two then has its values misread without a warning. Refusing such a catalog would rule those releases out.
-- **Does the maker publish a digest of each firmware file?** We take any firmware.bin that isn't empty. One that was cut short before the server started is delivered, and passes the read-back. A digest in layout.json would catch that.
 - **Is the network trusted?** We assume a service network or a tunnel. Callers sign in with tokens, but nothing is encrypted.
 
 ## Rules that must always hold
@@ -19,13 +18,15 @@
 7. An update never writes older values over a newer calibration, wherever my balance loses power.
 8. If an update is abandoned after my balance has erased, the next one brings back its calibration.
 9. No byte of my balance's calibration is left behind, unless the maker's table says that it's unused.
+10. My balance is only ever sent firmware that has the digest which the catalog gives for that release.
 
 ## Other rules
 - A field may be narrowed or given a coarser step, and an older release may be ordered, as long as this instrument's values fit exactly.
 - A balance that's calibrated again after its memory was saved gets `ERR changed`. A technician then ends that update, by `ABANDON` if erasing had been allowed, and orders another.
 - An image stays as it was built, even if a table is corrected later. To use the correction, end the update and order another.
-- An image is built on the firmware file that the catalog has when the memory arrives. If that file is then changed or removed, the balance can't erase or fetch blocks until it's put back. One that has all its blocks can still finish.
+- An image is built on the firmware file that the catalog has when the memory arrives. If that file is then removed, or replaced along with its digest, the balance can't erase or fetch blocks until it's put back. One that has all its blocks can still finish.
 - A bad `READBACK` takes back an earlier `OK activate`, even if it arrives late on an old connection. A balance that has activated by then keeps its values, but its `RUNNING` is refused, and a technician ends the update by `ABANDON`.
+- An empty firmware.bin is refused at startup, whatever its digest. A `firmware_sha256` of `null` counts as left out.
 - Any technician may work on any instrument, and may order for one that has no token yet.
 - Updates are kept forever, in memory as well as on disk. When the disk is full, changes get `ERR down`. When memory is, those that add data do.
 - Names and serial numbers are case-sensitive.

@@ -89,6 +89,7 @@ Each release is a folder `MODEL/VERSION` with a `layout.json`. One that balances
 | `fill` | What the unused bytes of a new memory hold. It's 255 if left out. |
 | `fields` | A list of fields. |
 | `unused` | The spans that hold nothing, each with an `offset` and a `size` of at least 1, in any order. It's empty if left out. |
+| `firmware_sha256` | The SHA-256 of firmware.bin as the maker publishes it: 64 hex digits, in either case. A release with no firmware.bin may leave it out. |
 
 Each byte of the memory belongs to exactly one of the signature, the serial number, a field, an unused span and the checksum. An old memory may hold anything in its unused bytes. They stay in the saved copy, but aren't carried over or shown in the account.
 

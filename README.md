@@ -40,7 +40,7 @@ The account has lines such as these:
 
 ## What's proved
 
-The proofs take the maker's tables and firmware files to be right, a balance to report its true version, and the storage library to work as documented.
+The proofs take the maker's tables and the digests in them to be right, a balance to report its true version, and the storage library to work as documented.
 
 **Converting**
 - A memory is saved only if its size, checksum, signature and serial number are right. No other path saves a copy, an account or an image.
@@ -54,6 +54,7 @@ The proofs take the maker's tables and firmware files to be right, a balance to 
 - A balance is sent `OK erase` only if the memory in that very request is byte for byte its saved copy, its image is saved, the catalog has that image's firmware, and the change is on disk.
 - It's sent `OK activate` only if the memory and the digest in that very request are those of its image, and the change is on disk.
 - A block is the right part of the image: the memory that was saved for that instrument and that update, after firmware with the same SHA-256 as the one that the image was built on.
+- That firmware has the SHA-256 that the ordered release's table gives. The catalog can't hold any other.
 - A balance can have back its saved copy from an abandoned update, to begin the next one with, and from no other.
 - No step refuses a request that's in order: a good memory, an erase of the saved copy, a block of the image, a right read-back, or the start of the ordered release. The disk may still fail.
 - A saved copy, account or image is never changed or removed. An update skips no stage, keeps its release, and is never reopened.
@@ -69,6 +70,7 @@ No index or sum in this program's own code can go out of range. A few explicit p
 
 - **The balance's side.** The server can't see what a balance really does. That an update never overwrites a newer calibration, and that a balance recovers from an abandoned one, rest on the resuming rules in PROTOCOL.md. A simulated balance keeps them through generated runs of updates, calibrations and abandons, and loses power after each of its writes in turn. No real one has been tried.
 - Reading the tables, the tokens and the words of a request.
+- That a good catalog is accepted, and which file, offset and mistake are named for a bad one.
 - Turning a step's result into its reply, apart from `OK erase` and `OK activate`: that the block which was asked for is the one that's sent, with its hex and check, what `IMAGE` and `BACKUP` say, and the account's wording.
 - Which field a bad read-back names, and the reply to a repeated `MEMORY`.
 - That a step's refusal reaches the balance unchanged, and a technician's requests. The whole server is compared with a plain model, at every stage and on generated runs.

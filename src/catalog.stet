@@ -49,15 +49,31 @@ pub fn load(folder: Path) -> Catalog {
   var catalog = Catalog {}
   for model in list_names(folder) {
     for version in list_names("{folder}/{model}") {
-      name = ReleaseName { model, version }
-      catalog.layouts[name] = read_layout("{folder}/{model}/{version}/layout.json")
-      if read_firmware("{folder}/{model}/{version}/firmware.bin") is some(firmware) {
-        catalog.firmware[name] = firmware
-      }
+      catalog.read_release(ReleaseName { model, version }, "{folder}/{model}/{version}")
     }
   }
 
   catalog
+}
+
+// Adds the release that's in this folder, in place of any with the same name.
+fn Catalog.read_release(edit self, name: ReleaseName, folder: Path) {
+  table_file: Path = "{folder}/layout.json"
+  firmware_file: Path = "{folder}/firmware.bin"
+  layout = read_layout(table_file)
+  if read_firmware(firmware_file) is some(firmware) {
+    published = layout.firmware_sha256
+      else fail error.other("{table_file} is missing the firmware's digest, firmware_sha256")
+    if published.bytes != firmware.hash.digest() {
+      fail error.other("{firmware_file} has the wrong digest: its SHA-256 isn't firmware_sha256")
+    }
+
+    @firmware[name] = firmware
+  } else {
+    @firmware.swap_remove(name)
+  }
+
+  @layouts[name] = layout
 }
 
 fn list_names(folder: Path) -> List<Name> {
@@ -69,7 +85,11 @@ fn list_names(folder: Path) -> List<Name> {
 // The table is read strictly, since a misspelled "step" would otherwise change what a field means.
 fn read_layout(file: Path) -> Layout {
   text = io.read(file, max_table_size)
-  draft = json.decode_strict<LayoutTable>(text) catch e { fail error.other("{file}: {e}") }
+  draft = json.decode_strict<LayoutTable>(text) catch e {
+    if e.path == "firmware_sha256" { fail error.other("{file} has a malformed digest: {e}") }
+    fail error.other("{file}: {e}")
+  }
+
   if draft.flaw() is some(flaw) { fail error.other("{file}: {flaw}") }
   draft
 }

@@ -72,7 +72,7 @@ pub PublishedDigest is Shown {
 }
 
 pub PublishedDigest is FromText {
-  misfit = "is malformed: it must be 64 hex digits"
+  misfit = "must be 64 hex digits"
 
   fn read(text: Str) -> PublishedDigest? {
     if text.size != 64 { return none }

@@ -154,13 +154,78 @@ test "the server won't start if a table leaves a field out, and names its first 
   })
 }
 
+// Stops the server, and replaces the files of release 2.0.
+fn replace_release(table: Str, bytes: [u8]) {
+  send_sigterm()
+  write_file("catalog/MX5/2.0/layout.json", table)
+  write_file("catalog/MX5/2.0/firmware.bin", bytes)
+}
+
+test "the README's example goes through, with the firmware's digest in either case" {
+  published = each(copy samples.example_digest, samples.example_digest.upper_ascii())
+  table = samples.example_table.replace(samples.example_digest, published)
+  with_server(() => {
+    replace_release(table, samples.example_firmware)
+    start([])
+    finish_example(erase("B1001", old_b1001))
+  })
+}
+
+// Takes the README's update on from `OK erase`.
+fn finish_example(id: Str) {
+  digest = "9980e69975df1b1dd37c56d88defc89b90ddb9b5dde6a784a71558146a373701"
+  balance = sign_in("B1001")
+  expect balance.send("IMAGE {id}") == "OK 17 32 1 {digest}"
+  expect fetch("B1001", id, 0) == samples.example_firmware + samples.unhex(new_b1001)
+  expect balance.send("READBACK {id} {digest} {new_b1001}") == "OK activate"
+  expect balance.send("RUNNING {id} MX5 2.0") == "OK done"
+}
+
 test "the server won't start with firmware that's cut short or has a byte changed" {
   var damaged = copy samples.example_firmware
   if each(true, false) { damaged.truncate(8) } else { damaged[each(0..17)] ^= 1 }
   with_server(() => {
-    send_sigterm()
-    write_file("catalog/MX5/2.0/firmware.bin", damaged)
-    expect refusal_at_startup().contains("catalog/MX5/2.0/firmware.bin")
+    replace_release(samples.example_table, damaged)
+    expect refusal_at_startup().contains(`"catalog/MX5/2.0/firmware.bin" has the wrong digest`)
+  })
+}
+
+// The example's table for 2.0, with this in place of its digest's key and value.
+fn table_with_digest(member: Str) -> Text {
+  "{samples.example_table.cut_text(",\n  \"firmware_sha256\"").0}{member}}"
+}
+
+test "firmware needs a digest, but a release with no firmware doesn't" {
+  with_server(() => {
+    replace_release(table_with_digest(""), samples.example_firmware)
+    expect refusal_at_startup().contains(`"catalog/MX5/2.0/layout.json" is missing`)
+
+    scenarios.remove_file("catalog/MX5/2.0/firmware.bin")
+    if each(false, true) {
+      write_file("catalog/MX5/2.0/layout.json", samples.example_table)
+    }
+
+    start([])
+    expect sign_in("ann").send("ORDER B1001 MX5 2.0") == "ERR release"
+  })
+}
+
+test "the server won't start with a malformed digest, even if there's no firmware" {
+  digest = samples.example_digest
+  value: Text = each(
+    "\"{digest[..63]}\"",
+    "\"{digest[..62]}\"",
+    "\"{digest}00\"",
+    "\"{digest[..63]}g\"",
+    `""`,
+    "1".repeat(64),
+    "[]",
+  )
+
+  with_server(() => {
+    replace_release(table_with_digest(", \"firmware_sha256\": {value}"), samples.example_firmware)
+    if each(false, true) { scenarios.remove_file("catalog/MX5/2.0/firmware.bin") }
+    expect refusal_at_startup().contains(`"catalog/MX5/2.0/layout.json" has a malformed digest`)
   })
 }
 
@@ -176,7 +241,8 @@ fn largest_table(span_count: Size) -> Text {
 
   """
     \{"size": 65536, "byte_order": "big", "signature": "ca", "serial": \{"offset": 1, "size": 7},
-    "checksum": "crc16", "fields": [{fields.join(",")}], "unused": [{unused.join(",")}]}
+    "checksum": "crc16", "fields": [{fields.join(",")}], "unused": [{unused.join(",")}],
+    "firmware_sha256": "{codec.hex(sha256.sha256(firmware))}"}
     """
 }
 
@@ -430,16 +496,33 @@ fn restart_with(file: Str, contents: [u8]) {
   start([])
 }
 
+fn restart_with_firmware(bytes: [u8]) {
+  replace_release(samples.table_for(bytes), bytes)
+  start([])
+}
+
 test "an update waits while its firmware file is a different one" {
   with_server(() => {
     erased = erase("B1001", old_b1001)
     ready = prepare("B1002", old_b1002)
-    restart_with("firmware.bin", firmware.reversed())
+    restart_with_firmware(firmware.reversed())
     expect sign_in("B1001").send("BLOCK {erased} 0") == "ERR release"
     expect sign_in("B1002").send("ERASE {ready} {old_b1002}") == "ERR release"
 
-    restart_with("firmware.bin", firmware)
+    restart_with_firmware(firmware)
     expect fetch("B1001", erased, 0) == firmware[..1024]
+  })
+}
+
+test "an update finishes with its own image once its firmware and digest are put back" {
+  with_server(() => {
+    restart_with_firmware(samples.example_firmware)
+    id = erase("B1001", old_b1001)
+    restart_with_firmware(firmware)
+    expect sign_in("B1001").send("BLOCK {id} 0") == "ERR release"
+
+    restart_with_firmware(samples.example_firmware)
+    finish_example(id)
   })
 }
 

@@ -1,15 +1,25 @@
 // Sample data for the tests. The memories were packed by another program, and not by this one.
 import codec
 import json
+import sha256
 import ./layout { Layout, LayoutTable }
 
 pub const old_table: Str = embed "../example/catalog/MX5/1.4/layout.json"
-pub const new_table: Str = embed "../example/catalog/MX5/2.0/layout.json"
+pub const example_table: Str = embed "../example/catalog/MX5/2.0/layout.json"
 pub const example_firmware: [u8] = embed "../example/catalog/MX5/2.0/firmware.bin"
 pub const tokens: Str = embed "../example/tokens"
 
 // The image has three blocks, and its memory begins in the second.
 pub const firmware: List<u8> = List.filled_by(2030, at => u8(at % 251))
+
+pub const example_digest: Str = "0e63c059686d617623efb80a485202b7438eaf37e053ea71e6ec73cd1668b719"
+
+// The example's table for 2.0, with the digest of this firmware.
+pub fn table_for(bytes: [u8]) -> Text {
+  example_table.replace(example_digest, codec.hex(sha256.sha256(bytes)))
+}
+
+pub const new_table: Text = table_for(firmware)
 
 pub fn old_layout() -> Layout { read_layout(old_table) }
 

@@ -47,11 +47,17 @@ fn Model.layout(self, version: u8) -> Text {
     "\{\"offset\": {fields_end + index}, \"size\": 1}"
   })
 
+  digest = if version == 1 {
+    ""
+  } else {
+    ", \"firmware_sha256\": \"{codec.hex(sha256.sha256(@firmware()))}\""
+  }
+
   order = if version == 1 { "big" } else { "little" }
   """
     \{"size": {@memory_size}, "byte_order": "{order}", "signature": "0{version}",
     "serial": \{"offset": 1, "size": 7}, "checksum": "crc32", "fields": [{fields.join(",")}],
-    "unused": [{unused.join(",")}]}
+    "unused": [{unused.join(",")}]{digest}}
     """
 }
 

@@ -11,5 +11,6 @@
     { "name": "reference", "offset": 22, "type": "int16", "step": "1/16", "unit": "degC" },
     { "name": "warmup", "offset": 24, "type": "uint8", "unit": "min", "default": 30 }
   ],
-  "unused": [{ "offset": 25, "size": 3 }]
+  "unused": [{ "offset": 25, "size": 3 }],
+  "firmware_sha256": "0e63c059686d617623efb80a485202b7438eaf37e053ea71e6ec73cd1668b719"
 }
