@@ -1,12 +1,7 @@
 # Notes
 
 ## Open questions
-- **Does every calibration memory hold its instrument's serial number and end in a checksum?** The spec says "verified" without saying how. We assume both, since without them a damaged or borrowed memory can't be told from a good one. We also assume that no two instruments share a serial number, even across models.
-- **May new firmware drop a field?** The spec lists only moving, widening, rescaling and adding. So an old field that has no place in the new layout stops the update, and so does a change of unit.
-- **Does any firmware store floating-point values?** We assume integers, each with an exact step such as 0.001 or 1/65536.
-- **Can the bootloader keep the old firmware from starting before it erases?** We assume so. Rules 7 and 8 rest on that and on the other resuming rules in PROTOCOL.md, which the server can't enforce.
-- **May two layouts of one model have the same size and signature?** We allow it, since a maker may have rescaled a field and changed neither. A balance that reports the wrong one of the two then has its values misread without a warning. Refusing such a catalog would rule those releases out.
-- **Is the network trusted?** We assume a service network or a tunnel. Callers sign in with tokens, but nothing is encrypted.
+- **Should an update be stopped if its image was built before tables had to account for every byte?** We let it go on, as the ticket says, and an image stays as it was built. So if its old table left out a real field, rule 9 doesn't hold for it unless a technician ends it, as README.md says to. The server could instead refuse `ERASE` when the corrected table has a field that the account lacks, but that would change a reply.
 
 ## Rules that must always hold
 1. My balance is never told to erase until a verified copy of the calibration that it holds is saved.
@@ -21,11 +16,17 @@
 10. My balance is only ever sent firmware that has the digest which the catalog gives for that release.
 
 ## Other rules
+- Every calibration memory holds its instrument's serial number and ends in a checksum. No two instruments share a serial number, even across models.
+- Two layouts of one model may share a size and a signature. A balance is trusted to report its true version, and one that doesn't may have its values misread without a warning.
+- The network is trusted. Callers sign in with tokens, but nothing is encrypted.
+- A bootloader keeps the resuming rules in PROTOCOL.md. Rules 7 and 8 rest on that, and the server can't enforce it.
+- For now, fields are integers. An old field that has no place in the new layout stops the update, and so does a change of unit.
 - A field may be narrowed or given a coarser step, and an older release may be ordered, as long as this instrument's values fit exactly.
 - A balance that's calibrated again after its memory was saved gets `ERR changed`. A technician then ends that update, by `ABANDON` if erasing had been allowed, and orders another.
 - An image stays as it was built, even if a table is corrected later. To use the correction, end the update and order another.
 - An image is built on the firmware file that the catalog has when the memory arrives. If that file is then removed, or replaced along with its digest, the balance can't erase or fetch blocks until it's put back. One that has all its blocks can still finish.
 - A bad `READBACK` takes back an earlier `OK activate`, even if it arrives late on an old connection. A balance that has activated by then keeps its values, but its `RUNNING` is refused, and a technician ends the update by `ABANDON`.
+- The server names only the first mistake that it finds in the catalog. A byte that belongs to nothing is named once its table has no bad field or span.
 - An empty firmware.bin is refused at startup, whatever its digest. A `firmware_sha256` of `null` counts as left out.
 - Any technician may work on any instrument, and may order for one that has no token yet.
 - Updates are kept forever, in memory as well as on disk. When the disk is full, changes get `ERR down`. When memory is, those that add data do.

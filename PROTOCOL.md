@@ -83,7 +83,7 @@ Each release is a folder `MODEL/VERSION` with a `layout.json`. One that balances
 |-|-|
 | `size` | The memory's size in bytes, including its checksum. |
 | `byte_order` | `little` or `big`, for the fields and the checksum. |
-| `signature` | The bytes that the memory begins with, in hex. Give each layout its own, or two of one size can't be told apart. |
+| `signature` | The bytes that the memory begins with, in hex. Two layouts may share a size and a signature, and then only the version that a balance reports tells them apart. |
 | `serial` | The `offset` and `size` of the serial number, which is ASCII padded with zeros. |
 | `checksum` | `crc16` (CCITT-FALSE) or `crc32`. It comes last, and covers all that comes before. |
 | `fill` | What the unused bytes of a new memory hold. It's 255 if left out. |

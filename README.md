@@ -38,9 +38,21 @@ The account has lines such as these:
     zero moved,widened,rescaled: -12.3 mg (-123 in int16 at 10, step 0.1 mg) -> -12.3 mg (-12300 in int32 at 16, step 0.001 mg)
     warmup added: none -> 30 min (30 in uint8 at 24, step 1 min)
 
+## Bringing an older catalog up to date
+
+The server won't start until each layout.json has these keys where it needs them, as example/catalog/MX5/2.0 does:
+
+    "unused": [{ "offset": 25, "size": 3 }],
+    "firmware_sha256": "0e63c059686d617623efb80a485202b7438eaf37e053ea71e6ec73cd1668b719"
+
+- **`unused`** lists the bytes that aren't in the signature, the serial number, a field or the checksum. The server names the first one that's left out. Look it up in the maker's table before you call it unused, since it may be a field that's missing.
+- **`firmware_sha256`** is needed if the release has a firmware.bin. Copy the digest that the maker publishes. One that's worked out from your own copy would pass even if that copy is damaged.
+
+Saved data still opens, and updates that are under way go on with the images that were built for them. So if you find that a field was missing or a firmware file was damaged, end the open updates that used it, by `CANCEL` or `ABANDON`, before their balances reconnect. Then order them again. For an update that's done, the saved copy still has the missing field's bytes.
+
 ## What's proved
 
-The proofs take the maker's tables and the digests in them to be right, a balance to report its true version, and the storage library to work as documented.
+The proofs take the maker's tables and the digests in them to be right, a balance to report its true version, and the storage library to work as documented. What they say of converting covers the images that this version builds.
 
 **Converting**
 - A memory is saved only if its size, checksum, signature and serial number are right. No other path saves a copy, an account or an image.
