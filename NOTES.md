@@ -1,30 +1,37 @@
 # Notes
 
 ## Open questions
-- **Should an update be stopped if its image was built before tables had to account for every byte?** We let it go on, as the ticket says, and an image stays as it was built. So if its old table left out a real field, rule 9 doesn't hold for it unless a technician ends it, as README.md says to. The server could instead refuse `ERASE` when the corrected table has a field that the account lacks, but that would change a reply.
+- **Should an approval outlast an abandoned update?** We say no, as the ticket's case 8 does. So if a balance has erased for an approved update that's then abandoned, a plain `ORDER` stops again, and the balance has no firmware until a technician approves again. Its calibration is safe meanwhile, and rule 8 now says "the next one that isn't stopped".
 
 ## Rules that must always hold
 1. My balance is never told to erase until a verified copy of the calibration that it holds is saved.
 2. A saved copy is never changed or lost, even if the server crashes.
-3. Every value means exactly the same after the update. One that would overflow or lose precision stops the update, and is named.
+3. Every value means exactly the same after the update, except as rule 11 allows. One that would overflow or lose precision stops the update, and is named.
 4. My balance never receives another instrument's values, however its update is interrupted and resumed.
 5. My balance is never told to activate until it has read back exactly what was built for it.
 6. The account shows every field, old and new, as it was really converted.
 7. An update never writes older values over a newer calibration, wherever my balance loses power.
-8. If an update is abandoned after my balance has erased, the next one brings back its calibration.
-9. No byte of my balance's calibration is left behind, unless the maker's table says that it's unused.
+8. If an update is abandoned after my balance has erased, the next one that isn't stopped brings back its calibration.
+9. No byte of my balance's calibration is left behind, unless the maker's table says that it's unused, or rule 11 allows it.
 10. My balance is only ever sent firmware that has the digest which the catalog gives for that release.
+11. None of my balance's values is rounded, supplied by hand or dropped, unless an update first stopped on it and a technician approved that very choice, for this balance and exactly this calibration.
+12. The account shows each such choice, and who approved it.
 
 ## Other rules
 - Every calibration memory holds its instrument's serial number and ends in a checksum. No two instruments share a serial number, even across models.
 - Two layouts of one model may share a size and a signature. A balance is trusted to report its true version, and one that doesn't may have its values misread without a warning.
 - The network is trusted. Callers sign in with tokens, but nothing is encrypted.
 - A bootloader keeps the resuming rules in PROTOCOL.md. Rules 7 and 8 rest on that, and the server can't enforce it.
-- For now, fields are integers. An old field that has no place in the new layout stops the update, and so does a change of unit.
-- A field may be narrowed or given a coarser step, and an older release may be ordered, as long as this instrument's values fit exactly.
+- For now, fields are integers. An old field that has no place in the new layout stops the update, and so does a change of unit. Only the first can be approved.
+- A field may be narrowed or given a coarser step, and an older release may be ordered, as long as this instrument's values fit exactly or a technician approves.
 - A balance that's calibrated again after its memory was saved gets `ERR changed`. A technician then ends that update, by `ABANDON` if erasing had been allowed, and orders another.
-- An image stays as it was built, even if a table is corrected later. To use the correction, end the update and order another.
+- An image stays as it was built, and is still delivered, even if its table left a field out or is corrected later. To use the correction, end the update and order another.
 - An image is built on the firmware file that the catalog has when the memory arrives. If that file is then removed, or replaced along with its digest, the balance can't erase or fetch blocks until it's put back. One that has all its blocks can still finish.
+- A choice is `drop`, or decimal digits with an optional minus sign. Any other word, such as `none`, `+342` or `21.375`, gets `ERR syntax`. A count that wasn't offered gets `ERR choice`, however large it is.
+- `CHOICES` and `APPROVE` go by the stopped update's saved account. Whether today's tables still give that account is only found out when the memory arrives.
+- Accounts are compared as `ACCOUNT` prints them. So choices outlast an edit to a table that shows in no line, such as a step of `0.0625` for `1/16`, and they outlast new firmware for the same release.
+- A memory that fails verification doesn't use up an update's choices.
+- An `APPROVE` whose reply was lost gets `ERR busy` with the new id when it's repeated, as an `ORDER` does.
 - A bad `READBACK` takes back an earlier `OK activate`, even if it arrives late on an old connection. A balance that has activated by then keeps its values, but its `RUNNING` is refused, and a technician ends the update by `ABANDON`.
 - The server names only the first mistake that it finds in the catalog. A byte that belongs to nothing is named once its table has no bad field or span.
 - An empty firmware.bin is refused at startup, whatever its digest. A `firmware_sha256` of `null` counts as left out.
