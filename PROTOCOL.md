@@ -53,6 +53,7 @@ A block's `crc` is the CRC-32 of the text `serial id n ` (with its last space) f
 | `BACKUP serial id` | `OK model version memory` | The saved copy of the old memory. |
 | `CANCEL serial id` | `OK canceled` | End an update. It's refused once erasing has been allowed. |
 | `ABANDON serial id` | `OK abandoned` | End one after that. The balance may be left without firmware until another update is ordered. |
+| `STOPPED` | a listing | Each instrument whose newest update is stopped, as `serial id model version`, with the ordered release. It's sorted by the serial number's bytes. |
 
 ## Refusals
 

@@ -9,7 +9,8 @@ import server/scenarios {
 }
 import ./model { Instrument, Request, Sent }
 import ./samples {
-  firmware, new_b1001, new_b1002, new_retuned, old_b1001, old_b1002, old_retuned, unfit_b1001,
+  firmware, imprecise_b1001, new_b1001, new_b1002, new_retuned, old_b1001, old_b1002, old_retuned,
+  unfit_b1001,
 }
 
 with scenarios
@@ -720,6 +721,46 @@ test "an abandoned update keeps its backup, from which a new one can begin" {
     second = order("B1001")
     saved = ann.send("BACKUP B1001 {first}").trim_prefix("OK ")
     expect balance.send("MEMORY {second} {saved}") == "OK saved"
+  })
+}
+
+// ## Finding and reviewing the stops
+
+// Orders an update that this memory stops, and returns its id.
+fn stop(serial: Str, old_memory: Str) -> Text {
+  id = order(serial)
+  expect sign_in(serial).send("MEMORY {id} MX5 1.4 {old_memory}").starts_with("ERR stopped ")
+  id
+}
+
+test "an instrument is listed as stopped only while its newest update is" {
+  with_server(() => {
+    ann = sign_in("ann")
+    expect ann.send("STOPPED") == "OK 0"
+
+    other = stop("B1002", samples.unfit_b1002)
+    _ = stop("B1001", unfit_b1001)
+    newest = stop("B1001", imprecise_b1001)
+    expect ann.send("STOPPED") == "OK 2\nB1001 {newest} MX5 2.0\nB1002 {other} MX5 2.0"
+
+    open = order("B1001")
+    expect ann.send("STOPPED") == "OK 1\nB1002 {other} MX5 2.0"
+    expect ann.send("CANCEL B1001 {open}") == "OK canceled"
+    expect ann.send("STOPPED") == "OK 1\nB1002 {other} MX5 2.0"
+  })
+}
+
+test "stopped instruments are sorted by their serial numbers' bytes" {
+  serials: List<Text> = ["b1", "B2", "B10", "_", "B1.", "B1", "B1-"]
+  tokens = serials.map(serial => "{serial} 1 example-token-of-{serial}\n").join("")
+  with_server(() => {
+    send_sigterm()
+    write_file("tokens", "{samples.tokens}{tokens}")
+    start([])
+    for serial in serials { _ = stop(serial, samples.imprecise_memory_of(serial)) }
+
+    expect sign_in("ann").send("STOPPED").lines().map(line => "{line.cut(' ').0}")
+      == ["OK", "B1", "B1-", "B1.", "B10", "B2", "_", "b1"]
   })
 }
 

@@ -26,6 +26,7 @@ pub type TechnicianRequest =
   | backup(UpdateKey)
   | cancel(UpdateKey)
   | abandon(UpdateKey)
+  | stopped
 
 pub fn parse_sign_in(line: [u8]) -> SignIn {
   match words(line) {
@@ -64,6 +65,7 @@ pub fn parse_technician_request(line: [u8]) -> TechnicianRequest {
     ["BACKUP", serial, id] => :backup((name(serial), name(id)))
     ["CANCEL", serial, id] => :cancel((name(serial), name(id)))
     ["ABANDON", serial, id] => :abandon((name(serial), name(id)))
+    ["STOPPED"] => :stopped
     else => fail Refusal.syntax
   }
 }

@@ -17,6 +17,14 @@ fn summary(id: Str, update: Update) -> Text {
   if trouble is some(words) { "{line}, last refused: {words}" } else { line }
 }
 
+// Each instrument whose newest update is stopped, in the order of their serial numbers.
+pub fn stopped(state: State) -> List<Text> {
+  state.updates.all_by(it => it.stopped).to_list().filter_map(((key, update)) => {
+    if not state.is_newest(key) { return none }
+    "{key.0} {key.1} {update.target.model} {update.target.version}"
+  })
+}
+
 pub fn backup(state: State, key: UpdateKey) -> Text {
   saved = state.backups.get(key) else fail Refusal.stage(state.update(key).stage)
   saved.words()

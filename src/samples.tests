@@ -3,6 +3,7 @@ import codec
 import json
 import sha256
 import ./layout { Layout, LayoutTable }
+import ./memory
 
 pub const old_table: Str = embed "../example/catalog/MX5/1.4/layout.json"
 pub const example_table: Str = embed "../example/catalog/MX5/2.0/layout.json"
@@ -48,6 +49,14 @@ pub const new_b1002: Str = "ca02423130303200000000000078ff005c120000e02e70011eff
 
 // This is B1001 with drift 40 ppm and reference 21.3 degC, neither of which release 2.0 can hold.
 pub const unfit_b1001: Str = "ca014231303031000000ff8580100fa000d5a766"
+
+// This is B1001 with reference 21.4 degC, which isn't a whole number of sixteenths.
+pub const imprecise_b1001: Str = "ca014231303031000000ff858010ff0600d60774"
+
+// The same values, packed by this program for any instrument.
+pub fn imprecise_memory_of(serial: Text) -> Text {
+  codec.hex(memory.build(old_layout(), serial, [-123, 32_784, -250, 214]))
+}
 
 // This is B1002 with span 0.998077392578125.
 pub const old_retuned_b1002: Str = "ca014231303032000000002f7fc104b000e692b7"

@@ -30,11 +30,12 @@ pub fn Backup.words(self) -> Text { "{@source.model} {@source.version} {codec.he
 // What the conversion made of each field.
 pub data Account { entries: List<Entry> }
 
-pub data UpdateIndexes { open: store.Index<Text> }
+pub data UpdateIndexes { open: store.Index<Text>, stopped: store.Index<Text> }
 
 pub UpdateIndexes is store.Indexes<UpdateKey, Update> {
   fn add_keys(edit self, key: UpdateKey, update: Update) {
     if update.stage.is_open { @open.add_unique(key.0) }
+    if update.stage is :stopped { @stopped.add(key.0) }
   }
 }
 
@@ -107,6 +108,10 @@ pub fn State.update(self, key: UpdateKey) -> Update { @updates.get(key) else fai
 pub fn State.open_update(self, serial: Serial) -> (Text, Update)? {
   ((_, id), update) = try @updates.find(it => it.open, serial)
   (id, update)
+}
+
+pub fn State.is_newest(self, key: UpdateKey) -> Bool {
+  @updates.all().under(key.0).after(key).limit(1).count() == 0
 }
 
 pub fn State.move_to(edit self, key: UpdateKey, stage: Stage) {

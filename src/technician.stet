@@ -27,6 +27,7 @@ pub fn answer(technician: Name, request: TechnicianRequest, releases: Catalog) -
       database.change(rules.no_caller(), (state, _) => orders.abandon(edit state, key))
       "OK abandoned"
     }
+    :stopped => listing(report.stopped(database.state()))
   }
 }
 
