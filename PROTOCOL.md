@@ -54,6 +54,16 @@ A block's `crc` is the CRC-32 of the text `serial id n ` (with its last space) f
 | `CANCEL serial id` | `OK canceled` | End an update. It's refused once erasing has been allowed. |
 | `ABANDON serial id` | `OK abandoned` | End one after that. The balance may be left without firmware until another update is ordered. |
 | `STOPPED` | a listing | Each instrument whose newest update is stopped, as `serial id model version`, with the ordered release. It's sorted by the serial number's bytes. |
+| `CHOICES serial id` | a listing | Each stop of a stopped update, in the account's order, as `field reason: offer`. |
+
+## Getting past a stop
+
+| Reason | Offer |
+|-|-|
+| `precision` | The two counts on either side of the old value, as in `342 (21.375 degC) or 343 (21.4375 degC)`. The nearer comes first, or the lower on a tie. |
+| `no_default` | Any count that the type holds, as in `0 to 255`. |
+| `no_place` | `drop` |
+| `overflow`, `unit` | `none`. The balance or the table needs correcting. |
 
 ## Refusals
 

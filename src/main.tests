@@ -764,6 +764,73 @@ test "stopped instruments are sorted by their serial numbers' bytes" {
   })
 }
 
+const reference_offer: Str = "reference precision: 342 (21.375 degC) or 343 (21.4375 degC)"
+
+test "only a stopped update has choices, and they stay the same if its table is edited" {
+  with_server(() => {
+    stopped = stop("B1001", imprecise_b1001)
+    open = order("B1001")
+    if each(false, true) {
+      restart_with("layout.json", samples.new_table.replace("1/16", "1/32"))
+    }
+
+    ann = sign_in("ann")
+    expect ann.send("CHOICES B1001 {stopped}") == "OK 1\n{reference_offer}"
+    expect ann.send("CHOICES B1001 {open}") == "ERR stage pulling"
+    expect ann.send("CHOICES B1002 {stopped}") == "ERR missing"
+  })
+}
+
+test "an overflow or a change of unit has no offer" {
+  with_server(() => {
+    restart_with("layout.json", samples.new_table.replace(`"mg"`, `"g"`))
+    stopped = stop("B1001", samples.overflowing_b1001)
+    expect sign_in("ann").send("CHOICES B1001 {stopped}").lines() == [
+      "OK 3",
+      "zero unit: none",
+      "drift overflow: none",
+      "reference precision: -2 (-0.125 degC) or -1 (-0.0625 degC)",
+    ]
+  })
+}
+
+fn stop_without_default() -> Text {
+  restart_with("layout.json", samples.new_table.replace(`, "default": 30`, ""))
+  stop("B1001", imprecise_b1001)
+}
+
+test "a new field with no default may have any count" {
+  with_server(() => {
+    stopped = stop_without_default()
+    expect sign_in("ann").send("CHOICES B1001 {stopped}")
+      == "OK 2\n{reference_offer}\nwarmup no_default: 0 to 255"
+  })
+}
+
+// Gives release 1.4 firmware, and orders B1001 back to it. Returns the stopped update's id.
+fn stop_going_back() -> Text {
+  digest = "\"firmware_sha256\": \"{codec.hex(sha256.sha256(firmware))}\""
+  send_sigterm()
+  write_file("catalog/MX5/1.4/layout.json", "\{{digest},{samples.old_table.trim_prefix("\{")}")
+  write_file("catalog/MX5/1.4/firmware.bin", firmware)
+  start([])
+
+  id = sign_in("ann").send("ORDER B1001 MX5 1.4").trim_prefix("OK ")
+  expect sign_in("B1001").send("MEMORY {id} MX5 2.0 {samples.cooler_b1001}")
+    == "ERR stopped reference precision"
+  id
+}
+
+test "an old field with no place may be dropped" {
+  with_server(() => {
+    stopped = stop_going_back()
+    ann = sign_in("ann")
+    expect ann.send("STOPPED") == "OK 1\nB1001 {stopped} MX5 1.4"
+    expect ann.send("CHOICES B1001 {stopped}")
+      == "OK 2\nreference precision: 212 (21.2 degC) or 213 (21.3 degC)\nwarmup no_place: drop"
+  })
+}
+
 // ## Whole updates
 
 // What a balance records where an erase won't reach it.

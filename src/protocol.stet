@@ -27,6 +27,7 @@ pub type TechnicianRequest =
   | cancel(UpdateKey)
   | abandon(UpdateKey)
   | stopped
+  | choices(UpdateKey)
 
 pub fn parse_sign_in(line: [u8]) -> SignIn {
   match words(line) {
@@ -66,6 +67,7 @@ pub fn parse_technician_request(line: [u8]) -> TechnicianRequest {
     ["CANCEL", serial, id] => :cancel((name(serial), name(id)))
     ["ABANDON", serial, id] => :abandon((name(serial), name(id)))
     ["STOPPED"] => :stopped
+    ["CHOICES", serial, id] => :choices((name(serial), name(id)))
     else => fail Refusal.syntax
   }
 }

@@ -1,4 +1,5 @@
 // The lines that tell a technician about an update.
+import ./approval { Offer }
 import ./conversion { Entry, Reading }
 import ./layout { Field }
 import ./names { Serial }
@@ -23,6 +24,24 @@ pub fn stopped(state: State) -> List<Text> {
     if not state.is_newest(key) { return none }
     "{key.0} {key.1} {update.target.model} {update.target.version}"
   })
+}
+
+// A line for each stop, in the account's order.
+pub fn choices(state: State, key: UpdateKey) -> List<Text> {
+  state.stopped_account(key).entries.filter_map(entry => {
+    stop = try entry.obstacle()
+    "{stop.field} {stop.reason}: {offer_words(approval.offer_for(entry))}"
+  })
+}
+
+fn offer_words(offer: Offer) -> Text {
+  match offer {
+    :either(nearer, farther) =>
+      "{nearer.raw} ({amount(nearer)}) or {farther.raw} ({amount(farther)})"
+    :any_count(kind) => "{kind.lowest} to {kind.highest}"
+    :drop => "drop"
+    :nothing => "none"
+  }
 }
 
 pub fn backup(state: State, key: UpdateKey) -> Text {

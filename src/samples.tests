@@ -58,6 +58,12 @@ pub fn imprecise_memory_of(serial: Text) -> Text {
   codec.hex(memory.build(old_layout(), serial, [-123, 32_784, -250, 214]))
 }
 
+// This is B1001 with drift 40 ppm and reference -0.1 degC.
+pub const overflowing_b1001: Str = "ca014231303031000000ff8580100fa0ffff21b1"
+
+// This is the new B1001 with reference 21.25 degC, which release 1.4 can't hold.
+pub const cooler_b1001: Str = "ca024231303031000000000000200001f4cfffff3cf654011effffffffe52f8b"
+
 // This is B1002 with span 0.998077392578125.
 pub const old_retuned_b1002: Str = "ca014231303032000000002f7fc104b000e692b7"
 

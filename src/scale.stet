@@ -66,9 +66,14 @@ pub fn rescale(raw: Raw, from: Step, to: Step, kind: NumberType) -> Rescaled {
   // The reason is the true one.
   claim (result is :overflow) == is_out_of_range(raw, from, to, kind)
 
-  numerator = Integer.from_i128(raw).mul_int(from.numerator).mul_int(to.denominator)
-  denominator = Integer.from_int(to.numerator).mul_int(from.denominator)
-  divide_exactly(numerator, denominator, kind)
+  (amount, step) = over_common_denominator(raw, from, to)
+  divide_exactly(amount, step, kind)
+}
+
+// What `raw` counts of one step are worth, and what one count of another is.
+fn over_common_denominator(raw: Raw, from: Step, to: Step) -> (Integer, Integer) {
+  amount = Integer.from_i128(raw).mul_int(from.numerator).mul_int(to.denominator)
+  (amount, Integer.from_int(to.numerator).mul_int(from.denominator))
 }
 
 fn divide_exactly(amount: Integer, step: Integer, kind: NumberType) -> Rescaled {
@@ -89,6 +94,20 @@ fn divide_exactly(amount: Integer, step: Integer, kind: NumberType) -> Rescaled 
   if not kind.holds(below) { return :overflow }
   if division.remainder.is_zero() { return :exact(below) }
   if below == kind.highest { :overflow } else { :imprecise }
+}
+
+// ## Values between two counts
+
+// The counts of `to` on either side of what `raw` is in steps of `from`, if this kind holds both.
+// The nearer comes first, or the lower on a tie.
+pub fn neighbors(raw: Raw, from: Step, to: Step, kind: NumberType) -> (Raw, Raw)? {
+  (amount, step) = over_common_denominator(raw, from, to)
+  division = amount.div_rem_floor(step) else panic("a step is never zero")
+  below = try division.quotient.to_i128()
+  if division.remainder.is_zero() or not (kind.lowest <= below < kind.highest) { return none }
+
+  is_above_half = division.remainder.mul_int(2).compare(step) > 0
+  if is_above_half { (below + 1, below) } else { (below, below + 1) }
 }
 
 // ## Showing

@@ -43,6 +43,25 @@ test "the largest numbers and steps are exact too" {
   expect huge.show_amount(most) == "170141183460469231704017187605319778305"
 }
 
+test "the nearer neighbor comes first, or the lower on a tie" {
+  expect neighbors(214, step("0.1"), step("1/16"), :int16) == (342, 343)
+  expect neighbors(214, step("0.1"), step("1/32"), :int16) == (685, 684)
+  expect neighbors(-1, step("0.1"), step("1/16"), :int16) == (-2, -1)
+  expect neighbors(-1, step("0.1"), step("1"), :int16) == (0, -1)
+  expect neighbors(25, step("0.1"), step("1"), :int16) == (2, 3)
+  expect neighbors(-25, step("0.1"), step("1"), :int16) == (-3, -2)
+}
+
+test "a value has neighbors up to the very end of the range, unless it's exact" {
+  expect neighbors(1269, step("0.1"), step("1"), :int8) == (127, 126)
+  expect neighbors(-1279, step("0.1"), step("1"), :int8) == (-128, -127)
+  expect neighbors(each(1271, -1281, 20), step("0.1"), step("1"), :int8) is none
+
+  most = NumberType.uint64.highest
+  odd = Step { numerator: Int.max_value() - 1, denominator: Int.max_value() }
+  expect neighbors(most, odd, step("1"), :uint64) == (most - 2, most - 3)
+}
+
 expect step("0.001").show_amount(-5) == "-0.005"
 expect step("0.01").show_amount(1200) == "12"
 expect step("1/65536").show_amount(65_537) == "1.0000152587890625"

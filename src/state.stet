@@ -114,6 +114,14 @@ pub fn State.is_newest(self, key: UpdateKey) -> Bool {
   @updates.all().under(key.0).after(key).limit(1).count() == 0
 }
 
+// Refuses an update that isn't stopped.
+pub fn State.stopped_account(self, key: UpdateKey) -> Account {
+  stage = @update(key).stage
+  if stage is not :stopped { fail Refusal.stage(stage) }
+
+  @accounts.get(key) else panic("an update that's stopped has an account")
+}
+
 pub fn State.move_to(edit self, key: UpdateKey, stage: Stage) {
   @updates.put(key, Update { ..@update(key), stage, trouble: none })
 }

@@ -28,6 +28,7 @@ pub fn answer(technician: Name, request: TechnicianRequest, releases: Catalog) -
       "OK abandoned"
     }
     :stopped => listing(report.stopped(database.state()))
+    :choices(key) => listing(report.choices(database.state(), key))
   }
 }
 
