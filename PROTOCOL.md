@@ -55,6 +55,7 @@ A block's `crc` is the CRC-32 of the text `serial id n ` (with its last space) f
 | `ABANDON serial id` | `OK abandoned` | End one after that. The balance may be left without firmware until another update is ordered. |
 | `STOPPED` | a listing | Each instrument whose newest update is stopped, as `serial id model version`, with the ordered release. It's sorted by the serial number's bytes. |
 | `CHOICES serial id` | a listing | Each stop of a stopped update, in the account's order, as `field reason: offer`. |
+| `APPROVE serial id field=choice …` | `OK new-id` | Open a new update to a stopped one's release, with one offered choice for every stop, in any order. |
 
 ## Getting past a stop
 
@@ -64,6 +65,8 @@ A block's `crc` is the CRC-32 of the text `serial id n ` (with its last space) f
 | `no_default` | Any count that the type holds, as in `0 to 255`. |
 | `no_place` | `drop` |
 | `overflow`, `unit` | `none`. The balance or the table needs correcting. |
+
+A choice is a count or `drop`. The stopped update stays as it is, and may be approved again later. `HISTORY` has `, from id` after the new update's time. A refused `APPROVE` changes nothing, and gets the first of these that applies: `syntax`, `missing` or `stage`, `choice`, and the refusals of `ORDER`.
 
 ## Refusals
 
@@ -79,6 +82,7 @@ The first three also close the connection.
 | `long_serial` | The new layout has no room for the serial number. |
 | `missing` | The instrument has no such update. |
 | `stage name` | The update is at a stage that doesn't allow the request. |
+| `choice field` | This is the first pair that names no stop, repeats a field or wasn't offered, or else the first stop that's left out. |
 | `model` | The update was ordered for another model. |
 | `memory size`, `checksum`, `signature` or `serial` | The old memory isn't right, and wasn't saved. It can be sent again. |
 | `stopped field reason` | The first field that can't be converted: `overflow`, `precision`, `unit`, `no_default` or `no_place`. |

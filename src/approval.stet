@@ -1,7 +1,16 @@
-// The ways past a stop that a technician may choose from.
+// The ways past a stop that a technician may choose from, and what was chosen.
 import ./conversion { Entry, Reading }
-import ./numbers { NumberType }
+import ./names { Name }
+import ./numbers { NumberType, Raw }
+import ./refusal { Refusal }
 import ./scale
+
+pub type Choice = count(Raw) | drop
+
+// A technician's choice for each stop of an earlier update, whose id is `stopped`.
+pub data Approval { stopped: Text, by: Name, choices: Map<Name, Choice> }
+
+// ## Offers
 
 pub type Offer =
   | either(nearer: Reading, farther: Reading)  // The counts on either side of the old value.
@@ -21,4 +30,40 @@ pub fn offer_for(entry: Entry) -> Offer {
     :no_place(_) => :drop
     :unfit(_, _, :overflow | :unit) | :carried(_, _) | :added(_) => :nothing
   }
+}
+
+fn Offer.has(self, choice: Choice) -> Bool {
+  match self {
+    :either(nearer, farther) => choice == :count(nearer.raw) or choice == :count(farther.raw)
+    :any_count(kind) => choice is :count(raw) and kind.holds(raw)
+    :drop => choice is :drop
+    :nothing => false
+  }
+}
+
+// ## Choosing
+
+// One word of an APPROVE. It has no choice if its count is too large for any type.
+pub data Pair { field: Name, choice: Choice? }
+
+// Refuses the pairs unless they give one offered choice for each of the account's stops.
+pub fn check_choices(entries: [Entry], pairs: [Pair]) -> Map<Name, Choice> {
+  var offers = Map<Name, Offer>()
+  for entry in entries {
+    if entry.obstacle() is some(stop) { offers[stop.field] = offer_for(entry) }
+  }
+
+  var choices = Map<Name, Choice>()
+  for pair in pairs {
+    offer = offers.get(pair.field) else fail Refusal.choice(pair.field)
+    choice = pair.choice else fail Refusal.choice(pair.field)
+    if choices.has(pair.field) or not offer.has(choice) { fail Refusal.choice(pair.field) }
+    choices[pair.field] = choice
+  }
+
+  for field, _ in offers {
+    if not choices.has(field) { fail Refusal.choice(field) }
+  }
+
+  choices
 }

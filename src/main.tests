@@ -831,6 +831,89 @@ test "an old field with no place may be dropped" {
   })
 }
 
+// ## Approving
+
+// Has Ann approve these choices for B1001, and returns the new update's id.
+fn approve(stopped: Str, pairs: Str) -> Text {
+  reply = sign_in("ann").send("APPROVE B1001 {stopped} {pairs}")
+  expect reply.starts_with("OK ")
+  reply.trim_prefix("OK ")
+}
+
+test "an approval that's refused opens nothing, and a good one opens one update" {
+  with_server(() => {
+    stopped = stop("B1001", imprecise_b1001)
+    for (pairs, refusal) in [
+      ("", "syntax"),
+      ("reference", "syntax"),
+      ("reference=344", "choice reference"),
+      ("reference=drop", "choice reference"),
+      ("reference={"9".repeat(50)}", "choice reference"),
+      ("reference=342 reference=342", "choice reference"),
+      ("reference=342 zero=0", "choice zero"),
+      ("tilt=0 reference=344", "choice tilt"),
+    ] {
+      expect sign_in("ann").send("APPROVE B1001 {stopped} {pairs}") == "ERR {refusal}"
+    }
+
+    ann = sign_in("ann")
+    expect ann.send("APPROVE B1002 {stopped} reference=342") == "ERR missing"
+    expect sign_in("B1001").send("APPROVE B1001 {stopped} reference=342") == "ERR syntax"
+    expect ann.send("HISTORY B1001").starts_with("OK 1\n") and ann.send("HISTORY B1002") == "OK 0"
+
+    id = approve(stopped, "reference=342")
+    expect ann.send("APPROVE B1001 {stopped} reference=342") == "ERR busy {id}"
+    expect ann.send("APPROVE B1001 {stopped} reference=344") == "ERR choice reference"
+    expect ann.send("APPROVE B1001 {id} reference=344") == "ERR stage pulling"
+    expect ann.send("CHOICES B1001 {id}") == "ERR stage pulling"
+  })
+}
+
+test "there's no way past an overflow" {
+  with_server(() => {
+    stopped = stop("B1001", samples.overflowing_b1001)
+    ann = sign_in("ann")
+    expect ann.send("CHOICES B1001 {stopped}")
+      == "OK 2\ndrift overflow: none\nreference precision: -2 (-0.125 degC) or -1 (-0.0625 degC)"
+    for pairs in ["reference=-2", "reference=-2 drift=32767", "drift=drop reference=-2"] {
+      expect ann.send("APPROVE B1001 {stopped} {pairs}") == "ERR choice drift"
+    }
+
+    // A bad pair is named before a stop that's left out.
+    expect ann.send("APPROVE B1001 {stopped} reference=0") == "ERR choice reference"
+  })
+}
+
+test "a new field with no default needs a count that its type holds" {
+  with_server(() => {
+    stopped = stop_without_default()
+    for more in ["", "warmup=256", "warmup=-1", "warmup=drop"] {
+      expect sign_in("ann").send("APPROVE B1001 {stopped} reference=343 {more}")
+        == "ERR choice warmup"
+    }
+  })
+}
+
+test "an approval needs firmware, as an order does" {
+  with_server(() => {
+    stopped = stop("B1001", imprecise_b1001)
+    send_sigterm()
+    scenarios.remove_file("catalog/MX5/2.0/firmware.bin")
+    start([])
+    expect sign_in("ann").send("APPROVE B1001 {stopped} reference=342") == "ERR release"
+  })
+}
+
+test "a history names the stopped update right after the time" {
+  with_server(() => {
+    stopped = stop("B1001", imprecise_b1001)
+    id = approve(stopped, "reference=342")
+    _ = sign_in("B1001").send("MEMORY {id} MX5 1.4 00")
+    expect sign_in("ann").send("HISTORY B1001").lines().map(line => "{line.cut('Z').1 else ""}")
+      == ["", "", ", from {stopped}, last refused: memory size"]
+  })
+}
+
 // ## Whole updates
 
 // What a balance records where an erase won't reach it.

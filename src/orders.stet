@@ -1,5 +1,6 @@
 // The changes that a technician makes.
 import server/saved_state { Tx }
+import ./approval { Approval, Pair }
 import ./catalog { Catalog }
 import ./names { Name, ReleaseName, Serial }
 import ./refusal { Refusal }
@@ -19,6 +20,21 @@ pub fn order(
 
   id = tx.new_id()
   state.updates.insert((serial, id), Update { target, ordered_by: technician, ordered_at: tx.now })
+  id
+}
+
+// Orders the stopped update's release again, with a choice for each stop. Returns the new id.
+pub fn approve(
+  edit state: State,
+  edit tx: Tx,
+  releases: Catalog,
+  technician: Name,
+  stopped: UpdateKey,
+  pairs: [Pair],
+) -> Text {
+  choices = approval.check_choices(state.stopped_account(stopped).entries, pairs)
+  id = order(edit state, edit tx, releases, technician, stopped.0, state.update(stopped).target)
+  state.save_approval((stopped.0, id), Approval { stopped: stopped.1, by: technician, choices })
   id
 }
 

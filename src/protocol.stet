@@ -1,7 +1,9 @@
 // Parses the lines that clients send.
 import codec
 import ./access { SignIn }
+import ./approval { Choice, Pair }
 import ./names { Name, ReleaseName, Serial }
+import ./numbers { Raw }
 import ./refusal { Refusal }
 import ./state { Backup, UpdateKey }
 import ./steps { ReadBack }
@@ -28,6 +30,7 @@ pub type TechnicianRequest =
   | abandon(UpdateKey)
   | stopped
   | choices(UpdateKey)
+  | approve(stopped: UpdateKey, pairs: List<Pair>)
 
 pub fn parse_sign_in(line: [u8]) -> SignIn {
   match words(line) {
@@ -59,7 +62,8 @@ pub fn parse_balance_request(line: [u8]) -> BalanceRequest {
 }
 
 pub fn parse_technician_request(line: [u8]) -> TechnicianRequest {
-  match words(line) {
+  request = words(line)
+  match request {
     ["ORDER", serial, model, version] => :order(name(serial), release_name(model, version))
     ["HISTORY", serial] => :history(name(serial))
     ["ACCOUNT", serial, id] => :account((name(serial), name(id)))
@@ -68,6 +72,8 @@ pub fn parse_technician_request(line: [u8]) -> TechnicianRequest {
     ["ABANDON", serial, id] => :abandon((name(serial), name(id)))
     ["STOPPED"] => :stopped
     ["CHOICES", serial, id] => :choices((name(serial), name(id)))
+    ["APPROVE", serial, id, _, ..] =>
+      :approve((name(serial), name(id)), request[3..].map(word => pair(word)))
     else => fail Refusal.syntax
   }
 }
@@ -82,6 +88,23 @@ fn name(word: Str) -> Name { Name.of(word) else fail Refusal.syntax }
 fn number(digits: Str) -> Size {
   parsed = digits.parse_digits(10) else fail Refusal.syntax
   Size.of(parsed) else fail Refusal.syntax
+}
+
+fn pair(word: Str) -> Pair {
+  (field, rest) = word.cut('=')
+  Pair { field: name(field), choice: choice(rest else fail Refusal.syntax) }
+}
+
+// A count that no type holds is still well formed, so it's refused later, as one that isn't
+// offered.
+fn choice(word: Str) -> Choice? {
+  if word == "drop" { return :drop }
+
+  digits = word.trim_prefix("-")
+  if digits.is_empty() or not digits.bytes.all(c => c.is_digit()) { fail Refusal.syntax }
+
+  count = i128.parse(word) catch _ { return none }
+  :count(try Raw.of(count))
 }
 
 fn bytes(hex: Str) -> List<u8> { codec.from_hex(hex) else fail Refusal.syntax }

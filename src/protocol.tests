@@ -25,3 +25,23 @@ test "a malformed request is refused" {
 expect parse_sign_in([0xff, 0xfe]) fails :syntax
 expect parse_technician_request("ERASE abc 00") fails :syntax
 expect parse_balance_request("BACKUP B1002 abc") fails :syntax
+
+test "a choice is `drop` or a count, however large" {
+  words = "a=drop b=-9223372036854775808 c=18446744073709551615 d=18446744073709551616"
+  expect parse_technician_request("APPROVE B1 abc {words} e=-{"9".repeat(50)}")
+    == :approve(("B1", "abc"), [
+      Pair { field: "a", choice: :drop },
+      Pair { field: "b", choice: :count(-0x8000_0000_0000_0000) },
+      Pair { field: "c", choice: :count(0xffff_ffff_ffff_ffff) },
+      Pair { field: "d", choice: none },
+      Pair { field: "e", choice: none },
+    ])
+}
+
+test "each word of an approval has to be a name, `=` and a choice" {
+  word =
+    each("a", "a=", "=1", "a/b=1", "a=1=2", "a=-", "a=--1", "a=+1", "a=1.5", "a=none", "a=DROP")
+  expect parse_technician_request("APPROVE B1 abc b=1 {word}") fails :syntax
+}
+
+expect parse_balance_request("APPROVE B1 abc a=1") fails :syntax

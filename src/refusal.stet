@@ -13,6 +13,7 @@ pub type Refusal =
   | long_serial  // The new layout has no room for the instrument's serial number.
   | missing  // The instrument has no such update.
   | stage(Stage)  // The update is at a stage that doesn't allow it.
+  | choice(field: Name)  // An approval doesn't have just one offered choice for this field.
   | model  // The update was ordered for another model.
   | memory(Fault)  // The old memory didn't pass verification.
   | stopped(Obstacle)  // A field can't be converted.
@@ -37,6 +38,7 @@ pub fn Refusal.words(self) -> Text {
     :long_serial => "long_serial"
     :missing => "missing"
     :stage(stage) => "stage {stage.name}"
+    :choice(field) => "choice {field}"
     :model => "model"
     :memory(fault) => "memory {fault.name}"
     :stopped(obstacle) => "stopped {obstacle.field} {obstacle.reason}"

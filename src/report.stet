@@ -8,14 +8,18 @@ import ./state { State, Update, UpdateKey }
 
 // An instrument's updates, oldest first.
 pub fn history(state: State, serial: Serial) -> List<Text> {
-  state.updates.all().under(serial).to_list().map(((key, update)) => summary(key.1, update))
+  state.updates.all().under(serial).to_list().map(((key, update)) => {
+    summary(key.1, update, state.approvals.read(key, given => given.stopped))
+  })
 }
 
-fn summary(id: Str, update: Update) -> Text {
+fn summary(id: Str, update: Update, stopped_id: Text?) -> Text {
   Update { stage, target, ordered_by, ordered_at, trouble } = update
-  line =
+  var line =
     "{id} {stage.name} {target.model} {target.version}, ordered by {ordered_by} at {ordered_at}"
-  if trouble is some(words) { "{line}, last refused: {words}" } else { line }
+  if stopped_id is some(earlier) { line.add(", from {earlier}") }
+  if trouble is some(words) { line.add(", last refused: {words}") }
+  line
 }
 
 // Each instrument whose newest update is stopped, in the order of their serial numbers.

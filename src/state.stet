@@ -2,6 +2,7 @@
 import codec
 import server/saved_state
 import server/store
+import ./approval { Approval }
 import ./conversion { Entry }
 import ./image { Image }
 import ./names { Name, ReleaseName, Serial }
@@ -44,6 +45,7 @@ pub type State {
   pub readonly backups: store.Table<UpdateKey, Backup> = store.Table(),
   pub readonly accounts: store.Table<UpdateKey, Account> = store.Table(),
   pub readonly images: store.Table<UpdateKey, Image> = store.Table(),
+  pub readonly approvals: store.Table<UpdateKey, Approval> = store.Table(),  // by the update opened
 }
 
 pub State is store.Tables
@@ -88,6 +90,21 @@ pub State is saved_state.Stored {
 
     kept_order = tx.keeps_rule("an update keeps the release that was ordered", is_same_order)
     proved require kept_order
+
+    is_approved_once = after.approvals.all_changes(before.approvals, (key, was, now) => {
+      was is none
+        and now is some(given)
+        and not before.updates.has(key)
+        and before.updates.get((key.0, given.stopped)) is some(earlier)
+        and earlier.stage is :stopped
+        and after.updates.get(key)?.target == earlier.target
+    })
+
+    kept_approved_once = tx.keeps_rule(
+      "an approval opens a new update to a stopped one's release, and is never changed",
+      is_approved_once,
+    )
+    proved require kept_approved_once
   }
 }
 
@@ -100,6 +117,7 @@ pub spec fn State.differs_only_at(self, was: State, key: UpdateKey) -> Bool {
     and @backups.differs_only_at(was.backups, key)
     and @accounts.differs_only_at(was.accounts, key)
     and @images.differs_only_at(was.images, key)
+    and @approvals.differs_only_at(was.approvals, key)
 }
 
 pub fn State.update(self, key: UpdateKey) -> Update { @updates.get(key) else fail Refusal.missing }
@@ -142,6 +160,11 @@ pub fn State.save_calibration(
   personal = built else return @move_to(key, :stopped)
   @images.insert(key, personal)
   @move_to(key, :ready)
+}
+
+// This is the only way to add an approval.
+pub fn State.save_approval(edit self, key: UpdateKey, take given: Approval) {
+  @approvals.insert(key, given)
 }
 
 pub fn State.note_trouble(edit self, key: UpdateKey, reason: Refusal) {

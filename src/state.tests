@@ -58,3 +58,23 @@ test "an update can't be turned into one for another release" {
     state.updates.put(key, Update { ..state.update(key), target: other })
   })
 }
+
+test "an approval comes only with a new update to a stopped one's release, and stays as it is" {
+  next: UpdateKey = ("B1001", "second")
+  given = Approval { stopped: key.1, by: "ann", choices: Map() }
+  opened = Update { target: release, ordered_by: "ann", ordered_at: Moment.epoch() }
+  stage = each(Stage.stopped, Stage.canceled)
+  target = each(release, ReleaseName { model: "MX5", version: "3.0" })
+  expect (stage is :stopped and target == release) == is_allowed(state_at(stage), state => {
+    state.updates.insert(next, Update { ..opened, target })
+    state.save_approval(next, given)
+  })
+
+  var before = state_at(:stopped)
+  before.updates.insert(next, opened)
+  expect not is_allowed(before, state => state.save_approval(next, given))
+
+  before.save_approval(next, given)
+  expect not is_allowed(before, state => state.approvals.put(next, Approval { ..given, by: "bo" }))
+  expect not is_allowed(before, state => state.approvals.remove(next))
+}

@@ -3,23 +3,28 @@
 import error
 import net
 import server/listener
-import ./access { Caller, Roster }
+import ./access { Caller, Role, Roster }
 import ./balance
 import ./catalog { Catalog }
 import ./layout
+import ./names
 import ./protocol
 import ./refusal { Refusal }
 import ./technician
 
 const max_sign_in_size = 512
-const max_line_size = 2 * layout.max_memory_size + 512
+const max_balance_line_size = 2 * layout.max_memory_size + 512
+
+// Each field of both tables may be a stop, and no choice is longer than this one.
+const max_pair_size = names.max_name_size + "=-9223372036854775808 ".size
+const max_technician_line_size = 2 * layout.max_fields * max_pair_size + 512
 
 pub const options: listener.Options = listener.Options {
   idle_timeout: 5m,          // A balance is silent while it erases.
   request_read_timeout: 5m,  // The largest memory takes over two minutes at 9,600 baud.
   shutdown_timeout: 4s,
   files_per_connection: 0,
-  memory_per_connection: 4 * max_line_size,
+  memory_per_connection: 4 * max_balance_line_size,  // Few connections are a technician's.
 }
 
 pub fn handle_connection(edit connection: listener.Connection, roster: Roster, releases: Catalog) {
@@ -66,7 +71,7 @@ fn serve_request(edit connection: listener.Connection, caller: Caller, releases:
   claim before technician.answer(_, _, _) { caller.role is :technician }
   claim never uses network.io except [next_line, listener.Connection.send]
 
-  line = next_line(edit connection, max_line_size)
+  line = next_line(edit connection, max_line_size(caller.role))
   reply = answer(caller, line, releases) catch reason {
     connection.send("ERR {reason.words()}\n")
     return not reason.ends_connection()
@@ -74,6 +79,11 @@ fn serve_request(edit connection: listener.Connection, caller: Caller, releases:
 
   connection.send("{reply}\n")
   true
+}
+
+table max_line_size(role: Role) -> Size {
+  :balance    => max_balance_line_size
+  :technician => max_technician_line_size
 }
 
 fn next_line(edit connection: listener.Connection, max_size: Size) -> List<u8> {

@@ -29,6 +29,13 @@ pub fn answer(technician: Name, request: TechnicianRequest, releases: Catalog) -
     }
     :stopped => listing(report.stopped(database.state()))
     :choices(key) => listing(report.choices(database.state(), key))
+    :approve(stopped, pairs) => {
+      id = database.change(rules.no_caller(), (state, tx) => {
+        orders.approve(edit state, edit tx, releases, technician, stopped, pairs)
+      })
+
+      "OK {id}"
+    }
   }
 }
 
