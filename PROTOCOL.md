@@ -49,7 +49,7 @@ A block's `crc` is the CRC-32 of the text `serial id n ` (with its last space) f
 |-|-|-|
 | `ORDER serial model version` | `OK id` | Open an update to this release. |
 | `HISTORY serial` | a listing | The instrument's updates, each with its stage, and the balance's last refusal since it took a step. Fetching blocks and repeating `MEMORY` don't clear that, so it may be out of date. |
-| `ACCOUNT serial id` | a listing | What the conversion made of each field. Those that stopped it are marked `STOP`. |
+| `ACCOUNT serial id` | a listing | What the conversion made of each field. Those that stopped it are marked `STOP`, and those that a technician chose for, `APPROVED`. |
 | `BACKUP serial id` | `OK model version memory` | The saved copy of the old memory. |
 | `CANCEL serial id` | `OK canceled` | End an update. It's refused once erasing has been allowed. |
 | `ABANDON serial id` | `OK abandoned` | End one after that. The balance may be left without firmware until another update is ordered. |
@@ -67,6 +67,10 @@ A block's `crc` is the CRC-32 of the text `serial id n ` (with its last space) f
 | `overflow`, `unit` | `none`. The balance or the table needs correcting. |
 
 A choice is a count or `drop`. The stopped update stays as it is, and may be approved again later. `HISTORY` has `, from id` after the new update's time. A refused `APPROVE` changes nothing, and gets the first of these that applies: `syntax`, `missing` or `stage`, `choice`, and the refusals of `ORDER`.
+
+The balance sends its memory again. The choices apply only if the version and every byte are those of the stopped update's saved copy, and today's tables would give that same stopped account, line for line. Otherwise they all lapse, and the update goes on or stops as a plain order would. They belong to that one new update, and a plain `ORDER` never uses any.
+
+When they apply, the image has the chosen counts, and every other field is converted exactly. A dropped value stays in the saved copy. The account has `APPROVED reason by technician` where `STOP reason` was.
 
 ## Refusals
 

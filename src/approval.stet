@@ -1,6 +1,7 @@
 // The ways past a stop that a technician may choose from, and what was chosen.
-import ./conversion { Entry, Reading }
-import ./names { Name }
+import ./conversion { Conversion, Entry, Reading }
+import ./layout { Layout }
+import ./names { Name, Serial }
 import ./numbers { NumberType, Raw }
 import ./refusal { Refusal }
 import ./scale
@@ -29,6 +30,7 @@ pub fn offer_for(entry: Entry) -> Offer {
     :no_default(target) => :any_count(target.kind)
     :no_place(_) => :drop
     :unfit(_, _, :overflow | :unit) | :carried(_, _) | :added(_) => :nothing
+    :rounded(_, _, _) | :supplied(_, _) | :dropped(_, _) => :nothing
   }
 }
 
@@ -66,4 +68,25 @@ pub fn check_choices(entries: [Entry], pairs: [Pair]) -> Map<Name, Choice> {
   }
 
   choices
+}
+
+// ## Applying the choices
+
+// Takes a conversion past its stops, which have to be those that the choices were made for.
+pub fn Approval.apply(self, entries: [Entry], to: Layout, serial: Serial) -> Conversion {
+  settled = entries.map(entry => @settle(entry))
+  Conversion { entries: settled, new_memory: conversion.build_memory(settled, to, serial) }
+}
+
+fn Approval.settle(self, entry: Entry) -> Entry {
+  stop = entry.obstacle() else return entry
+  choice = @choices.get(stop.field) else panic("an approval has a choice for each stop")
+  if not offer_for(entry).has(choice) { panic("accounts with the same lines have the same offers") }
+
+  match (entry, choice) {
+    (:unfit(source, field, _), :count(raw)) => :rounded(source, Reading { field, raw }, @by)
+    (:no_default(field), :count(raw)) => :supplied(Reading { field, raw }, @by)
+    (:no_place(source), :drop) => :dropped(source, @by)
+    else => panic("no other choice is offered")
+  }
 }

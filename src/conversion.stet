@@ -12,13 +12,18 @@ pub data Reading { field: Field, raw: Raw }
 // Why an old value can't go in its new field.
 pub type Misfit = overflow | precision | unit
 
-// What became of one field. The last three stop the update.
+// What became of one field.
 pub type Entry =
   | carried(source: Reading, target: Reading)
   | added(target: Reading)
+  // These stop the update.
   | unfit(source: Reading, target: Field, why: Misfit)
   | no_default(target: Field)
   | no_place(source: Reading)
+  // These are the ways past those stops, each with the technician who approved it.
+  | rounded(source: Reading, target: Reading, by: Name)
+  | supplied(target: Reading, by: Name)
+  | dropped(source: Reading, by: Name)
 
 // A field that stops the update, and the word for why.
 pub data Obstacle { field: Name, reason: Text }
@@ -28,19 +33,17 @@ pub data Conversion { entries: List<Entry>, new_memory: List<u8>? }
 
 pub fn Entry.obstacle(self) -> Obstacle? {
   match self {
-    :carried(_, _) | :added(_) => none
+    :carried(_, _) | :added(_) | :rounded(_, _, _) | :supplied(_, _) | :dropped(_, _) => none
     :unfit(_, target, why) => Obstacle { field: target.name, reason: why.name }
     :no_default(target) => Obstacle { field: target.name, reason: "no_default" }
     :no_place(source) => Obstacle { field: source.field.name, reason: "no_place" }
   }
 }
 
-fn Entry.new_reading(self) -> Reading {
-  require @obstacle() is none
-
+pub fn Entry.new_reading(self) -> Reading? {
   match self {
-    :carried(_, target) | :added(target) => target
-    :unfit(_, _, _) | :no_default(_) | :no_place(_) => panic("an obstacle has no new value")
+    :carried(_, target) | :added(target) | :rounded(_, target, _) | :supplied(target, _) => target
+    :unfit(_, _, _) | :no_default(_) | :no_place(_) | :dropped(_, _) => none
   }
 }
 
@@ -135,7 +138,7 @@ spec fn Reading.is_old(self, name: Name, old_memory: [u8], from: Layout) -> Bool
 }
 
 // The new field has the value of the old one with its name, or its default if there's no such
-// field. Or else it can have neither, and the entry says why.
+// field. Or else it can have neither, and the entry says why, or what was approved instead.
 spec fn Entry.explains(self, field: Field, old_memory: [u8], from: Layout) -> Bool {
   match self {
     :carried(source, target) => target.field == field
@@ -152,7 +155,16 @@ spec fn Entry.explains(self, field: Field, old_memory: [u8], from: Layout) -> Bo
       and why == misfit_of(source.field, source.raw, field)
     :no_default(target) =>
       target == field and from.field_named(field.name) is none and field.default is none
-    :no_place(_) => false
+    :rounded(source, target, _) => target.field == field
+      and source.is_old(field.name, old_memory, from)
+      and not can_carry(source.field, source.raw, field)
+      and misfit_of(source.field, source.raw, field) == :precision
+      and field.kind.holds(target.raw)
+    :supplied(target, _) => target.field == field
+      and from.field_named(field.name) is none
+      and field.default is none
+      and field.kind.holds(target.raw)
+    :no_place(_) | :dropped(_, _) => false
   }
 }
 
@@ -163,7 +175,7 @@ pub spec fn is_true_account(entries: [Entry], old_memory: [u8], from: Layout, to
 
   has_new = every i in 0..to.fields.size { entries[i].explains(to.fields[i], old_memory, from) }
   has_new and every i in 0..left_over.size {
-    entries[to.fields.size + i] is :no_place(source)
+    entries[to.fields.size + i] is :no_place(source) | :dropped(source, _)
       and source.field == left_over[i]
       and source.raw == number_at(old_memory, from, source.field)
   }
@@ -171,8 +183,8 @@ pub spec fn is_true_account(entries: [Entry], old_memory: [u8], from: Layout, to
 
 // Each new field has an entry, with the number that's really stored in the new memory.
 pub spec fn shows_new_memory(entries: [Entry], new_memory: [u8], to: Layout) -> Bool {
-  entries.size == to.fields.size and every i in 0..to.fields.size {
-    entries[i] is :carried(_, target) | :added(target)
+  entries.size >= to.fields.size and every i in 0..to.fields.size {
+    entries[i].new_reading() is some(target)
       and target.raw == number_at(new_memory, to, to.fields[i])
   }
 }
@@ -215,22 +227,37 @@ pub fn convert(old_memory: [u8], from: Layout, to: Layout, serial: Serial) -> Co
     return Conversion { entries: entries + lost, new_memory: none }
   }
 
-  new_memory = memory.build(to, serial, entries.map(entry => entry.new_reading().raw))
+  new_memory = build_memory(entries, to, serial)
   prove every source in from.fields {
     to.fields.find_where(target => target.name == source.name) is some(at)
       and from.field_named(source.name) == source
       and entries[at].explains(to.fields[at], old_memory, from)
-      and entries[at].new_reading().raw == number_at(new_memory, to, to.fields[at])
+      and entries[at].new_reading()?.raw == number_at(new_memory, to, to.fields[at])
   }
 
   Conversion { entries, new_memory }
+}
+
+// The first entries give a number for each of the new layout's fields.
+pub fn build_memory(entries: [Entry], to: Layout, serial: Serial) -> List<u8> {
+  require serial.size <= to.serial.size and entries.size >= to.fields.size
+  proved require every i in 0..to.fields.size {
+    entries[i].new_reading() is some(target) and to.fields[i].kind.holds(target.raw)
+  }
+
+  claim is_genuine(result, to, serial) and shows_new_memory(entries, result, to)
+
+  values = entries[..to.fields.size].map(entry => {
+    entry.new_reading()?.raw else panic("each new field has a value")
+  })
+
+  memory.build(to, serial, values)
 }
 
 fn entry_for(target: Field, old_memory: [u8], from: Layout) -> Entry {
   proved require old_memory.size == from.size and target.holds_its_default()
   claim result.explains(target, old_memory, from)
   claim (result.obstacle() is none) == can_fill(target, old_memory, from)
-  claim if result.obstacle() is none { target.kind.holds(result.new_reading().raw) }
 
   if from.field_named(target.name) is some(source) {
     return carry(reading(old_memory, from, source), target)

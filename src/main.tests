@@ -9,8 +9,8 @@ import server/scenarios {
 }
 import ./model { Instrument, Request, Sent }
 import ./samples {
-  firmware, imprecise_b1001, new_b1001, new_b1002, new_retuned, old_b1001, old_b1002, old_retuned,
-  unfit_b1001,
+  firmware, imprecise_b1001, rounded_b1001, new_b1001, new_b1002, new_retuned, old_b1001, old_b1002,
+  old_retuned, unfit_b1001,
 }
 
 with scenarios
@@ -911,6 +911,105 @@ test "a history names the stopped update right after the time" {
     _ = sign_in("B1001").send("MEMORY {id} MX5 1.4 00")
     expect sign_in("ann").send("HISTORY B1001").lines().map(line => "{line.cut('Z').1 else ""}")
       == ["", "", ", from {stopped}, last refused: memory size"]
+  })
+}
+
+// ## An approved update
+
+fn account(id: Str) -> List<Text> {
+  sign_in("ann").send("ACCOUNT B1001 {id}").lines()[1..].map(line => "{line}")
+}
+
+// Sends B1001's memory, with its release, and returns the new memory in the image's blocks.
+fn converted(id: Str, version: Str, old_memory: Str) -> Text {
+  balance = sign_in("B1001")
+  expect balance.send("MEMORY {id} MX5 {version} {old_memory}") == "OK saved"
+  expect balance.send("ERASE {id} {old_memory}") == "OK erase"
+  received = fetch("B1001", id, 0) + fetch("B1001", id, 1) + fetch("B1001", id, 2)
+  codec.hex(received[firmware.size..])
+}
+
+const rounded_digest: Str = "5a654344d1d0871009298e9238023d0824072957a8cd9aaee411ab2446746adb"
+
+test "an approved update survives a restart, has the chosen count, and says who chose it" {
+  with_server(() => {
+    restart_with_firmware(samples.example_firmware)
+    stopped = stop("B1001", imprecise_b1001)
+    stopped_account = account(stopped)
+    expect sign_in("ann").send("STOPPED") == "OK 1\nB1001 {stopped} MX5 2.0"
+    id = approve(stopped, "reference=342")
+    expect sign_in("ann").send("STOPPED") == "OK 0"
+    power_loss()
+    start([])
+
+    balance = sign_in("B1001")
+    expect balance.send("STATUS") == "OK pulling {id}"
+    expect balance.send("MEMORY {id} MX5 1.4 {imprecise_b1001}00") == "ERR memory size"
+    for _ in 0..2 {
+      expect balance.send("MEMORY {id} MX5 1.4 {imprecise_b1001}") == "OK saved"
+    }
+
+    expect balance.send("IMAGE {id}") == "OK 17 32 1 {rounded_digest}"
+    expect balance.send("ERASE {id} {imprecise_b1001}") == "OK erase"
+    expect fetch("B1001", id, 0) == samples.example_firmware + samples.unhex(rounded_b1001)
+    expect balance.send("READBACK {id} {rounded_digest} {new_b1001}")
+      == "ERR mismatch field reference"
+    expect balance.send("READBACK {id} {rounded_digest} {rounded_b1001}") == "OK activate"
+    expect balance.send("RUNNING {id} MX5 2.0") == "OK done"
+    power_loss()
+    start([])
+
+    var expected = copy stopped_account
+    expected[3] = "reference APPROVED precision by ann: 21.4 degC (214 in int16 at 16,"
+      + " step 0.1 degC) -> 21.375 degC (342 in int16 at 22, step 0.0625 degC)"
+    expect account(id) == expected and expected.size == 5
+    expect account(stopped) == stopped_account
+
+    history = sign_in("ann").send("HISTORY B1001")
+    expect history.starts_with("OK 2\n{stopped} stopped ") and history.ends_with(", from {stopped}")
+  })
+}
+
+test "a count may be supplied by hand, and is read back like any other" {
+  new_memory = "ca024231303031000000000000200001f4cfffff3cf657012dffffff1ec025ef"
+  with_server(() => {
+    id = approve(stop_without_default(), "warmup=45 reference=343")
+    expect converted(id, "1.4", imprecise_b1001) == new_memory
+    expect account(id).last()
+      == "warmup APPROVED no_default by ann: none -> 45 min (45 in uint8 at 24, step 1 min)"
+    expect sign_in("B1001").send(read_back(id, new_memory.replace("012d", "011e")))
+      == "ERR mismatch field warmup"
+  })
+}
+
+test "a value that's dropped stays in the saved copy" {
+  with_server(() => {
+    id = approve(stop_going_back(), "reference=213 warmup=drop")
+    expect converted(id, "2.0", samples.cooler_b1001) == "ca014231303031000000ff858010ff0600d53717"
+    expect account(id).last()
+      == "warmup APPROVED no_place by ann: 30 min (30 in uint8 at 24, step 1 min) -> none"
+    expect sign_in("ann").send("BACKUP B1001 {id}") == "OK MX5 2.0 {samples.cooler_b1001}"
+  })
+}
+
+test "an approval belongs to one update, so after an abandon it has to be given again" {
+  with_server(() => {
+    restart_with_firmware(samples.example_firmware)
+    stopped = stop("B1001", imprecise_b1001)
+    first = approve(stopped, "reference=342")
+    balance = sign_in("B1001")
+    expect balance.send("MEMORY {first} MX5 1.4 {imprecise_b1001}") == "OK saved"
+    expect balance.send("ERASE {first} {imprecise_b1001}") == "OK erase"
+    expect sign_in("ann").send("ABANDON B1001 {first}") == "OK abandoned"
+    expect balance.send("BACKUP {first}") == "OK MX5 1.4 {imprecise_b1001}"
+    expect balance.send("MEMORY {order("B1001")} MX5 1.4 {imprecise_b1001}")
+      == "ERR stopped reference precision"
+
+    id = approve(stopped, "reference=342")
+    expect balance.send("MEMORY {id} MX5 1.4 {imprecise_b1001}") == "OK saved"
+    expect balance.send("ERASE {id} {imprecise_b1001}") == "OK erase"
+    expect balance.send("READBACK {id} {rounded_digest} {rounded_b1001}") == "OK activate"
+    expect balance.send("RUNNING {id} MX5 2.0") == "OK done"
   })
 }
 

@@ -56,8 +56,10 @@ pub fn backup(state: State, key: UpdateKey) -> Text {
 // A line for each field of the new layout, and then for each old field that has no place in it.
 pub fn account(state: State, key: UpdateKey) -> List<Text> {
   saved = state.accounts.get(key) else fail Refusal.stage(state.update(key).stage)
-  saved.entries.map(entry => entry_line(entry))
+  account_lines(saved.entries)
 }
+
+pub fn account_lines(entries: [Entry]) -> List<Text> { entries.map(entry => entry_line(entry)) }
 
 fn entry_line(entry: Entry) -> Text {
   match entry {
@@ -70,6 +72,11 @@ fn entry_line(entry: Entry) -> Text {
       "{target.name} STOP {why.name}: {value(source)} -> ({place(target)})"
     :no_default(target) => "{target.name} STOP no_default: none -> ({place(target)})"
     :no_place(source) => "{source.field.name} STOP no_place: {value(source)} -> none"
+    :rounded(source, target, by) =>
+      "{target.field.name} APPROVED precision by {by}: {value(source)} -> {value(target)}"
+    :supplied(target, by) =>
+      "{target.field.name} APPROVED no_default by {by}: none -> {value(target)}"
+    :dropped(source, by) => "{source.field.name} APPROVED no_place by {by}: {value(source)} -> none"
   }
 }
 

@@ -3,7 +3,7 @@ import ./samples { new_layout, old_layout, unhex }
 import ./scale { Step }
 
 fn lines(hex: Text, from: Layout, to: Layout) -> List<Text> {
-  conversion.convert(unhex(hex), from, to, "B1001").entries.map(entry => entry_line(entry))
+  account_lines(conversion.convert(unhex(hex), from, to, "B1001").entries)
 }
 
 test "an account has every field, old and new" {

@@ -53,7 +53,10 @@ pub const unfit_b1001: Str = "ca014231303031000000ff8580100fa000d5a766"
 // This is B1001 with reference 21.4 degC, which isn't a whole number of sixteenths.
 pub const imprecise_b1001: Str = "ca014231303031000000ff858010ff0600d60774"
 
-// The same values, packed by this program for any instrument.
+// This is that B1001 in release 2.0, with reference rounded to 342 sixteenths.
+pub const rounded_b1001: Str = "ca024231303031000000000000200001f4cfffff3cf656011efffffff444e7c6"
+
+// The values of `imprecise_b1001`, packed by this program for any instrument.
 pub fn imprecise_memory_of(serial: Text) -> Text {
   codec.hex(memory.build(old_layout(), serial, [-123, 32_784, -250, 214]))
 }

@@ -1,13 +1,15 @@
 // The steps that a balance takes through its update. Each edits a draft of the State, which is
 // discarded if the step is refused. Each is safe to repeat, since its reply may have been lost.
 import sha256 { sha256_of }
+import ./approval { Approval }
 import ./catalog { Catalog, Firmware }
-import ./conversion { Obstacle }
+import ./conversion { Entry, Obstacle }
 import ./image { Image }
 import ./layout { Field }
 import ./memory
-import ./names { ReleaseName, Serial }
+import ./names { ReleaseName }
 import ./refusal { Mismatch, Refusal }
+import ./report
 import ./stage { Stage }
 import ./state { Account, Backup, State, UpdateKey }
 
@@ -80,7 +82,7 @@ pub fn take_memory(
   stage = state.update(key).stage
   match stage {
     :pulling => {
-      (account, built) = verify_and_convert(releases, key.0, state.update(key).target, sent)
+      (account, built) = verify_and_convert(state, releases, key, sent)
       state.save_calibration(key, sent, account, built)
     }
     :ready | :writing | :stopped => if state.backups.get(key) != sent { fail Refusal.changed }
@@ -97,11 +99,13 @@ fn first_obstacle(account: Account) -> Obstacle? {
 
 // There's no image if a field stops the update.
 fn verify_and_convert(
+  state: State,
   releases: Catalog,
-  serial: Serial,
-  wanted: ReleaseName,
+  key: UpdateKey,
   sent: Backup,
 ) -> (Account, Image?) {
+  serial = key.0
+  wanted = state.update(key).target
   if sent.source.model != wanted.model { fail Refusal.model }
 
   old_layout = releases.layouts.get(sent.source) else fail Refusal.release
@@ -110,9 +114,24 @@ fn verify_and_convert(
   }
 
   target = releases.target(wanted, serial)
-  converted = conversion.convert(sent.memory, old_layout, target.layout, serial)
+  var converted = conversion.convert(sent.memory, old_layout, target.layout, serial)
+  if approval_in_force(state, key, sent, converted.entries) is some(given) {
+    converted = given.apply(converted.entries, target.layout, serial)
+  }
+
   built = converted.new_memory.map(new_memory => Image(target.firmware, new_memory))
   (Account { entries: converted.entries }, built)
+}
+
+// The update's approval, unless it has lapsed. `entries` is what today's tables make of the memory.
+// Accounts are compared by their lines, since that's what the technician saw.
+fn approval_in_force(state: State, key: UpdateKey, sent: Backup, entries: [Entry]) -> Approval? {
+  given = try state.approvals.get(key)
+  stopped: UpdateKey = (key.0, given.stopped)
+  if state.backups.get(stopped) != sent { return none }
+
+  account = state.accounts.get(stopped) else panic("an account is saved with each backup")
+  if report.account_lines(account.entries) == report.account_lines(entries) { given } else { none }
 }
 
 // A balance that erased for an update which was then abandoned has no calibration but this copy, so
@@ -246,7 +265,7 @@ fn find_mismatch(built: Image, account: Account, found: ReadBack) -> Mismatch? {
   if found.memory.size != built.memory.size { return :memory }
 
   for entry in account.entries {
-    if entry is :carried(_, target) | :added(target)
+    if entry.new_reading() is some(target)
         and bytes_of(target.field, found.memory) != bytes_of(target.field, built.memory) {
       return :field(target.field.name)
     }
