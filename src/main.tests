@@ -41,7 +41,7 @@ fn Client.send(self, request: Str) -> Text {
 // Each call makes a new connection.
 fn sign_in(name: Str) -> Client {
   client = Client { connection: "{name} at {checkpoint().at}" }
-  role = if name == "ann" { "TECHNICIAN" } else { "BALANCE" }
+  role = if name is "ann" | "bo" { "TECHNICIAN" } else { "BALANCE" }
   expect client.send("{role} {name} example-token-of-{name}") == "OK"
   client
 }
@@ -1010,6 +1010,151 @@ test "an approval belongs to one update, so after an abandon it has to be given 
     expect balance.send("ERASE {id} {imprecise_b1001}") == "OK erase"
     expect balance.send("READBACK {id} {rounded_digest} {rounded_b1001}") == "OK activate"
     expect balance.send("RUNNING {id} MX5 2.0") == "OK done"
+  })
+}
+
+fn add_technician_bo() {
+  send_sigterm()
+  write_file("tokens", "{samples.tokens}bo 2 example-token-of-bo\n")
+  start([])
+}
+
+test "of approvals and an order at once, one is taken, with its own choice and technician" {
+  with_server(() => {
+    add_technician_bo()
+    stopped = stop("B1001", imprecise_b1001)
+    requests: List<(Client, Text)> = [
+      (sign_in("ann"), "APPROVE B1001 {stopped} reference=342"),
+      (sign_in("bo"), "APPROVE B1001 {stopped} reference=343"),
+      (sign_in("bo"), "ORDER B1001 MX5 2.0"),
+    ]
+    replies = simulate(only: [], () => tasks.map(requests, ((client, line)) => client.send(line)))
+    winner = replies.find_where(reply => reply.starts_with("OK ")) else panic("none was taken")
+    id = replies[winner].trim_prefix("OK ")
+    expect replies.count(reply => reply == "ERR busy {id}") == 2
+
+    _ = sign_in("B1001").send("MEMORY {id} MX5 1.4 {imprecise_b1001}")
+    (verb, count) = [
+      ("APPROVED precision by ann:", "(342 "),
+      ("APPROVED precision by bo:", "(343 "),
+      ("STOP", ""),
+    ][winner]
+    expect account(id)[3].starts_with("reference {verb}") and account(id)[3].contains(count)
+  })
+}
+
+test "whatever fails, an update that an approval opened has its choices" {
+  with_server(() => {
+    stopped = stop("B1001", imprecise_b1001)
+    ann = sign_in("ann")
+    reply = simulate(() => ann.send("APPROVE B1001 {stopped} reference=342"))
+    power_loss()
+    start([])
+
+    status = sign_in("B1001").send("STATUS")
+    if reply.starts_with("OK ") { expect status == "OK pulling {reply.trim_prefix("OK ")}" }
+    if status != "OK idle" {
+      expect converted(status.trim_prefix("OK pulling "), "1.4", imprecise_b1001) == rounded_b1001
+    }
+  })
+}
+
+// ## When choices lapse
+
+// Returns the ids of a stopped update, and of the one that's approved to follow it.
+fn stop_and_approve() -> (Text, Text) {
+  stopped = stop("B1001", imprecise_b1001)
+  (stopped, approve(stopped, "reference=342"))
+}
+
+fn expect_stopped_again(id: Str, version: Str, old_memory: Str) {
+  expect sign_in("B1001").send("MEMORY {id} MX5 {version} {old_memory}")
+    == "ERR stopped reference precision"
+  expect sign_in("ann").send("STOPPED") == "OK 1\nB1001 {id} MX5 2.0"
+  expect not account(id).any(line => line.contains("APPROVED"))
+}
+
+test "choices lapse if another value has changed, and the new stop can be approved in turn" {
+  rezeroed = "ca014231303031000000ff888010ff0600d6ed7e"
+  with_server(() => {
+    (stopped, id) = stop_and_approve()
+    expect_stopped_again(id, "1.4", rezeroed)
+    expect sign_in("ann").send("HISTORY B1001").ends_with(", from {stopped}")
+    expect converted(approve(id, "reference=343"), "1.4", rezeroed)[32..48] == "20d1ffff3cf65701"
+  })
+}
+
+test "a memory that now fits is converted exactly, with no approved line" {
+  with_server(() => {
+    (_, id) = stop_and_approve()
+    expect converted(id, "1.4", old_b1001) == new_b1001
+    expect not account(id).any(line => line.contains("APPROVED"))
+  })
+}
+
+test "choices lapse if the same bytes come from another version" {
+  with_server(() => {
+    (_, id) = stop_and_approve()
+    send_sigterm()
+    write_file("catalog/MX5/1.5/layout.json", samples.old_table)
+    start([])
+    expect_stopped_again(id, "1.5", imprecise_b1001)
+  })
+}
+
+test "choices lapse if only an unused byte has changed" {
+  with_server(() => {
+    send_sigterm()
+    write_file("catalog/MX5/1.9/layout.json", samples.new_table)
+    start([])
+    restart_with("layout.json", samples.new_table.replace(`"1/16"`, `"1"`))
+
+    balance = sign_in("B1001")
+    stopped = order("B1001")
+    expect balance.send("MEMORY {stopped} MX5 1.9 {new_b1001}") == "ERR stopped reference precision"
+    id = approve(stopped, "reference=21")
+    expect_stopped_again(id, "1.9", samples.littered_b1001)
+    expect account(id) == account(stopped)
+  })
+}
+
+test "choices lapse if the stop's step has changed, and each update keeps its own offer" {
+  with_server(() => {
+    (stopped, id) = stop_and_approve()
+    restart_with("layout.json", samples.new_table.replace(`"1/16"`, `"1/32"`))
+    expect_stopped_again(id, "1.4", imprecise_b1001)
+
+    ann = sign_in("ann")
+    expect ann.send("CHOICES B1001 {id}")
+      == "OK 1\nreference precision: 685 (21.40625 degC) or 684 (21.375 degC)"
+    expect ann.send("CHOICES B1001 {stopped}") == "OK 1\n{reference_offer}"
+  })
+}
+
+test "a value that a corrected table can hold is carried exactly, whatever was chosen" {
+  with_server(() => {
+    (_, id) = stop_and_approve()
+    restart_with("layout.json", samples.new_table.replace(`"1/16"`, `"0.01"`))
+    expect samples.unhex(converted(id, "1.4", imprecise_b1001)).le16(22) == 2140
+    expect account(id)[3].starts_with("reference moved,rescaled: ")
+  })
+}
+
+test "choices lapse if any other line of the account would change" {
+  (was, now) = each((`"default": 30`, `"default": 31`), ("warmup", "settle"), ("0.001", "0.002"))
+  with_server(() => {
+    (_, id) = stop_and_approve()
+    restart_with("layout.json", samples.new_table.replace(was, now))
+    expect_stopped_again(id, "1.4", imprecise_b1001)
+  })
+}
+
+test "choices outlast an edit to a table that changes no line" {
+  (was, now) = each((`"1/16"`, `"0.0625"`), (`"unit": "degC"`, `"unit": "degC", "default": 0`))
+  with_server(() => {
+    (_, id) = stop_and_approve()
+    restart_with("layout.json", samples.new_table.replace(was, now))
+    expect converted(id, "1.4", imprecise_b1001) == rounded_b1001
   })
 }
 
