@@ -1476,6 +1476,7 @@ type Action =
   | advance(Who)  // Orders an update, or takes the open one to its next stage.
   | order(Who)
   | send(Who, Named, Request)
+  | approve(Who, Named)
   | lose_power
 
 type Actions = List<Action> where it.size <= 24
@@ -1495,14 +1496,12 @@ fn compare(actions: [Action]) {
       }
       :order(who) => compare_order(edit models[Int(who)])
       :send(who, named, request) => {
-        update = match named {
-          :latest => models[Int(who)].updates.last()
-          :oldest => models[Int(who)].updates.first()
-          :theirs => models[1 - Int(who)].updates.last()
-        }
-
-        id = copy update?.id else "none"
+        id = id_named(models, who, named)
         compare_request(edit models[Int(who)], id, request)
+      }
+      :approve(who, named) => {
+        id = id_named(models, who, named)
+        compare_approval(edit models[Int(who)], id)
       }
       :lose_power => {
         power_loss()
@@ -1511,15 +1510,38 @@ fn compare(actions: [Action]) {
     }
 
     for own in models { expect sign_in(own.serial).send("STATUS") == own.status() }
+
+    stopped = models.filter_map(own => own.stopped_line())
+    expect sign_in("ann").send("STOPPED").lines()[1..].join("\n") == stopped.join("\n")
   }
 
   for edit own in models {
     history = sign_in("ann")
       .send("HISTORY {own.serial}")
       .lines()[1..]
-      .map(line => "{line.cut_text(" MX5").0}")
-    expect history == own.updates.map(update => "{update.id} {update.stage}")
+      .map(line => "{line.cut_text(" MX5").0} {(line.cut_text(", from ").1 else "").cut(',').0}")
+    expect history == own.updates.map(update => "{update.id} {update.stage} {update.from else ""}")
     for id in own.updates.map(update => copy update.id) { compare_request(edit own, id, :backup) }
+  }
+}
+
+fn id_named(models: [Instrument], who: Who, named: Named) -> Text {
+  update = match named {
+    :latest => models[Int(who)].updates.last()
+    :oldest => models[Int(who)].updates.first()
+    :theirs => models[1 - Int(who)].updates.last()
+  }
+
+  update?.id else "none"
+}
+
+fn compare_approval(edit own: Instrument, id: Str) {
+  reply = sign_in("ann").send("APPROVE {own.serial} {id} reference=342")
+  if own.refusal_to_approve(id) is some(refusal) {
+    expect reply == refusal
+  } else {
+    expect reply.starts_with("OK ")
+    own.updates.push(model.Update { id: reply.trim_prefix("OK "), from: id })
   }
 }
 
@@ -1532,9 +1554,25 @@ fn compare_order(edit own: Instrument) {
 }
 
 fn compare_request(edit own: Instrument, id: Str, request: Request) {
-  sender = if request is :backup | :cancel | :abandon { "ann" } else { copy own.serial }
+  sender = if request is :backup | :cancel | :abandon | :choices { "ann" } else { copy own.serial }
   reply = sign_in(sender).send(own.line(id, request))
   expect reply == own.reply(id, request)
+}
+
+fn every_request() -> List<Request> {
+  var requests: List<Request> = [
+    :image,
+    :block(2),
+    :block(3),
+    :running(true),
+    :running(false),
+    :own_backup,
+    :cancel,
+    :abandon,
+    :choices,
+  ]
+  for sent in Sent.all { requests += [:memory(sent), :erase(sent), :read_back(sent)] }
+  requests
 }
 
 test "every request gets the model's reply at every stage, beside another instrument's update" {
@@ -1552,19 +1590,7 @@ test "every request gets the model's reply at every stage, beside another instru
     [go, go, go, :send(:first, :latest, :abandon)],
   )
 
-  var requests: List<Request> = [
-    :image,
-    :block(2),
-    :block(3),
-    :running(true),
-    :running(false),
-    :own_backup,
-    :cancel,
-    :abandon,
-  ]
-  for sent in Sent.all { requests += [:memory(sent), :erase(sent), :read_back(sent)] }
-
-  request = each(requests)
+  request = each(every_request())
   with_server(
     () => compare(
       List.filled(3, Action.advance(:second))
@@ -1577,4 +1603,32 @@ test "every request gets the model's reply at every stage, beside another instru
 test "any run of requests and power failures gets the model's replies" (actions: Actions) {
   set_time_limit(120s)
   with_server(() => compare(actions))
+}
+
+// Few drawn runs would get this far by themselves.
+fn stopped_and_approved(who: Who) -> List<Action> {
+  [:order(who), :send(who, :latest, :memory(:imprecise)), :approve(who, :latest)]
+}
+
+test "every request gets the model's reply at every stage of an approved update" {
+  set_time_limit(120s)
+  to_stage = stopped_and_approved(:first) + List.filled(each(0..=4), Action.advance(:first))
+  request = each(every_request())
+  with_server(
+    () => compare(
+      to_stage + [
+        :send(:first, :latest, request),
+        :approve(:second, :theirs),
+        :approve(:first, :latest),
+        :approve(:first, :oldest),
+      ]
+    )
+  )
+}
+
+test "any run that follows an approval for each instrument gets the model's replies" (
+  actions: Actions,
+) {
+  set_time_limit(120s)
+  with_server(() => compare(stopped_and_approved(:first) + stopped_and_approved(:second) + actions))
 }

@@ -5,8 +5,9 @@ import crc
 import sha256
 import ./samples
 
-// Which memory a balance sends. `foreign` is the other instrument's.
-pub type Sent = measured | retuned | unfit | foreign
+// Which memory a balance sends. `foreign` is the other instrument's. `imprecise` is `measured` with
+// a reference of 21.4 degC, and is the only one that's ever approved.
+pub type Sent = measured | retuned | unfit | foreign | imprecise
 
 pub type Request =
   | memory(Sent)
@@ -19,10 +20,11 @@ pub type Request =
   | backup
   | cancel
   | abandon
+  | choices
 
 pub type Index = Int where 0 <= it <= 3
 
-pub data Update { id: Text, stage: Text = "pulling", saved: Sent? = none }
+pub data Update { id: Text, stage: Text = "pulling", saved: Sent? = none, from: Text? = none }
 
 pub data Instrument { serial: Text, updates: List<Update> = [] }
 
@@ -32,9 +34,11 @@ fn Instrument.memories(self, sent: Sent) -> (Text, Text) {
     ("B1001", :measured) | ("B1002", :foreign) => (samples.old_b1001, samples.new_b1001)
     ("B1001", :retuned) => (samples.old_retuned, samples.new_retuned)
     ("B1001", :unfit) => (samples.unfit_b1001, "00")
+    ("B1001", :imprecise) => (samples.imprecise_b1001, samples.rounded_b1001)
     (_, :measured | :foreign) => (samples.old_b1002, samples.new_b1002)
     (_, :retuned) => (samples.old_retuned_b1002, samples.new_retuned_b1002)
     (_, :unfit) => (samples.unfit_b1002, "00")
+    (_, :imprecise) => (samples.imprecise_b1002, samples.rounded_b1002)
   }
 }
 
@@ -56,6 +60,7 @@ pub fn Instrument.line(self, id: Str, request: Request) -> Text {
     :backup => "BACKUP {@serial} {id}"
     :cancel => "CANCEL {@serial} {id}"
     :abandon => "ABANDON {@serial} {id}"
+    :choices => "CHOICES {@serial} {id}"
   }
 }
 
@@ -67,9 +72,27 @@ pub fn Instrument.status(self) -> Text {
   if @open() is some(update) { "OK {update.stage} {update.id}" } else { "OK idle" }
 }
 
+// Its line in the reply to STOPPED.
+pub fn Instrument.stopped_line(self) -> Text? {
+  newest = try @updates.last()
+  if newest.stage == "stopped" { "{@serial} {newest.id} MX5 2.0" } else { none }
+}
+
+// The refusal of an APPROVE with `reference=342`, if there is one.
+pub fn Instrument.refusal_to_approve(self, id: Str) -> Text? {
+  update = @updates.first_where(it => it.id == id) else return "ERR missing"
+  if update.stage != "stopped" { return "ERR stage {update.stage}" }
+  if update.saved != :imprecise { return "ERR choice reference" }
+  "ERR busy {(try @open()).id}"
+}
+
+fn Update.is_stopped_by(self, sent: Sent) -> Bool {
+  sent is :unfit or (sent is :imprecise and @from is none)
+}
+
 // The request that takes an open update to its next stage.
 pub fn Update.next_request(self) -> Request {
-  saved = @saved else return :memory(:measured)
+  saved = @saved else return :memory(if @from is none { :measured } else { :imprecise })
   match @stage {
     "ready" => :erase(saved)
     "writing" => :read_back(saved)
@@ -90,14 +113,15 @@ fn Instrument.answer(self, edit update: Update, request: Request) -> Text {
     (:memory(:foreign), "pulling", _) => "ERR memory serial"
     (:memory(sent), "pulling", _) => {
       update.saved = sent
-      update.move_to(if sent is :unfit { "stopped" } else { "ready" }, @reply_to_memory(sent))
+      stage = if update.is_stopped_by(sent) { "stopped" } else { "ready" }
+      update.move_to(stage, @reply_to_memory(update, sent))
     }
     (:memory(sent), "ready" | "writing" | "stopped", some(saved)) => if sent == saved {
-      @reply_to_memory(sent)
+      @reply_to_memory(update, sent)
     } else {
       "ERR changed"
     }
-    (:image, _, some(saved)) if saved is not :unfit => "OK 2030 32 3 {@digest(saved)}"
+    (:image, _, some(saved)) if not update.is_stopped_by(saved) => "OK 2030 32 3 {@digest(saved)}"
     (:erase(sent), "ready" | "writing", some(saved)) => if sent == saved {
       update.move_to("writing", "OK erase")
     } else {
@@ -110,10 +134,13 @@ fn Instrument.answer(self, edit update: Update, request: Request) -> Text {
     }
     (:read_back(sent), "writing" | "activating", some(saved)) => {
       if sent == saved { return update.move_to("activating", "OK activate") }
-      update.move_to(
-        "writing",
-        if sent is :unfit { "ERR mismatch memory" } else { "ERR mismatch field span" },
-      )
+      mismatch = match (sent, saved) {
+        (:unfit, _) => "memory"
+        (:measured, :imprecise) | (:imprecise, :measured) => "field reference"
+        else => "field span"
+      }
+
+      update.move_to("writing", "ERR mismatch {mismatch}")
     }
     (:running(true), "activating" | "done", _) => update.move_to("done", "OK done")
     (:running(false), "activating" | "done", _) => "ERR mismatch release"
@@ -122,13 +149,24 @@ fn Instrument.answer(self, edit update: Update, request: Request) -> Text {
     (:cancel, "pulling" | "ready" | "canceled", _) => update.move_to("canceled", "OK canceled")
     (:abandon, "writing" | "activating" | "abandoned", _) =>
       update.move_to("abandoned", "OK abandoned")
+    (:choices, "stopped", some(saved)) => @choices(saved)
     else => "ERR stage {update.stage}"
   }
 }
 
-fn Instrument.reply_to_memory(self, sent: Sent) -> Text {
-  if sent is not :unfit { return "OK saved" }
-  if @serial == "B1001" { "ERR stopped drift overflow" } else { "ERR stopped reference precision" }
+fn Instrument.reply_to_memory(self, update: Update, sent: Sent) -> Text {
+  if not update.is_stopped_by(sent) { return "OK saved" }
+  if @serial == "B1001" and sent is :unfit { return "ERR stopped drift overflow" }
+  "ERR stopped reference precision"
+}
+
+fn Instrument.choices(self, saved: Sent) -> Text {
+  match (@serial, saved) {
+    (_, :imprecise) => "OK 1\nreference precision: 342 (21.375 degC) or 343 (21.4375 degC)"
+    ("B1001", _) =>
+      "OK 2\ndrift overflow: none\nreference precision: 341 (21.3125 degC) or 340 (21.25 degC)"
+    else => "OK 1\nreference precision: 370 (23.125 degC) or 369 (23.0625 degC)"
+  }
 }
 
 fn Update.move_to(edit self, stage: Str, reply: Str) -> Text {

@@ -75,3 +75,7 @@ pub const new_retuned_b1002: Str =
 
 // This is B1002 with reference 23.1 degC, which release 2.0 can't hold.
 pub const unfit_b1002: Str = "ca014231303032000000002f7fbc04b000e7be6a"
+
+// This is B1002 with reference 21.4 degC, and then with that rounded to 342 sixteenths.
+pub const imprecise_b1002: Str = "ca014231303032000000002f7fbc04b000d69818"
+pub const rounded_b1002: Str = "ca02423130303200000000000078ff005c120000e02e56011effffffa1623687"
