@@ -72,6 +72,19 @@ test "a line that's too long closes the connection" {
   })
 }
 
+test "a technician's line may be longer than a balance's, but has a limit too" {
+  with_server(() => {
+    ann = sign_in("ann")
+    pair = " {"f".repeat(64)}=-9223372036854775808"
+    request = "APPROVE {"s".repeat(64)} {"0".repeat(64)}{pair.repeat(8_192)}"
+    expect ann.send(request) == "ERR missing"
+
+    reply = write_bytes(ann.connection, "{request}{pair.repeat(8)}\n", 1s)
+    expect reply.bytes() == "ERR syntax\n"
+    expect reply.is_closed()
+  })
+}
+
 test "a token is good only for its own name and role" {
   with_server(() => {
     for first_line in [

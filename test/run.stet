@@ -13,7 +13,8 @@ import server/listener
 
 // In version 1 of a model, each field is a big-endian uint16 in tenths. In version 2 they're in the
 // opposite order, and each is a little-endian uint64 in thousandths. Each byte after them is an
-// unused span of its own, which makes the most spans.
+// unused span of its own, which makes the most spans. Version 3 is version 2 with every field
+// renamed, which makes the most stops.
 data Model { name: Str, field_count: Size, memory_size: Size, firmware_size: Size }
 
 const usual = Model { name: "usual", field_count: 50, memory_size: 512, firmware_size: 100_000 }
@@ -28,6 +29,10 @@ const largest = Model {
 const balance_count = 100
 const header_size = 8  // A memory begins with its version and a serial number.
 
+fn field_name(version: u8, index: Size) -> Text {
+  if version == 3 { "n{index.zero_pad(63)}" } else { index.zero_pad(64) }
+}
+
 fn Model.layout(self, version: u8) -> Text {
   fields = List.filled_by(@field_count, index => {
     (offset, kind, step) = if version == 1 {
@@ -37,7 +42,7 @@ fn Model.layout(self, version: u8) -> Text {
     }
 
     """
-      \{"name": "{index.zero_pad(64)}", "offset": {header_size + offset},
+      \{"name": "{field_name(version, index)}", "offset": {header_size + offset},
       "type": "{kind}", "step": "{step}", "unit": "{"u".repeat(64)}"}
       """
   })
@@ -63,6 +68,9 @@ fn Model.layout(self, version: u8) -> Text {
 
 fn Model.firmware(self) -> List<u8> { List.filled_by(@firmware_size, at => u8(at % 251)) }
 
+// Each of these has as many digits as a count can.
+fn supplied_count(index: Size) -> u64 { u64.max_value() - u64(index) }
+
 // Each balance has values of its own, which come from its number.
 fn Model.memory(self, version: u8, balance: Size) -> List<u8> {
   var bytes: List<u8> = [version]
@@ -71,8 +79,10 @@ fn Model.memory(self, version: u8, balance: Size) -> List<u8> {
   for index in 0..@field_count {
     if version == 1 {
       bytes.put_be16(u16(balance + index))
-    } else {
+    } else if version == 2 {
       bytes.put_le64(u64(100 * (balance + @field_count - 1 - index)))
+    } else {
+      bytes.put_le64(supplied_count(@field_count - 1 - index))
     }
   }
 
@@ -84,12 +94,13 @@ fn Model.memory(self, version: u8, balance: Size) -> List<u8> {
 
 fn write_settings() {
   for model in [usual, largest] {
-    for version in [u8(1), u8(2)] {
+    for version in [u8(1), u8(2), u8(3)] {
       io.make_folders("catalog/{model.name}/{version}")
       io.save("catalog/{model.name}/{version}/layout.json", model.layout(version))
+      if version > 1 {
+        io.save("catalog/{model.name}/{version}/firmware.bin", model.firmware())
+      }
     }
-
-    io.save("catalog/{model.name}/2/firmware.bin", model.firmware())
   }
 
   var tokens = "ann 2 example-token-of-ann\n"
@@ -107,6 +118,21 @@ fn expect_reply(edit line: listener.Connection, request: Str, expected: Str) {
   }
 }
 
+fn expect_listing(edit line: listener.Connection, request: Str, beginnings: [Text]) {
+  expect_reply(edit line, request, "OK {beginnings.size}")
+  for index, beginning in beginnings {
+    entry = receive(edit line)
+    if not entry.starts_with(beginning) { panic("line {index} of {request} is {entry}") }
+  }
+}
+
+// Returns the new update's id.
+fn open_update(edit line: listener.Connection, request: Str) -> Text {
+  line.send("{request}\n")
+  reply = receive(edit line)
+  reply.strip_prefix("OK ") else panic("{request.first_bytes(60)} got {reply}")
+}
+
 fn sign_in(socket: net.Conn, role: Str, name: Str) -> listener.Connection {
   var line = listener.wrap_outgoing(socket.id(), 60s)
   expect_reply(edit line, "{role} {name} example-token-of-{name}", "OK")
@@ -116,19 +142,14 @@ fn sign_in(socket: net.Conn, role: Str, name: Str) -> listener.Connection {
 fn update(port: net.Port, model: Model, balance: Size) {
   socket = net.connect("127.0.0.1", port)
   var ann = sign_in(socket, "TECHNICIAN", "ann")
-  ann.send("ORDER B{balance} {model.name} 2\n")
-  ordered = receive(edit ann)
-  id = ordered.strip_prefix("OK ") else panic("an order got {ordered}")
+  id = open_update(edit ann, "ORDER B{balance} {model.name} 2")
 
   play_balance(port, model, balance, id)
 
   backup = codec.hex(model.memory(1, balance))
   expect_reply(edit ann, "BACKUP B{balance} {id}", "OK {model.name} 1 {backup}")
-  expect_reply(edit ann, "ACCOUNT B{balance} {id}", "OK {model.field_count}")
-  for index in 0..model.field_count {
-    entry = receive(edit ann)
-    if not entry.starts_with(index.zero_pad(64)) { panic("field {index} has {entry}") }
-  }
+  names = List.filled_by(model.field_count, index => field_name(2, index))
+  expect_listing(edit ann, "ACCOUNT B{balance} {id}", names)
 }
 
 fn play_balance(port: net.Port, model: Model, balance: Size, id: Str) {
@@ -153,6 +174,45 @@ fn play_balance(port: net.Port, model: Model, balance: Size, id: Str) {
   expect_reply(edit line, "RUNNING {id} {model.name} 2", "OK done")
 }
 
+// Orders version 3 for B0, and approves all 8,192 of its stops in one line.
+fn approve_most_stops(port: net.Port) {
+  ann_socket = net.connect("127.0.0.1", port)
+  var ann = sign_in(ann_socket, "TECHNICIAN", "ann")
+  balance_socket = net.connect("127.0.0.1", port)
+  var balance = sign_in(balance_socket, "BALANCE", "B0")
+  old_memory = codec.hex(largest.memory(2, 0))
+  count = largest.field_count
+
+  stopped = open_update(edit ann, "ORDER B0 largest 3")
+  expect_reply(
+    edit balance,
+    "MEMORY {stopped} largest 2 {old_memory}",
+    "ERR stopped {field_name(3, 0)} no_default",
+  )
+  expect_listing(edit ann, "STOPPED", ["B0 {stopped} largest 3"])
+  expect_listing(
+    edit ann,
+    "CHOICES B0 {stopped}",
+    List.filled_by(count, i => "{field_name(3, i)} no_default: 0 to {u64.max_value()}")
+      + List.filled_by(count, i => "{field_name(2, i)} no_place: drop"),
+  )
+
+  pairs =
+    List.filled_by(count, i => "{field_name(2, i)}=drop {field_name(3, i)}={supplied_count(i)}")
+  id = open_update(edit ann, "APPROVE B0 {stopped} {pairs.join(" ")}")
+  new_memory = largest.memory(3, 0)
+  digest = codec.hex(sha256.sha256(largest.firmware() + new_memory))
+  expect_reply(edit balance, "MEMORY {id} largest 2 {old_memory}", "OK saved")
+  expect_reply(edit balance, "ERASE {id} {old_memory}", "OK erase")
+  expect_reply(edit balance, "READBACK {id} {digest} {codec.hex(new_memory)}", "OK activate")
+  expect_listing(
+    edit ann,
+    "ACCOUNT B0 {id}",
+    List.filled_by(count, i => "{field_name(3, i)} APPROVED no_default by ann: none -> ")
+      + List.filled_by(count, i => "{field_name(2, i)} APPROVED no_place by ann: "),
+  )
+}
+
 fn main() {
   program = Env.get("PROGRAM") else panic("PROGRAM isn't set")
   port = settings.port("PORT") else panic("PORT isn't set")
@@ -167,6 +227,8 @@ fn main() {
   _ = tasks.map_index(balance_count + 1, balance => {
     update(port, if balance == 0 { largest } else { usual }, balance)
   })
+
+  approve_most_stops(port)
 
   // On Windows, :term is a kill.
   stopped = exec.stop(server, :term, 10s)
