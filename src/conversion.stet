@@ -40,6 +40,15 @@ pub fn Entry.obstacle(self) -> Obstacle? {
   }
 }
 
+// The field that a technician chose for, if this entry is an approved one.
+pub spec fn Entry.approved_field(self) -> Name? {
+  match self {
+    :rounded(_, target, _) | :supplied(target, _) => target.field.name
+    :dropped(source, _) => source.field.name
+    :carried(_, _) | :added(_) | :unfit(_, _, _) | :no_default(_) | :no_place(_) => none
+  }
+}
+
 pub fn Entry.new_reading(self) -> Reading? {
   match self {
     :carried(_, target) | :added(target) | :rounded(_, target, _) | :supplied(target, _) => target
@@ -71,26 +80,37 @@ spec fn is_kept(
   }
 }
 
+spec fn is_approved(source: Field, entries: [Entry]) -> Bool {
+  any entry in entries { entry.approved_field() == source.name }
+}
+
+// The only exceptions are the values that `entries` shows as approved.
 pub spec fn keeps_every_value(
   old_memory: [u8],
   from: Layout,
   new_memory: [u8],
   to: Layout,
+  entries: [Entry],
 ) -> Bool {
-  every source in from.fields { is_kept(source, old_memory, from, new_memory, to) }
+  every source in from.fields {
+    is_kept(source, old_memory, from, new_memory, to) or is_approved(source, entries)
+  }
 }
 
-// Each byte of the old calibration is part of a value that's kept, unless the maker says that it's
-// unused. This goes by the memory's bytes, so a field that the table doesn't list can't escape it.
+// Each byte of the old calibration is part of a value that's kept or shown as approved, unless the
+// maker says that it's unused. This goes by the memory's bytes, so a field that the table doesn't
+// list can't escape it.
 pub spec fn leaves_no_byte_behind(
   old_memory: [u8],
   from: Layout,
   new_memory: [u8],
   to: Layout,
+  entries: [Entry],
 ) -> Bool {
   every at in 0..old_memory.size {
     from.is_framing(at) or (any span in from.unused { span.has(at) }) or any source in from.fields {
-      source.span().has(at) and is_kept(source, old_memory, from, new_memory, to)
+      source.span().has(at)
+        and (is_kept(source, old_memory, from, new_memory, to) or is_approved(source, entries))
     }
   }
 }
@@ -139,7 +159,7 @@ spec fn Reading.is_old(self, name: Name, old_memory: [u8], from: Layout) -> Bool
 
 // The new field has the value of the old one with its name, or its default if there's no such
 // field. Or else it can have neither, and the entry says why, or what was approved instead.
-spec fn Entry.explains(self, field: Field, old_memory: [u8], from: Layout) -> Bool {
+pub spec fn Entry.explains(self, field: Field, old_memory: [u8], from: Layout) -> Bool {
   match self {
     :carried(source, target) => target.field == field
       and source.is_old(field.name, old_memory, from)
@@ -192,13 +212,14 @@ pub spec fn shows_new_memory(entries: [Entry], new_memory: [u8], to: Layout) -> 
 pub fn convert(old_memory: [u8], from: Layout, to: Layout, serial: Serial) -> Conversion {
   require old_memory.size == from.size and serial.size <= to.serial.size
 
-  // **Nothing is lost.**
+  // **Nothing is lost,** and there are no exceptions.
+  claim every entry in result.entries { entry.approved_field() is none }
   claim if result.new_memory is some(new_memory) {
-    keeps_every_value(old_memory, from, new_memory, to)
+    keeps_every_value(old_memory, from, new_memory, to, result.entries)
   }
 
   claim if result.new_memory is some(new_memory) {
-    leaves_no_byte_behind(old_memory, from, new_memory, to)
+    leaves_no_byte_behind(old_memory, from, new_memory, to, result.entries)
   }
 
   claim if result.new_memory is some(new_memory) { is_genuine(new_memory, to, serial) }
@@ -228,14 +249,38 @@ pub fn convert(old_memory: [u8], from: Layout, to: Layout, serial: Serial) -> Co
   }
 
   new_memory = build_memory(entries, to, serial)
+  proof true_account_loses_nothing(entries, old_memory, from, new_memory, to)
+  Conversion { entries, new_memory }
+}
+
+// If a true account has no stop, then nothing is lost but what it shows as approved.
+pub proof fn true_account_loses_nothing(
+  entries: [Entry],
+  old_memory: [u8],
+  from: Layout,
+  new_memory: [u8],
+  to: Layout,
+) {
+  require old_memory.size == from.size
+  require is_true_account(entries, old_memory, from, to)
+    and shows_new_memory(entries, new_memory, to)
+  require every entry in entries { entry.obstacle() is none }
+  claim keeps_every_value(old_memory, from, new_memory, to, entries)
+  claim leaves_no_byte_behind(old_memory, from, new_memory, to, entries)
+
+  spec left_over = from.fields.filter(source => to.field_named(source.name) is none)
   prove every source in from.fields {
-    to.fields.find_where(target => target.name == source.name) is some(at)
-      and from.field_named(source.name) == source
-      and entries[at].explains(to.fields[at], old_memory, from)
-      and entries[at].new_reading()?.raw == number_at(new_memory, to, to.fields[at])
+    if to.fields.find_where(target => target.name == source.name) is some(at) {
+      from.field_named(source.name) == source
+        and entries[at].explains(to.fields[at], old_memory, from)
+        and entries[at].new_reading()?.raw == number_at(new_memory, to, to.fields[at])
+    } else {
+      left_over.find(source) is some(at)
+        and entries[to.fields.size + at].approved_field() == source.name
+    }
   }
 
-  Conversion { entries, new_memory }
+  prove keeps_every_value(old_memory, from, new_memory, to, entries)
 }
 
 // The first entries give a number for each of the new layout's fields.
@@ -256,7 +301,7 @@ pub fn build_memory(entries: [Entry], to: Layout, serial: Serial) -> List<u8> {
 
 fn entry_for(target: Field, old_memory: [u8], from: Layout) -> Entry {
   proved require old_memory.size == from.size and target.holds_its_default()
-  claim result.explains(target, old_memory, from)
+  claim result.explains(target, old_memory, from) and result.approved_field() is none
   claim (result.obstacle() is none) == can_fill(target, old_memory, from)
 
   if from.field_named(target.name) is some(source) {

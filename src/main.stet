@@ -12,6 +12,7 @@ import server/listener
 import server/saved_state
 import ./access { Roster }
 import ./catalog { Catalog }
+import ./orders
 import ./privacy
 import ./state { database, State }
 import ./steps
@@ -19,6 +20,9 @@ import ./talk
 
 // So the claims of `take_memory` cover every backup, account and image, whatever request is added.
 claim never uses State.save_calibration except [steps.take_memory]
+
+// And those of `approve` cover every approval.
+claim never uses State.save_approval except [orders.approve]
 
 data Options is cli.Cli {
   listen: net.Address,  // where balances and technicians connect

@@ -32,6 +32,20 @@ pub fn approve(
   stopped: UpdateKey,
   pairs: [Pair],
 ) -> Text {
+  // **Approved.** What's saved is just what this technician chose for that update's stops.
+  claim if succeeds {
+    (old state).accounts.row(stopped) is some(account)
+      and state.approvals.row((stopped.0, result)) is some(given)
+      and given.stopped == stopped.1
+      and given.by == technician
+      and approval.are_chosen(given.choices, account.entries, pairs)
+  }
+
+  // No other update gets those choices, and the stopped one stays as it is.
+  claim if succeeds {
+    result != stopped.1 and state.differs_only_at(old state, (stopped.0, result))
+  }
+
   choices = approval.check_choices(state.stopped_account(stopped).entries, pairs)
   id = order(edit state, edit tx, releases, technician, stopped.0, state.update(stopped).target)
   state.save_approval((stopped.0, id), Approval { stopped: stopped.1, by: technician, choices })

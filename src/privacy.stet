@@ -12,6 +12,16 @@ spec fn agree_at(one: State, other: State, key: UpdateKey) -> Bool {
     and identical(one.backups.row(key), other.backups.row(key))
     and identical(one.accounts.row(key), other.accounts.row(key))
     and identical(one.images.row(key), other.images.row(key))
+    and identical(one.approvals.row(key), other.approvals.row(key))
+}
+
+// An approved update also looks at the same instrument's stopped one.
+spec fn agree_on_stop(one: State, other: State, key: UpdateKey) -> Bool {
+  if one.approvals.row(key) is some(given) {
+    agree_at(one, other, (key.0, given.stopped))
+  } else {
+    true
+  }
 }
 
 pub fn status_ignores_others(one: State, other: State, serial: Serial) -> Bool fails nothing {
@@ -42,7 +52,7 @@ pub fn change_ignores_others(
   key: UpdateKey,
   change: Change,
 ) -> ProofOnly<Bool> fails nothing {
-  proved require agree_at(one, other, key)
+  proved require agree_at(one, other, key) and agree_on_stop(one, other, key)
   claim result
 
   if change is :memory(sent) {
@@ -62,7 +72,7 @@ fn memory_ignores_others(
   key: UpdateKey,
   sent: Backup,
 ) -> ProofOnly<Bool> fails nothing {
-  proved require agree_at(one, other, key)
+  proved require agree_at(one, other, key) and agree_on_stop(one, other, key)
   claim result
 
   first = change_reply(edit one, releases, key, :memory(sent))

@@ -98,10 +98,57 @@ fn divide_exactly(amount: Integer, step: Integer, kind: NumberType) -> Rescaled 
 
 // ## Values between two counts
 
+// How far `counts` of `to` are from `raw` counts of `from`, over a common denominator.
+spec fn distance(raw: Int, from: Step, counts: Int, to: Step) -> Int {
+  excess = counts * (to.numerator * from.denominator) - raw * from.numerator * to.denominator
+  if excess < 0 { -excess } else { excess }
+}
+
+// Whether `counts` of `to` are less than one count away from `raw` counts of `from`.
+pub spec fn is_within_a_count(raw: Int, from: Step, counts: Int, to: Step) -> Bool {
+  distance(raw, from, counts, to) < to.numerator * from.denominator
+}
+
 // The counts of `to` on either side of what `raw` is in steps of `from`, if this kind holds both.
 // The nearer comes first, or the lower on a tie.
 pub fn neighbors(raw: Raw, from: Step, to: Step, kind: NumberType) -> (Raw, Raw)? {
+  claim if result is some((nearer, farther)) {
+    kind.holds(nearer) and kind.holds(farther) and every counts: Raw {
+      (counts == nearer or counts == farther) == is_within_a_count(raw, from, counts, to)
+    }
+  }
+
+  claim if result is some((nearer, farther)) {
+    first = distance(raw, from, nearer, to)
+    second = distance(raw, from, farther, to)
+    first < second or (first == second and nearer < farther)
+  }
+
+  // Any value that's in range has them, unless a count is exact.
+  claim if result is none and not is_out_of_range(raw, from, to, kind) {
+    any counts: Raw { kind.holds(counts) and is_same_amount(raw, from, counts, to) }
+  }
+
   (amount, step) = over_common_denominator(raw, from, to)
+  counts_around(amount, step, kind)
+}
+
+fn counts_around(amount: Integer, step: Integer, kind: NumberType) -> (Raw, Raw)? {
+  proved require step.value() > 0
+  claim if result is some((nearer, farther)) {
+    kind.holds(nearer) and kind.holds(farther) and every counts: Raw {
+      (counts == nearer or counts == farther)
+        == (-step.value() < counts * step.value() - amount.value() < step.value())
+    }
+  }
+
+  claim if result is none
+      and kind.lowest * step.value() <= amount.value() <= kind.highest * step.value() {
+    any counts: Raw {
+      kind.holds(counts) and counts * step.value() == amount.value()
+    }
+  }
+
   division = amount.div_rem_floor(step) else panic("a step is never zero")
   below = try division.quotient.to_i128()
   if division.remainder.is_zero() or not (kind.lowest <= below < kind.highest) { return none }

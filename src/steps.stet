@@ -40,7 +40,8 @@ pub fn take_memory(
     never fails Refusal
   }
 
-  // **Personal.** An image holds this instrument's serial number, and every value of its backup.
+  // **Personal.** An image holds this instrument's serial number, and every value of its backup
+  // that its account doesn't show as approved.
   claim if succeeds
       and (old state).images.row(key) is none
       and state.images.row(key) is some(built) {
@@ -48,8 +49,29 @@ pub fn take_memory(
       and releases.layouts.get(sent.source) is some(from)
       and releases.layouts.get(update.target) is some(to)
       and memory.is_genuine(built.memory, to, key.0)
-      and conversion.keeps_every_value(sent.memory, from, built.memory, to)
-      and conversion.leaves_no_byte_behind(sent.memory, from, built.memory, to)
+      and state.accounts.row(key) is some(account)
+      and conversion.keeps_every_value(sent.memory, from, built.memory, to, account.entries)
+      and conversion.leaves_no_byte_behind(sent.memory, from, built.memory, to, account.entries)
+  }
+
+  // **Approved.** Each exception is the very choice that was made for this calibration.
+  claim if succeeds and (old state).backups.row(key) is none {
+    state.updates.row(key) is some(update)
+      and releases.layouts.get(sent.source) is some(from)
+      and releases.layouts.get(update.target) is some(to)
+      and state.accounts.row(key) is some(account)
+      and every entry in account.entries {
+        if entry.approved_field() is not none {
+          (old state).approvals.row(key) is some(given)
+            and given.stands_behind(entry)
+            and is_in_force(
+              old state,
+              key,
+              sent,
+              conversion.convert(sent.memory, from, to, key.0).entries,
+            )
+        }
+      }
   }
 
   // **Recorded.** The account and the digests that are saved are those of this very conversion.
@@ -67,12 +89,20 @@ pub fn take_memory(
       }
   }
 
-  // **Named.** It goes on exactly when every value fits. If not, it names a field that doesn't.
+  // **Named.** It goes on exactly when every value fits or its approval is in force. If not, it
+  // names a field that doesn't fit.
   claim if succeeds and (old state).backups.row(key) is none {
     state.updates.row(key) is some(update)
       and releases.layouts.get(sent.source) is some(from)
       and releases.layouts.get(update.target) is some(to)
-      and (result is none) == conversion.everything_fits(sent.memory, from, to)
+      and (result is none)
+        == (conversion.everything_fits(sent.memory, from, to)
+          or is_in_force(
+            old state,
+            key,
+            sent,
+            conversion.convert(sent.memory, from, to, key.0).entries,
+          ))
       and match result {
         none => update.stage == :ready
         some(obstacle) => update.stage == :stopped and obstacle.is_real(sent.memory, from, to)
@@ -116,11 +146,20 @@ fn verify_and_convert(
   target = releases.target(wanted, serial)
   var converted = conversion.convert(sent.memory, old_layout, target.layout, serial)
   if approval_in_force(state, key, sent, converted.entries) is some(given) {
-    converted = given.apply(converted.entries, target.layout, serial)
+    converted = given.apply(converted.entries, sent.memory, old_layout, target.layout, serial)
   }
 
   built = converted.new_memory.map(new_memory => Image(target.firmware, new_memory))
   (Account { entries: converted.entries }, built)
+}
+
+// The update was opened by approving one that this very memory of this instrument had stopped, and
+// that one's account reads as `entries` does.
+spec fn is_in_force(state: State, key: UpdateKey, sent: Backup, entries: [Entry]) -> Bool {
+  state.approvals.row(key) is some(given)
+    and state.backups.row((key.0, given.stopped)) == sent
+    and state.accounts.row((key.0, given.stopped)) is some(account)
+    and report.account_lines(account.entries) == report.account_lines(entries)
 }
 
 // The update's approval, unless it has lapsed. `entries` is what today's tables make of the memory.

@@ -69,6 +69,15 @@ fn serve_request(edit connection: listener.Connection, caller: Caller, releases:
 
   // A balance can't make a technician's requests, which name any instrument.
   claim before technician.answer(_, _, _) { caller.role is :technician }
+
+  // A technician's request is the line that was sent, and is made in the name that signed in.
+  claim before technician.answer(name, request, _) {
+    name == caller.name
+      and last next_line returned received
+      and last protocol.parse_technician_request(parsed) returned request
+      and parsed == received
+  }
+
   claim never uses network.io except [next_line, listener.Connection.send]
 
   line = next_line(edit connection, max_line_size(caller.role))

@@ -8,6 +8,11 @@ import ./report
 import ./state { database }
 
 pub fn answer(technician: Name, request: TechnicianRequest, releases: Catalog) -> Text {
+  // An approval is made only on request, with the request's own choices, in the technician's name.
+  claim before orders.approve(_, _, _, by, stopped, pairs) {
+    by == technician and request is :approve(asked, sent) and asked == stopped and sent == pairs
+  }
+
   match request {
     :order(serial, target) => {
       id = database.change(rules.no_caller(), (state, tx) => {
