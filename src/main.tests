@@ -1375,6 +1375,22 @@ test "a balance whose update is abandoned after any write gets its values from t
   })
 }
 
+test "an approved update resumes after any write, or is abandoned and approved again" {
+  with_server(() => {
+    (stopped, first) = stop_and_approve()
+    var balance = Balance("B1001", imprecise_b1001)
+    balance.writes_left = each(1..=write_count)
+    balance.resume()
+    if each(false, true) {
+      expect sign_in("ann").send("ABANDON B1001 {first}") == "OK abandoned"
+      _ = approve(stopped, "reference=342")
+    }
+
+    balance.resume()
+    expect_updated(balance, rounded_b1001)
+  })
+}
+
 // By this table, the firmware would take `zero` for a tenth of what it is.
 fn wrong_table() -> Text {
   samples.new_table.replace(`"step": "0.001", "unit": "mg"`, `"step": "0.01", "unit": "mg"`)
