@@ -1,7 +1,7 @@
 # Notes
 
 ## Open questions
-- **Should an approval outlast an abandoned update?** We say no, as the ticket's case 8 does. So if a balance has erased for an approved update that's then abandoned, a plain `ORDER` stops again, and the balance has no firmware until a technician approves again. Its calibration is safe meanwhile, and rule 8 now says "the next one that isn't stopped".
+- **Should an approval outlast an abandoned update?** We say no, as the ticket's case 8 does. So if a balance has erased for an approved update that's then abandoned, a plain `ORDER` stops again, and the balance has no firmware until a technician approves again. Its calibration is safe meanwhile, and rule 8 says "the next one that isn't stopped".
 
 ## Rules that must always hold
 1. My balance is never told to erase until a verified copy of the calibration that it holds is saved.

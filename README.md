@@ -38,6 +38,27 @@ The account has lines such as these:
     zero moved,widened,rescaled: -12.3 mg (-123 in int16 at 10, step 0.1 mg) -> -12.3 mg (-12300 in int32 at 16, step 0.001 mg)
     warmup added: none -> 30 min (30 in uint8 at 24, step 1 min)
 
+## Approving a way past a stop
+
+A value that doesn't fit the new layout stops the update. If it only lacks precision, a default or a place, a technician can choose what becomes of it. Had the balance above held a `reference` of 21.4 degC:
+
+    > STOPPED
+    OK 1
+    B1001 <id> MX5 2.0
+    > CHOICES B1001 <id>
+    OK 1
+    reference precision: 342 (21.375 degC) or 343 (21.4375 degC)
+    > APPROVE B1001 <id> reference=342
+    OK <new id>
+
+The balance then goes through the new update as through any other. The choices lapse if its memory has changed, or if the tables would now give another account. Otherwise the account has:
+
+    reference APPROVED precision by ann: 21.4 degC (214 in int16 at 16, step 0.1 degC) -> 21.375 degC (342 in int16 at 22, step 0.0625 degC)
+
+An approval is good for one update. If that's abandoned, approve the stopped one again, since a plain `ORDER` would stop as before.
+
+Updates that an earlier server stopped can be approved too. An earlier server can't open data that has an approval, so back it up first if you may need to go back.
+
 ## Bringing an older catalog up to date
 
 The server won't start until each layout.json has these keys where it needs them, as example/catalog/MX5/2.0 does:
@@ -56,11 +77,18 @@ The proofs take the maker's tables and the digests in them to be right, a balanc
 
 **Converting**
 - A memory is saved only if its size, checksum, signature and serial number are right. No other path saves a copy, an account or an image.
-- An image holds its instrument's serial number and every field of that instrument's saved copy, each meaning exactly the same.
+- An image holds its instrument's serial number and every field of that instrument's saved copy, each meaning exactly the same, apart from those that its account shows as approved.
 - No byte of the saved copy is left out of that: each is in one of those fields, the signature, the serial number, the checksum, or a span that the old table calls unused. A table is accepted only if each byte belongs to exactly one of them.
-- A conversion succeeds exactly when every old field has a place, and every new one can hold its old value or else has a default. If it stops, the field that it names really can't be converted, and the reason is the true one.
+- A conversion succeeds exactly when an approval applies, or when every old field has a place and every new one can hold its old value or else has a default. If it stops, the field that it names really can't be converted, and the reason is the true one.
 - The account that's saved has every field, old and new, with the numbers that are really in the saved copy and the image. That of a stopped update marks each field that's unfit, and no other.
 - The digest that's saved is the SHA-256 of the firmware and that instrument's new memory.
+
+**Approving**
+- The choices that are offered for a stop are exactly these: the two counts on either side of a value that lacks precision, any count that a field with no default can hold, and dropping a field that has no place. An overflow or a change of unit has none.
+- An approval is saved only by `APPROVE`, under the name of the technician who signed in. It has that request's choices and no others: one for every stop of that instrument's stopped update, and each of them offered.
+- It comes with one new update to the same release, and is never changed or removed. No other update gets it, and the stopped one stays as it is.
+- It applies only if the version and every byte that the balance sends are those of the stopped update's saved copy, and today's tables give the same account lines. The claim prints those lines with the same function as the code.
+- A value is rounded, supplied or dropped only if it really couldn't be converted, the approval applies, and that was its choice for that field. A rounded value is less than one count from the old one. The saved account marks each such field, with the technician's name.
 
 **Delivering**
 - A balance is sent `OK erase` only if the memory in that very request is byte for byte its saved copy, its image is saved, the catalog has that image's firmware, and the change is on disk.
@@ -84,10 +112,11 @@ No index or sum in this program's own code can go out of range. A few explicit p
 - Reading the tables, the tokens and the words of a request.
 - That a good catalog is accepted, and which file, offset and mistake are named for a bad one.
 - Turning a step's result into its reply, apart from `OK erase` and `OK activate`: that the block which was asked for is the one that's sent, with its hex and check, what `IMAGE` and `BACKUP` say, and the account's wording.
+- What `STOPPED`, `CHOICES` and `HISTORY` print, that a good `APPROVE` is accepted, and which refusal a bad one gets.
 - Which field a bad read-back names, and the reply to a repeated `MEMORY`.
-- That a step's refusal reaches the balance unchanged, and a technician's requests. The whole server is compared with a plain model, at every stage and on generated runs.
+- That a step's refusal reaches the balance unchanged, and the rest of a technician's requests. The whole server is compared with a plain model, at every stage and on generated runs.
 - That the CRCs are the standard ones. The claims use the same functions as the code.
 - That whole updates go through, and resume after the server crashes, loses power or has a disk fault.
 - Races between clients, a hundred balances at once, and the largest sizes.
 
-That an instrument has only one open update is checked on every change.
+That an instrument has only one open update is checked on every change. That an approval has an offered choice for each of today's stops is checked again whenever it's applied.
