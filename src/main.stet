@@ -17,12 +17,14 @@ import ./privacy
 import ./state { database, State }
 import ./steps
 import ./talk
+import ./technician
 
 // So the claims of `take_memory` cover every backup, account and image, whatever request is added.
 claim never uses State.save_calibration except [steps.take_memory]
 
-// And those of `approve` cover every approval.
+// And those of `approve` and of a technician's `answer` cover every approval.
 claim never uses State.save_approval except [orders.approve]
+claim never uses orders.approve except [technician.answer]
 
 data Options is cli.Cli {
   listen: net.Address,  // where balances and technicians connect
