@@ -1,7 +1,7 @@
 # Notes
 
 ## Open questions
-- **Should an approval outlast an abandoned update?** We say no, as the ticket's case 8 does. So if a balance has erased for an approved update that's then abandoned, a plain `ORDER` stops again, and the balance has no firmware until a technician approves again. Its calibration is safe meanwhile, and rule 8 says "the next one that isn't stopped".
+- **May a recalled update end as `abandoned`, if its balance has been allowed to erase?** The ticket says that each ends as `canceled`. But `canceled` means that nothing was erased, and a balance only gets its saved copy back from an abandoned update. One that had erased would be left with no firmware and no way to begin the next update, which breaks rule 8. So `RECALL` cancels an update at `pulling` or `ready`, and abandons one at `writing` or `activating`. Either way it's ended and listed, and the instrument is free.
 
 ## Rules that must always hold
 1. My balance is never told to erase until a verified copy of the calibration that it holds is saved.
@@ -11,11 +11,13 @@
 5. My balance is never told to activate until it has read back exactly what was built for it.
 6. The account shows every field, old and new, as it was really converted.
 7. An update never writes older values over a newer calibration, wherever my balance loses power.
-8. If an update is abandoned after my balance has erased, the next one that isn't stopped brings back its calibration.
+8. If an update is abandoned or recalled after my balance has erased, the next one that isn't stopped brings back its calibration.
 9. No byte of my balance's calibration is left behind, unless the maker's table says that it's unused, or rule 11 allows it.
 10. My balance is only ever sent firmware that has the digest which the catalog gives for that release.
 11. None of my balance's values is rounded, supplied by hand or dropped, unless an update first stopped on it and a technician approved that very choice, for this balance and exactly this calibration.
 12. The account shows each such choice, and who approved it.
+13. When a recall answers `OK`, none of the updates that were open to that release is still open, even after a crash.
+14. A recall changes no update to another release, and none that had already ended.
 
 ## Other rules
 - Every calibration memory holds its instrument's serial number and ends in a checksum. No two instruments share a serial number, even across models.
@@ -32,6 +34,9 @@
 - Accounts are compared as `ACCOUNT` prints them. So choices outlast an edit to a table that shows in no line, such as a step of `0.0625` for `1/16`, and they outlast new firmware for the same release.
 - A memory that fails verification doesn't use up an update's choices.
 - An `APPROVE` whose reply was lost gets `ERR busy` with the new id when it's repeated, as an `ORDER` does.
+- An approval is good for one update, however that ends. So a balance that has erased for one which is then abandoned or recalled has no firmware until a technician approves again. Its calibration is safe meanwhile.
+- A recall ends all of its updates or none. If its reply was lost, a repeat doesn't list them again, and it ends any that were ordered in between.
+- A recall can't take back an `OK erase` or an `OK activate`. A balance that's listed at `activating` may be running the recalled release, though its `RUNNING` is refused, and its next update starts from the memory that it then holds.
 - A bad `READBACK` takes back an earlier `OK activate`, even if it arrives late on an old connection. A balance that has activated by then keeps its values, but its `RUNNING` is refused, and a technician ends the update by `ABANDON`.
 - The server names only the first mistake that it finds in the catalog. A byte that belongs to nothing is named once its table has no bad field or span.
 - An empty firmware.bin is refused at startup, whatever its digest. A `firmware_sha256` of `null` counts as left out.
