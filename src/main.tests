@@ -820,14 +820,17 @@ test "a new field with no default may have any count" {
   })
 }
 
-// Gives release 1.4 firmware, and orders B1001 back to it. Returns the stopped update's id.
-fn stop_going_back() -> Text {
+fn give_old_release_firmware() {
   digest = "\"firmware_sha256\": \"{codec.hex(sha256.sha256(firmware))}\""
   send_sigterm()
   write_file("catalog/MX5/1.4/layout.json", "\{{digest},{samples.old_table.trim_prefix("\{")}")
   write_file("catalog/MX5/1.4/firmware.bin", firmware)
   start([])
+}
 
+// Orders B1001 back to release 1.4, and returns the stopped update's id.
+fn stop_going_back() -> Text {
+  give_old_release_firmware()
   id = sign_in("ann").send("ORDER B1001 MX5 1.4").trim_prefix("OK ")
   expect sign_in("B1001").send("MEMORY {id} MX5 2.0 {samples.cooler_b1001}")
     == "ERR stopped reference precision"
@@ -1168,6 +1171,136 @@ test "choices outlast an edit to a table that changes no line" {
     (_, id) = stop_and_approve()
     restart_with("layout.json", samples.new_table.replace(was, now))
     expect converted(id, "1.4", imprecise_b1001) == rounded_b1001
+  })
+}
+
+// ## Recalling a release
+
+fn recall() -> Text { sign_in("ann").send("RECALL MX5 2.0") }
+
+// The id and the stage of each of the instrument's updates.
+fn stages(serial: Str) -> List<Text> {
+  sign_in("ann").send("HISTORY {serial}").lines()[1..].map(line => "{line.cut_text(" MX5").0}")
+}
+
+test "a recall cancels each open update for good, keeps what was saved, and bars nothing" {
+  with_server(() => {
+    restart_with_firmware(samples.example_firmware)
+    pulling = order("B1002")
+    ready = prepare("B1001", old_b1001)
+    saved_account = account(ready)
+    expect recall() == "OK 2\nB1001 {ready} ready\nB1002 {pulling} pulling"
+    if each(true, false) { scenarios.kill() } else { power_loss() }
+    start([])
+
+    for (serial, id) in [("B1001", ready), ("B1002", pulling)] {
+      expect sign_in(serial).send("STATUS") == "OK idle"
+      expect stages(serial) == ["{id} canceled"]
+    }
+
+    expect sign_in("B1001").send("ERASE {ready} {old_b1001}") == "ERR stage canceled"
+    expect sign_in("ann").send("BACKUP B1001 {ready}") == "OK MX5 1.4 {old_b1001}"
+    expect account(ready) == saved_account and saved_account.size == 5
+    expect recall() == "OK 0"
+    finish_example(erase("B1001", old_b1001))
+  })
+}
+
+test "a recall abandons an update whose balance may have erased, so that it can have its backup" {
+  with_server(() => {
+    id = erase("B1001", old_b1001)
+    balance = sign_in("B1001")
+    stage = each("writing", "activating")
+    if stage == "activating" {
+      expect balance.send(read_back(id, new_b1001)) == "OK activate"
+    }
+
+    expect recall() == "OK 1\nB1001 {id} {stage}"
+    expect stages("B1001") == ["{id} abandoned"]
+    for request in ["BLOCK {id} 0", read_back(id, new_b1001), "RUNNING {id} MX5 2.0"] {
+      expect balance.send(request) == "ERR stage abandoned"
+    }
+
+    expect balance.send("BACKUP {id}") == "OK MX5 1.4 {old_b1001}"
+  })
+}
+
+test "a recall has to name the ordered release exactly, and not the one that a balance comes from" {
+  with_server(() => {
+    id = prepare("B1001", old_b1001)
+    for release in ["MX5 1.4", "MX5 2", "mx5 2.0", "MX6 2.0"] {
+      expect sign_in("ann").send("RECALL {release}") == "OK 0"
+    }
+
+    expect sign_in("B1001").send("STATUS") == "OK ready {id}"
+  })
+}
+
+test "a recall leaves an update to another release alone" {
+  with_server(() => {
+    give_old_release_firmware()
+    id = order("B1001")
+    other = sign_in("ann").send("ORDER B1002 MX5 1.4").trim_prefix("OK ")
+    expect recall() == "OK 1\nB1001 {id} pulling"
+    expect sign_in("B1002").send("STATUS") == "OK pulling {other}"
+  })
+}
+
+test "a recall leaves the updates that had ended alone" {
+  with_server(() => {
+    restart_with_firmware(samples.example_firmware)
+    ann = sign_in("ann")
+    expect ann.send("CANCEL B1001 {order("B1001")}") == "OK canceled"
+    finish_example(erase("B1001", old_b1001))
+    stopped = stop("B1001", imprecise_b1001)
+    history = ann.send("HISTORY B1001")
+
+    expect recall() == "OK 0"
+    expect ann.send("HISTORY B1001") == history and history.starts_with("OK 3\n")
+    expect ann.send("STOPPED") == "OK 1\nB1001 {stopped} MX5 2.0"
+  })
+}
+
+test "a recall ends an approved update, and the stopped one can be approved again" {
+  with_server(() => {
+    (stopped, id) = stop_and_approve()
+    expect recall() == "OK 1\nB1001 {id} pulling"
+    expect stages("B1001") == ["{stopped} stopped", "{id} canceled"]
+    expect sign_in("ann").send("HISTORY B1001").ends_with(", from {stopped}")
+
+    again = approve(stopped, "reference=342")
+    expect sign_in("B1001").send("MEMORY {again} MX5 1.4 {imprecise_b1001}") == "OK saved"
+  })
+}
+
+test "a release can be recalled after it has left the catalog" {
+  with_server(() => {
+    id = order("B1001")
+    send_sigterm()
+    write_file("smaller/MX5/1.4/layout.json", samples.old_table)
+    start(arguments.replace("--catalog catalog", "--catalog smaller").words().map(word => "{word}"))
+    expect sign_in("ann").send("ORDER B1002 MX5 2.0") == "ERR release"
+    expect recall() == "OK 1\nB1001 {id} pulling"
+  })
+}
+
+test "a recall's lines are sorted by the serial numbers' bytes" {
+  with_server(() => {
+    for serial in ["b1", "B2", "B10", "_", "B1.", "B1", "B1-"] { _ = order(serial) }
+    expect recall().lines().map(line => "{line.cut(' ').0}")
+      == ["OK", "B1", "B1-", "B1.", "B10", "B2", "_", "b1"]
+  })
+}
+
+test "a recall needs a technician and just two names" {
+  with_server(() => {
+    id = order("B1001")
+    for line in ["RECALL", "RECALL MX5", "RECALL MX5 2.0 B1001", "RECALL MX5 *"] {
+      expect sign_in("ann").send(line) == "ERR syntax"
+    }
+
+    expect sign_in("B1001").send("RECALL MX5 2.0") == "ERR syntax"
+    expect sign_in("B1001").send("STATUS") == "OK pulling {id}"
   })
 }
 

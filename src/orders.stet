@@ -4,6 +4,7 @@ import ./approval { Approval, Pair }
 import ./catalog { Catalog }
 import ./names { Name, ReleaseName, Serial }
 import ./refusal { Refusal }
+import ./stage { Stage }
 import ./state { State, Update, UpdateKey }
 
 // Returns the new update's id.
@@ -64,4 +65,19 @@ pub fn abandon(edit state: State, key: UpdateKey) {
   stage = state.update(key).stage
   if stage is not :writing | :activating | :abandoned { fail Refusal.stage(stage) }
   state.move_to(key, :abandoned)
+}
+
+// Ends every open update to this release. Returns each with the stage that it had reached, in the
+// order of their serial numbers.
+pub fn recall(edit state: State, release: ReleaseName) -> List<(UpdateKey, Stage)> {
+  var ended = List<(UpdateKey, Stage)>()
+  for (key, update) in state.updates.all_by(it => it.open).to_list() {
+    if update.target != release { continue }
+
+    // A balance that may have erased can only get its calibration back from an abandoned update.
+    state.move_to(key, if update.stage is :pulling | :ready { :canceled } else { :abandoned })
+    ended.push((key, update.stage))
+  }
+
+  ended
 }

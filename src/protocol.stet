@@ -31,6 +31,7 @@ pub type TechnicianRequest =
   | stopped
   | choices(UpdateKey)
   | approve(stopped: UpdateKey, pairs: List<Pair>)
+  | recall(ReleaseName)
 
 pub fn parse_sign_in(line: [u8]) -> SignIn {
   match words(line) {
@@ -74,6 +75,7 @@ pub fn parse_technician_request(line: [u8]) -> TechnicianRequest {
     ["CHOICES", serial, id] => :choices((name(serial), name(id)))
     ["APPROVE", serial, id, _, ..] =>
       :approve((name(serial), name(id)), request[3..].map(word => pair(word)))
+    ["RECALL", model, version] => :recall(release_name(model, version))
     else => fail Refusal.syntax
   }
 }

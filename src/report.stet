@@ -4,6 +4,7 @@ import ./conversion { Entry, Reading }
 import ./layout { Field }
 import ./names { Serial }
 import ./refusal { Refusal }
+import ./stage { Stage }
 import ./state { State, Update, UpdateKey }
 
 // An instrument's updates, oldest first.
@@ -28,6 +29,11 @@ pub fn stopped(state: State) -> List<Text> {
     if not state.is_newest(key) { return none }
     "{key.0} {key.1} {update.target.model} {update.target.version}"
   })
+}
+
+// A line for each update that a recall ended, with the stage that it had reached.
+pub fn recalled(ended: [(UpdateKey, Stage)]) -> List<Text> {
+  ended.map((((serial, id), stage)) => "{serial} {id} {stage.name}")
 }
 
 // A line for each stop, in the account's order.

@@ -41,6 +41,10 @@ pub fn answer(technician: Name, request: TechnicianRequest, releases: Catalog) -
 
       "OK {id}"
     }
+    :recall(release) => {
+      ended = database.change(rules.no_caller(), (state, _) => orders.recall(edit state, release))
+      listing(report.recalled(ended))
+    }
   }
 }
 
