@@ -53,7 +53,10 @@ fn main() {
   roster = access.load(options.tokens.path()) catch e { fail config.exit_error(2, "{e}") }
   releases = catalog.load(options.catalog.path()) catch e { fail config.exit_error(2, "{e}") }
   data: Path = options.data?.path() else "data"
-  with saved_state.Store = database.open_in(data, saved_state.Options {}) {
+
+  // A recall is one change, however many updates it ends.
+  store_options = saved_state.Options { max_change_bytes: system.no_limit }
+  with saved_state.Store = database.open_in(data, store_options) {
     database.upkeep().run(() => serve(options.listen, roster, releases))
   }
 }

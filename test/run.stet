@@ -1,5 +1,5 @@
 // Checks the built server, for what a simulation can't show: real sockets, many balances at once,
-// and the largest firmware, memory and layout tables. It packs the memories by itself.
+// a large recall, and the largest firmware, memory and tables. It packs the memories by itself.
 import codec
 import crc
 import exec
@@ -213,6 +213,29 @@ fn approve_most_stops(port: net.Port) {
   )
 }
 
+// Orders the same release for C0 to C9999, on 100 connections, and recalls it in one request.
+fn recall_many(port: net.Port) {
+  lines = tasks
+    .map_index(100, hundreds => {
+      socket = net.connect("127.0.0.1", port)
+      var line = sign_in(socket, "TECHNICIAN", "ann")
+      List.filled_by(100, rest => {
+        serial = "C{100 * hundreds + rest}"
+        "{serial} {open_update(edit line, "ORDER {serial} usual 2")} pulling"
+      })
+    })
+    .join([])
+    .sorted()
+
+  first = lines[..6].map(line => "{line.cut(' ').0}").join(" ")
+  if first != "C0 C1 C10 C100 C1000 C1001" { panic("the expected lines begin with {first}") }
+
+  ann_socket = net.connect("127.0.0.1", port)
+  var ann = sign_in(ann_socket, "TECHNICIAN", "ann")
+  expect_listing(edit ann, "RECALL usual 2", lines)
+  expect_reply(edit ann, "RECALL usual 2", "OK 0")
+}
+
 fn main() {
   program = Env.get("PROGRAM") else panic("PROGRAM isn't set")
   port = settings.port("PORT") else panic("PORT isn't set")
@@ -229,6 +252,7 @@ fn main() {
   })
 
   approve_most_stops(port)
+  recall_many(port)
 
   // On Windows, :term is a kill.
   stopped = exec.stop(server, :term, 10s)
