@@ -70,13 +70,10 @@ pub fn abandon(edit state: State, key: UpdateKey) {
 // Ends every open update to this release. Returns each with the stage that it had reached, in the
 // order of their serial numbers.
 pub fn recall(edit state: State, release: ReleaseName) -> List<(UpdateKey, Stage)> {
-  var ended = List<(UpdateKey, Stage)>()
-  for (key, update) in state.updates.all_by(it => it.open).to_list() {
-    if update.target != release { continue }
-
+  ended = state.open_updates_to(release)
+  for (key, stage) in ended {
     // A balance that may have erased can only get its calibration back from an abandoned update.
-    state.move_to(key, if update.stage is :pulling | :ready { :canceled } else { :abandoned })
-    ended.push((key, update.stage))
+    state.move_to(key, if stage is :pulling | :ready { :canceled } else { :abandoned })
   }
 
   ended

@@ -128,6 +128,17 @@ pub fn State.open_update(self, serial: Serial) -> (Text, Update)? {
   (id, update)
 }
 
+// Each open update to this release, with its stage, in the order of their serial numbers.
+pub fn State.open_updates_to(self, release: ReleaseName) -> List<(UpdateKey, Stage)> {
+  var found = List<(UpdateKey, Stage)>()
+  for row in @updates.all_by(it => it.open) {
+    update = row.value()
+    if update.target == release { found.push((row.key(), update.stage)) }
+  }
+
+  found
+}
+
 pub fn State.is_newest(self, key: UpdateKey) -> Bool {
   @updates.all().under(key.0).after(key).limit(1).count() == 0
 }
