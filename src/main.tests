@@ -1304,6 +1304,55 @@ test "a recall needs a technician and just two names" {
   })
 }
 
+test "of two recalls and an erase at once, one recall ends the update as the erase left it" {
+  with_server(() => {
+    id = prepare("B1001", old_b1001)
+    requests: List<(Client, Text)> = [
+      (sign_in("ann"), "RECALL MX5 2.0"),
+      (sign_in("ann"), "RECALL MX5 2.0"),
+      (sign_in("B1001"), "ERASE {id} {old_b1001}"),
+    ]
+    replies = simulate(only: [], () => tasks.map(requests, ((client, line)) => client.send(line)))
+    (reached, ending) = match replies[2] {
+      "OK erase" => ("writing", "abandoned")
+      "ERR stage canceled" => ("ready", "canceled")
+      else => panic("the erase got {replies[2]}")
+    }
+
+    expect replies[..2].sorted() == ["OK 0", "OK 1\nB1001 {id} {reached}"]
+    expect stages("B1001") == ["{id} {ending}"]
+  })
+}
+
+// The second recall may find nothing to end while the first is still on its way to the disk.
+test "whatever fails, a recall ends all of its updates or none, and all if it answered OK" {
+  with_server(() => {
+    erased = erase("B1001", old_b1001)
+    pulling = order("B1002")
+    clients = List.filled_by(2, _ => sign_in("ann"))
+    replies = simulate(() => tasks.map(clients, client => client.send("RECALL MX5 2.0")))
+    power_loss()
+    start([])
+
+    found = stages("B1001") + stages("B1002")
+    if found != ["{erased} abandoned", "{pulling} canceled"] {
+      expect found == ["{erased} writing", "{pulling} pulling"]
+      expect not replies.any(reply => reply.starts_with("OK"))
+    }
+  })
+}
+
+test "a recall doesn't answer OK on the strength of another that hasn't reached the disk" {
+  with_server(() => {
+    _ = order("B1001")
+    clients = List.filled_by(2, _ => sign_in("ann"))
+    set_disk_fault(:slow(3s))
+    for client in clients {
+      expect write_bytes(client.connection, "RECALL MX5 2.0\n", 1s).bytes().is_empty()
+    }
+  })
+}
+
 // ## Whole updates
 
 // What a balance records where an erase won't reach it.
@@ -1508,6 +1557,20 @@ test "a balance whose update is abandoned after any write gets its values from t
   })
 }
 
+test "a balance whose release is recalled after any write gets its values from the next update" {
+  with_server(() => {
+    first = order("B1001")
+    writes = each(1..=write_count)
+    var balance = cut_after(writes)
+    stage = if writes == write_count { "activating" } else { "writing" }
+    expect recall() == "OK 1\nB1001 {first} {stage}"
+
+    _ = order("B1001")
+    balance.resume()
+    expect_updated(balance, new_b1001)
+  })
+}
+
 test "an approved update resumes after any write, or is abandoned and approved again" {
   with_server(() => {
     (stopped, first) = stop_and_approve()
@@ -1572,6 +1635,7 @@ type Event =
   | update(power_fails_after: Writes?)
   | update_by_wrong_table(power_fails_after: Writes)  // It's given up before the balance activates.
   | give_up
+  | recall
   | calibrate
 
 type Events = List<Event> where it.size <= 8
@@ -1604,6 +1668,7 @@ fn live_through(events: [Event]) {
         restart_with("layout.json", samples.new_table)
       }
       :give_up => give_up()
+      :recall => expect recall().starts_with("OK ")
       :calibrate => if balance.can_start {
         swap(edit latest, edit next)
         balance.calibrate(if balance.has_new_firmware() { latest.1 } else { latest.0 })
