@@ -1704,6 +1704,7 @@ type Action =
   | order(Who)
   | send(Who, Named, Request)
   | approve(Who, Named)
+  | recall(is_new: Bool)
   | lose_power
 
 type Actions = List<Action> where it.size <= 24
@@ -1730,6 +1731,8 @@ fn compare(actions: [Action]) {
         id = id_named(models, who, named)
         compare_approval(edit models[Int(who)], id)
       }
+      :recall(true) => compare_recall(edit models)
+      :recall(false) => expect sign_in("ann").send("RECALL MX5 1.4") == "OK 0"
       :lose_power => {
         power_loss()
         start([])
@@ -1770,6 +1773,15 @@ fn compare_approval(edit own: Instrument, id: Str) {
     expect reply.starts_with("OK ")
     own.updates.push(model.Update { id: reply.trim_prefix("OK "), from: id })
   }
+}
+
+fn compare_recall(edit models: [Instrument]) {
+  var lines = List<Text>()
+  for edit own in models {
+    if own.recall() is some(line) { lines.push("\n{line}") }
+  }
+
+  expect recall() == "OK {lines.size}{lines.join("")}"
 }
 
 fn compare_order(edit own: Instrument) {
@@ -1823,6 +1835,18 @@ test "every request gets the model's reply at every stage, beside another instru
       List.filled(3, Action.advance(:second))
         + to_stage
         + [:send(:second, :theirs, request), :send(:first, :latest, request)]
+    )
+  )
+}
+
+test "a recall gets the model's reply, whatever stage each of two instruments has reached" {
+  set_time_limit(120s)
+  to_stages = List.filled(each(0..=5), Action.advance(:second))
+    + List.filled(each(0..=5), Action.advance(:first))
+  with_server(
+    () => compare(
+      to_stages
+        + [:recall(false), :recall(true), :send(:first, :latest, :own_backup), :order(:first)]
     )
   )
 }

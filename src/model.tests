@@ -78,6 +78,13 @@ pub fn Instrument.stopped_line(self) -> Text? {
   if newest.stage == "stopped" { "{@serial} {newest.id} MX5 2.0" } else { none }
 }
 
+// Recalls release 2.0, which all its updates go to. Returns its line in the reply.
+pub fn Instrument.recall(edit self) -> Text? {
+  update = copy try @open()
+  if @reply(update.id, :cancel) != "OK canceled" { _ = @reply(update.id, :abandon) }
+  "{@serial} {update.id} {update.stage}"
+}
+
 // The refusal of an APPROVE with `reference=342`, if there is one.
 pub fn Instrument.refusal_to_approve(self, id: Str) -> Text? {
   update = @updates.first_where(it => it.id == id) else return "ERR missing"
