@@ -70,11 +70,49 @@ pub fn abandon(edit state: State, key: UpdateKey) {
 // Ends every open update to this release. Returns each with the stage that it had reached, in the
 // order of their serial numbers.
 pub fn recall(edit state: State, release: ReleaseName) -> List<(UpdateKey, Stage)> {
+  claim never fails Refusal
+
+  // **Recalled.** No update to the release is left open.
+  claim every key: UpdateKey { not state.is_open_to(key, release) }
+  claim every key: UpdateKey {
+    if (old state).is_open_to(key, release) { is_recalled(old state, state, key) }
+  }
+
+  // No update to another release changes, nor one that had ended, nor any other table.
+  claim every key: UpdateKey {
+    (old state).is_open_to(key, release)
+      or identical(state.updates.row(key), (old state).updates.row(key))
+  }
+
+  claim state.differs_only_in_updates(old state)
+
+  // It lists just the updates that it ended.
+  claim if succeeds { (old state).are_open_to(result, release) }
+
   ended = state.open_updates_to(release)
-  for (key, stage) in ended {
+  for done, (key, stage) in ended {
+    invariant state.differs_only_in_updates(old state)
+    invariant every i in 0..done { is_recalled(old state, state, ended[i].0) }
+    invariant every other: UpdateKey {
+      identical(state.updates.row(other), (old state).updates.row(other))
+        or ((old state).is_open_to(other, release) and is_recalled(old state, state, other))
+    }
+
     // A balance that may have erased can only get its calibration back from an abandoned update.
     state.move_to(key, if stage is :pulling | :ready { :canceled } else { :abandoned })
   }
 
   ended
+}
+
+// The update is abandoned if its balance had been allowed to erase, and canceled if not.
+spec fn is_recalled(before: State, after: State, key: UpdateKey) -> Bool {
+  before.updates.row(key) is some(was)
+    and after.updates.row(key) is some(now)
+    and now.target == was.target
+    and if was.stage is :writing | :activating {
+      now.stage is :abandoned
+    } else {
+      now.stage is :canceled
+    }
 }

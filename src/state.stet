@@ -120,6 +120,13 @@ pub spec fn State.differs_only_at(self, was: State, key: UpdateKey) -> Bool {
     and @approvals.differs_only_at(was.approvals, key)
 }
 
+pub spec fn State.differs_only_in_updates(self, was: State) -> Bool {
+  identical(@backups, was.backups)
+    and identical(@accounts, was.accounts)
+    and identical(@images, was.images)
+    and identical(@approvals, was.approvals)
+}
+
 pub fn State.update(self, key: UpdateKey) -> Update { @updates.get(key) else fail Refusal.missing }
 
 // An instrument has at most one open update. Returns it with its id.
@@ -128,10 +135,38 @@ pub fn State.open_update(self, serial: Serial) -> (Text, Update)? {
   (id, update)
 }
 
+pub spec fn State.is_open_to(self, key: UpdateKey, release: ReleaseName) -> Bool {
+  @updates.row(key) is some(update) and update.stage.is_open and update.target == release
+}
+
+// The list has every open update to this release and no other, each with its stage.
+pub spec fn State.are_open_to(self, listed: [(UpdateKey, Stage)], release: ReleaseName) -> Bool {
+  (every (key, stage) in listed {
+    @is_open_to(key, release) and @updates.row(key)?.stage == stage
+  })
+    and every key: UpdateKey {
+      if @is_open_to(key, release) {
+        any (found, _) in listed { found == key }
+      }
+    }
+}
+
 // Each open update to this release, with its stage, in the order of their serial numbers.
 pub fn State.open_updates_to(self, release: ReleaseName) -> List<(UpdateKey, Stage)> {
+  claim @are_open_to(result, release)
+
   var found = List<(UpdateKey, Stage)>()
   for row in @updates.all_by(it => it.open) {
+    invariant every (key, stage) in found {
+      @is_open_to(key, release) and @updates.row(key)?.stage == stage
+    }
+
+    invariant every key: UpdateKey {
+      if @is_open_to(key, release) {
+        _rest.rows_left().has(key) or any (listed, _) in found { listed == key }
+      }
+    }
+
     update = row.value()
     if update.target == release { found.push((row.key(), update.stage)) }
   }

@@ -1,16 +1,28 @@
 // Answers a technician, who may work on any instrument.
 import server/rules
+import server/saved_state
 import ./catalog { Catalog }
 import ./names { Name }
 import ./orders
 import ./protocol { TechnicianRequest }
 import ./report
-import ./state { database }
+import ./stage { Stage }
+import ./state { database, State, UpdateKey }
 
 pub fn answer(technician: Name, request: TechnicianRequest, releases: Catalog) -> Text {
   // An approval is made only on request, with the request's own choices, in the technician's name.
   claim before orders.approve(_, _, _, by, stopped, pairs) {
     by == technician and request is :approve(asked, sent) and asked == stopped and sent == pairs
+  }
+
+  // A recall is made only on request, and of that very release.
+  claim before orders.recall(_, release) { request == :recall(release) }
+
+  // It's answered only once it has reached the disk.
+  claim if succeeds and request is :recall(_) {
+    any saved_state.Database<State>.change<List<(UpdateKey, Stage)>>(_, _) returned ended {
+      orders.recall returned ended
+    }
   }
 
   match request {
