@@ -91,7 +91,6 @@ pub fn recall(edit state: State, release: ReleaseName) -> List<(UpdateKey, Stage
 
   ended = state.open_updates_to(release)
   for done, (key, stage) in ended {
-    invariant state.differs_only_in_updates(old state)
     invariant every i in 0..done { is_recalled(old state, state, ended[i].0) }
     invariant every other: UpdateKey {
       identical(state.updates.row(other), (old state).updates.row(other))
