@@ -36,6 +36,7 @@
 - An `APPROVE` whose reply was lost gets `ERR busy` with the new id when it's repeated, as an `ORDER` does.
 - An approval is good for one update, however that ends. So a balance that has erased for one which is then abandoned or recalled has no firmware until a technician approves again. Its calibration is safe meanwhile.
 - A recall ends all of its updates or none. If its reply was lost, a repeat doesn't list them again, and it ends any that were ordered in between.
+- Other changes wait for a recall, about a second for 100,000 updates. It needs about 1 KB of memory for each, and without that its connection is closed.
 - A recall can't take back an `OK erase` or an `OK activate`. A balance that's listed at `activating` may be running the recalled release, though its `RUNNING` is refused, and its next update starts from the memory that it then holds.
 - A bad `READBACK` takes back an earlier `OK activate`, even if it arrives late on an old connection. A balance that has activated by then keeps its values, but its `RUNNING` is refused, and a technician ends the update by `ABANDON`.
 - The server names only the first mistake that it finds in the catalog. A byte that belongs to nothing is named once its table has no bad field or span.

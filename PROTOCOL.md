@@ -56,6 +56,9 @@ A block's `crc` is the CRC-32 of the text `serial id n ` (with its last space) f
 | `STOPPED` | a listing | Each instrument whose newest update is stopped, as `serial id model version`, with the ordered release. It's sorted by the serial number's bytes. |
 | `CHOICES serial id` | a listing | Each stop of a stopped update, in the account's order, as `field reason: offer`. |
 | `APPROVE serial id field=choice …` | `OK new-id` | Open a new update to a stopped one's release, with one offered choice for every stop, in any order. |
+| `RECALL model version` | a listing | End every open update that was ordered to exactly this release. Each is listed as `serial id stage`, with the stage that it had reached, sorted by the serial number's bytes. |
+
+A recalled update ends as `canceled`, or as `abandoned` if erasing had been allowed, so that its balance can still use `BACKUP`. The release needn't be in the catalog, and may be ordered or approved again afterward.
 
 ## Getting past a stop
 

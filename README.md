@@ -55,9 +55,25 @@ The balance then goes through the new update as through any other. The choices l
 
     reference APPROVED precision by ann: 21.4 degC (214 in int16 at 16, step 0.1 degC) -> 21.375 degC (342 in int16 at 22, step 0.0625 degC)
 
-An approval is good for one update. If that's abandoned, approve the stopped one again, since a plain `ORDER` would stop as before.
+An approval is good for one update, however that ends. If it's canceled, abandoned or recalled, approve the stopped one again, since a plain `ORDER` would stop as before.
 
 Updates that an earlier server stopped can be approved too. An earlier server can't open data that has an approval, so back it up first if you may need to go back.
+
+## Recalling a release
+
+If the maker reports a mistake in a release or its table, one request ends every open update to it:
+
+    > RECALL MX5 2.0
+    OK 2
+    B1001 <id> ready
+    B1002 <id> writing
+
+Each line has the stage that the update had reached:
+- **`pulling` or `ready`:** it's canceled, and the balance is as it was.
+- **`writing`:** it's abandoned. The balance may have no firmware until its next update, which brings its calibration back.
+- **`activating`:** it's abandoned too, but the balance may already be running the recalled release.
+
+The release isn't barred, so order it again once the mistake is corrected.
 
 ## Bringing an older catalog up to date
 
@@ -69,7 +85,7 @@ The server won't start until each layout.json has these keys where it needs them
 - **`unused`** lists the bytes that aren't in the signature, the serial number, a field or the checksum. The server names the first one that's left out. Look it up in the maker's table before you call it unused, since it may be a field that's missing.
 - **`firmware_sha256`** is needed if the release has a firmware.bin. Copy the digest that the maker publishes. One that's worked out from your own copy would pass even if that copy is damaged.
 
-Saved data still opens, and updates that are under way go on with the images that were built for them. So if you find that a field was missing or a firmware file was damaged, end the open updates that used it, by `CANCEL` or `ABANDON`, before their balances reconnect. Then order them again. For an update that's done, the saved copy still has the missing field's bytes.
+Saved data still opens, and updates that are under way go on with the images that were built for them. So if you find that a field was missing or a firmware file was damaged, end the open updates that used it, by `RECALL`, `CANCEL` or `ABANDON`, before their balances reconnect. Then order them again. For an update that's done, the saved copy still has the missing field's bytes.
 
 ## What's proved
 
@@ -99,6 +115,12 @@ The proofs take the maker's tables and the digests in them to be right, a balanc
 - No step refuses a request that's in order: a good memory, an erase of the saved copy, a block of the image, a right read-back, or the start of the ordered release. The disk may still fail.
 - A saved copy, account or image is never changed or removed. An update skips no stage, keeps its release, and is never reopened.
 
+**Recalling**
+- A recall leaves no update to the named release open, and is answered `OK` only once that's on disk. No stage and no catalog makes it refuse, though the disk or memory may fail.
+- It abandons each update whose balance had been allowed to erase, so that the balance can have its saved copy back, and cancels the rest.
+- It changes no update to another release, none that had already ended, and no saved copy, account, image or approval.
+- The list that its reply is printed from has every update that it ended and no other, each with the stage that it had reached.
+
 **Keeping instruments apart**
 - A connection is served only under the name that its token belongs to, and a balance can't make a technician's requests.
 - Each `OK` that a balance gets is made for that very request, from the instrument that it signed in as.
@@ -108,15 +130,16 @@ No index or sum in this program's own code can go out of range. A few explicit p
 
 ## What's only tested
 
-- **The balance's side.** The server can't see what a balance really does. That an update never overwrites a newer calibration, and that a balance recovers from an abandoned one, rest on the resuming rules in PROTOCOL.md. A simulated balance keeps them through generated runs of updates, calibrations and abandons, and loses power after each of its writes in turn. No real one has been tried.
+- **The balance's side.** The server can't see what a balance really does. That an update never overwrites a newer calibration, and that a balance recovers from an abandoned one, rest on the resuming rules in PROTOCOL.md. A simulated balance keeps them through generated runs of updates, calibrations, abandons and recalls, and loses power after each of its writes in turn. No real one has been tried.
 - Reading the tables, the tokens and the words of a request.
 - That a good catalog is accepted, and which file, offset and mistake are named for a bad one.
 - Turning a step's result into its reply, apart from `OK erase` and `OK activate`: that the block which was asked for is the one that's sent, with its hex and check, what `IMAGE` and `BACKUP` say, and the account's wording.
 - What `STOPPED`, `CHOICES` and `HISTORY` print, that a good `APPROVE` is accepted, and which refusal a bad one gets.
+- What `RECALL` prints, and that its lines are sorted and don't repeat.
 - Which field a bad read-back names, and the reply to a repeated `MEMORY`.
 - That a step's refusal reaches the balance unchanged, and the rest of a technician's requests. The whole server is compared with a plain model, at every stage and on generated runs.
 - That the CRCs are the standard ones. The claims use the same functions as the code.
 - That whole updates go through, and resume after the server crashes, loses power or has a disk fault.
-- Races between clients, a hundred balances at once, and the largest sizes.
+- Races between clients, a hundred balances at once, a recall of 10,000 updates, and the largest sizes.
 
 That an instrument has only one open update is checked on every change. That an approval has an offered choice for each of today's stops is checked again whenever it's applied.
