@@ -89,13 +89,13 @@ Saved data still opens, and updates that are under way go on with the images tha
 
 ## What's proved
 
-The proofs take the maker's tables and the digests in them to be right, a balance to report its true version, and the storage library to work as documented. What they say of converting covers the images that this version builds.
+The proofs take the maker's tables and the digests in them to be right, a balance to report its true version, and the storage library to work as documented. They don't cover how an earlier version of the server converted a memory, even if this one delivers that image.
 
 **Converting**
 - A memory is saved only if its size, checksum, signature and serial number are right. No other path saves a copy, an account or an image.
 - An image holds its instrument's serial number and every field of that instrument's saved copy, each meaning exactly the same, apart from those that its account shows as approved.
 - No byte of the saved copy is left out of that: each is in one of those fields, the signature, the serial number, the checksum, or a span that the old table calls unused. A table is accepted only if each byte belongs to exactly one of them.
-- A conversion succeeds exactly when an approval applies, or when every old field has a place and every new one can hold its old value or else has a default. If it stops, the field that it names really can't be converted, and the reason is the true one.
+- A conversion succeeds exactly when everything fits or an approval applies. Everything fits if each old value has a new field that holds it exactly, and each added field has a default. A default never replaces an old value. If it stops, the field that it names really can't be converted, and the reason is the true one.
 - The account that's saved has every field, old and new, with the numbers that are really in the saved copy and the image. That of a stopped update marks each field that's unfit, and no other.
 - The digest that's saved is the SHA-256 of the firmware and that instrument's new memory.
 
@@ -103,7 +103,7 @@ The proofs take the maker's tables and the digests in them to be right, a balanc
 - The choices that are offered for a stop are exactly these: the two counts on either side of a value that lacks precision, any count that a field with no default can hold, and dropping a field that has no place. An overflow or a change of unit has none.
 - An approval is saved only by `APPROVE`, under the name of the technician who signed in. It has that request's choices and no others: one for every stop of that instrument's stopped update, and each of them offered.
 - It comes with one new update to the same release, and is never changed or removed. No other update gets it, and the stopped one stays as it is.
-- It applies only if the version and every byte that the balance sends are those of the stopped update's saved copy, and today's tables give the same account lines. The claim prints those lines with the same function as the code.
+- It applies only if the version and every byte that the balance sends are those of the stopped update's saved copy, and today's tables give the same account lines. That those lines show each field's numbers and units is only tested.
 - A value is rounded, supplied or dropped only if it really couldn't be converted, the approval applies, and that was its choice for that field. A rounded value is less than one count from the old one. The saved account marks each such field, with the technician's name.
 
 **Delivering**
@@ -116,10 +116,12 @@ The proofs take the maker's tables and the digests in them to be right, a balanc
 - A saved copy, account or image is never changed or removed. An update skips no stage, keeps its release, and is never reopened.
 
 **Recalling**
-- A recall leaves no update to the named release open, and is answered `OK` only once that's on disk. No stage and no catalog makes it refuse, though the disk or memory may fail.
-- It abandons each update whose balance had been allowed to erase, so that the balance can have its saved copy back, and cancels the rest.
+- A recall leaves no update to the named release open, whatever stage it had reached, and succeeds only once that's on disk.
+- It abandons each open update whose balance had been allowed to erase, so that the balance can have its saved copy back, and cancels the rest.
 - It changes no update to another release, none that had already ended, and no saved copy, account, image or approval.
 - The list that its reply is printed from has every update that it ended and no other, each with the stage that it had reached.
+
+Three things around that are only tested: that a technician is sent `OK` only for a recall that succeeded, that a release which has left the catalog can be recalled, and that the open stages are just `pulling`, `ready`, `writing` and `activating`.
 
 **Keeping instruments apart**
 - A connection is served only under the name that its token belongs to, and a balance can't make a technician's requests.
