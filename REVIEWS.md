@@ -28,3 +28,31 @@ Each of these was seen, and most look deliberate. In the first three, the mistak
 7. **Should a late `READBACK` from an old connection count?** A bad one after `OK activate` makes `RUNNING` fail, as NOTES.md says. A good one after a `mismatch` isn't mentioned: the balance, which is erasing again by resuming rule 4, then gets `ERR stage activating` for its blocks. No resuming rule gets it out, so it has no firmware until a technician abandons the update and orders another.
 8. **Should a decimal step be limited to 18 places?** `"0.000000059604644775390625"` is how `ACCOUNT` prints the example's step for `span`. In a table, it stops the server with "must be a positive decimal or fraction". PROTOCOL.md gives no limit. `"1/16777216"` works.
 9. **Should the server start on data that was cut short after a crash?** It refuses after a clean stop. After a kill, the storage library takes the cut for an unfinished write, logs it and goes on. An update that had got `OK erase` was back at `pulling`, with no saved copy. README.md doesn't say to keep backups of the data.
+
+## 2027-01-08, a second look, at 406af52
+One more small bug was found, in the tokens. No calibration was lost. The code hasn't changed since the review above, so its bug and its gaps still stand.
+
+**Tried, on the built server**
+- Data from three earlier builds (990e2ab, 8bc0318 and 52e6f0b), with an update at every stage, after a stop and after a kill. Each opened with the same histories, accounts and saved copies, and its stop could be approved. Going back worked, or was refused as README.md says.
+- Writes that fail partway, by a limit on file size in place of a full disk, and six kills while the log was being rewritten, with 163 approvals of 4,096 choices. Every saved copy that had been acknowledged was kept.
+- Full memory, with the largest tables. Balances that had erased could still finish. At limits of 256 MB and 1 GB, new data got `ERR down`. At 128 MB, a `MEMORY` or an `ACCOUNT` of that size could have its connection reset instead.
+- Tokens that are shared, doubled, hashed or oddly written, and 500,000 of them. Odd spellings of steps and defaults, none of which was misread.
+- CRLF, half-closed connections, a byte at a time, a million pipelined requests, five minutes of silence, 2,000 balances beside 5,000 strangers, 30,000 stops on one instrument, and 100 releases with the largest tables.
+
+### Bugs
+1. **A token with a role that doesn't exist is accepted, if its name has another token** (minor).
+   - Input: add the line `ann 0 retired-token-of-ann` to example/tokens, as someone might who gave ann a new token and meant to retire the old one. Send `TECHNICIAN ann retired-token-of-ann`, `ORDER B1001 MX5 2.0` and `RECALL MX5 2.0`.
+   - Right: the server doesn't start. README.md says that it won't if the tokens have a mistake, and as ann's only line, this one is refused with "ann needs role 1 or 2". At the least, the token gets `ERR denied`, which PROTOCOL.md gives for one that "doesn't belong to that name and role".
+   - Seen: it starts with no warning about the line. The token signs in as a technician, orders and recalls. The order of ann's two lines makes no difference, and `B1001 3 retired-token-of-B1001` signs in as that balance too.
+
+### For the owner to decide
+Each of these was seen, and most look deliberate.
+
+1. **How is a mistake in the table that balances are coming from recalled?** The 1.4 table gives `zero` a step of 1 mg instead of 0.1, and B1001 is `ready` for 2.0. The table is corrected, and `RECALL MX5 1.4` gives `OK 0`, as the ticket asks. B1001 then finishes with -123 mg instead of -12.3. The technician has to recall each release that they might be going to. README.md doesn't say so, and no listing shows where an update came from.
+2. **Should the server record that a recalled balance did activate?** B1001 and B1002 both get `OK activate`, and 2.0 is recalled. B1001 sends `RUNNING`, which is refused, and B1002 sends nothing. `HISTORY` shows both as just `abandoned`, though one runs the recalled release and the other may have no firmware.
+3. **Should a recall's list be kept?** If that recall's reply is lost, a repeat gives `OK 0`, as NOTES.md says, and so does `STOPPED`. It was the only list of the balances that may have no firmware, so finding them takes a `HISTORY` for every serial number.
+4. **Should README.md say to keep a recalled release's table?** B1001 has finished its update to 2.0, and that folder is taken out, as the ticket suggests. An `ORDER` for 2.1 is accepted, but the balance's `MEMORY` gets `ERR release`, which doesn't say which release is missing. It goes through once 2.0's layout.json is put back without its firmware.bin.
+5. **Should the server warn at startup that an erased balance's firmware is gone?** B1001 has `OK erase`, and 2.0's firmware and digest are replaced. The server starts with no word of it, and the balance gets `ERR release` for its blocks, as NOTES.md says. Only its own `HISTORY` shows that it's stuck.
+6. **Should README.md say to set `DATA_THERE=1`?** Started on the wrong data folder, the server logs a warning and serves an empty store. A balance that had erased gets `OK idle`, and `ERR missing` for its `BACKUP`. With that setting, the server refuses to start. The default, ./data, depends on where it's started.
+7. **Should a repeated `APPROVE` open a second update?** NOTES.md says that one whose reply was lost gets `ERR busy`, but that holds only while the first update is open. If the balance has finished by then, the repeat gets `OK`, and the balance erases and is written again, with the same values.
+8. **Should ending an update clear its last refusal?** `CANCEL` and `ABANDON` remove `, last refused: …` from `HISTORY`, so the reason that it was stuck is lost. PROTOCOL.md has it there until the balance takes a step.
