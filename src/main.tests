@@ -1273,12 +1273,16 @@ test "a recall ends an approved update, and the stopped one can be approved agai
   })
 }
 
+fn start_on_smaller_catalog() {
+  start(arguments.replace("--catalog catalog", "--catalog smaller").words().map(word => "{word}"))
+}
+
 test "a release can be recalled after it has left the catalog" {
   with_server(() => {
     id = order("B1001")
     send_sigterm()
     write_file("smaller/MX5/1.4/layout.json", samples.old_table)
-    start(arguments.replace("--catalog catalog", "--catalog smaller").words().map(word => "{word}"))
+    start_on_smaller_catalog()
     expect sign_in("ann").send("ORDER B1002 MX5 2.0") == "ERR release"
     expect recall() == "OK 1\nB1001 {id} pulling"
   })
@@ -1623,6 +1627,158 @@ test "whatever fails while two balances update at once, each resumes and ends wi
       expect balance.can_start
       expect ann.send("HISTORY {balance.serial}").starts_with("OK 1\n{ids[i]} done ")
     }
+  })
+}
+
+// ## Images that are out of date
+
+// Restarts the server with the example's firmware, and these tables for releases 1.4 and 2.0.
+fn restart_with_tables(from: Str, to: Str) {
+  replace_release(to, samples.example_firmware)
+  write_file("catalog/MX5/1.4/layout.json", from)
+  start([])
+}
+
+fn restart_with_example() {
+  restart_with_tables(samples.old_table, samples.example_table)
+}
+
+fn example_read_back(id: Str, new_memory: Str) -> Text {
+  digest = sha256.sha256(samples.example_firmware + samples.unhex(new_memory))
+  "READBACK {id} {codec.hex(digest)} {new_memory}"
+}
+
+// B1001's request gets `ERR release`, which the technician sees, and the update stays at its stage.
+fn expect_held(id: Str, stage: Str, request: Str) {
+  expect sign_in("B1001").send(request) == "ERR release"
+  expect sign_in("B1001").send("STATUS") == "OK {stage} {id}"
+  expect sign_in("ann").send("HISTORY B1001").ends_with(", last refused: release")
+}
+
+test "a balance may not erase once the table that it's coming from has been corrected" {
+  mistaken = samples.old_table.replace(`"0.1", "unit": "mg"`, `"1", "unit": "mg"`)
+  with_server(() => {
+    restart_with_tables(mistaken, samples.example_table)
+    id = prepare("B1001", old_b1001)
+    saved_account = account(id)
+    restart_with_example()
+    expect sign_in("B1001").send("ERASE {id} {old_retuned}") == "ERR changed"
+    expect_held(id, "ready", "ERASE {id} {old_b1001}")
+
+    ann = sign_in("ann")
+    expect account(id) == saved_account and saved_account[1].contains("-> -123 mg")
+    expect ann.send("BACKUP B1001 {id}") == "OK MX5 1.4 {old_b1001}"
+    expect ann.send("CANCEL B1001 {id}") == "OK canceled"
+    finish_example(erase("B1001", old_b1001))
+  })
+}
+
+const misbuilt_b1001: Str = "ca02423130303100000000000020000132fbffff3cf658011effffffea60c7db"
+
+// Takes B1001 as far as `writing`, by a 2.0 table that gives `zero` a step of 0.01 mg.
+fn erase_by_wrong_table() -> Text {
+  mistaken = samples.example_table.replace(`"0.001", "unit": "mg"`, `"0.01", "unit": "mg"`)
+  restart_with_tables(samples.old_table, mistaken)
+  erase("B1001", old_b1001)
+}
+
+test "a balance may not activate once its new table has been corrected, and keeps its values" {
+  with_server(() => {
+    id = erase_by_wrong_table()
+    restart_with_example()
+    expect fetch("B1001", id, 0) == samples.example_firmware + samples.unhex(misbuilt_b1001)
+    expect_held(id, "writing", example_read_back(id, misbuilt_b1001))
+    expect_held(id, "writing", "ERASE {id} {old_b1001}")
+
+    expect sign_in("ann").send("ABANDON B1001 {id}") == "OK abandoned"
+    expect sign_in("B1001").send("BACKUP {id}") == "OK MX5 1.4 {old_b1001}"
+    finish_example(erase("B1001", old_b1001))
+  })
+}
+
+test "a correction doesn't take back an earlier leave to activate, though a bad reading does" {
+  with_server(() => {
+    id = erase_by_wrong_table()
+    expect sign_in("B1001").send(example_read_back(id, misbuilt_b1001)) == "OK activate"
+    restart_with_example()
+    if each(false, true) {
+      expect_held(id, "activating", example_read_back(id, misbuilt_b1001))
+    }
+
+    balance = sign_in("B1001")
+    if each(false, true) {
+      expect balance.send(example_read_back(id, new_b1001)) == "ERR mismatch field zero"
+      expect balance.send("STATUS") == "OK writing {id}"
+    } else {
+      expect balance.send("RUNNING {id} MX5 2.0") == "OK done"
+    }
+  })
+}
+
+test "an image waits while its byte order is another, though no line of the account shows that" {
+  with_server(() => {
+    restart_with_example()
+    id = prepare("B1001", old_b1001)
+    restart_with_tables(samples.old_table, samples.example_table.replace("little", "big"))
+    expect_held(id, "ready", "ERASE {id} {old_b1001}")
+
+    restart_with_example()
+    expect sign_in("B1001").send("ERASE {id} {old_b1001}") == "OK erase"
+    finish_example(id)
+  })
+}
+
+test "an image goes on if a step is only respelled, or the old release has left the catalog" {
+  with_server(() => {
+    restart_with_example()
+    id = prepare("B1001", old_b1001)
+    if each(false, true) {
+      restart_with_tables(samples.old_table, samples.example_table.replace(`"1/16"`, `"0.0625"`))
+    } else {
+      send_sigterm()
+      write_file("smaller/MX5/2.0/layout.json", samples.example_table)
+      write_file("smaller/MX5/2.0/firmware.bin", samples.example_firmware)
+      start_on_smaller_catalog()
+    }
+
+    expect sign_in("B1001").send("ERASE {id} {old_b1001}") == "OK erase"
+    finish_example(id)
+  })
+}
+
+test "a balance that has all its blocks may activate without the catalog's firmware or new table" {
+  with_server(() => {
+    id = erase("B1001", old_b1001)
+    send_sigterm()
+    write_file("smaller/MX5/1.4/layout.json", samples.old_table)
+    if each(false, true) { write_file("smaller/MX5/2.0/layout.json", samples.new_table) }
+    start_on_smaller_catalog()
+    expect sign_in("B1001").send(read_back(id, new_b1001)) == "OK activate"
+  })
+}
+
+test "an approved update goes on with a restart after each request" {
+  with_server(() => {
+    restart_with_example()
+    (_, id) = stop_and_approve()
+    for (request, reply) in [
+      ("MEMORY {id} MX5 1.4 {imprecise_b1001}", "OK saved"),
+      ("ERASE {id} {imprecise_b1001}", "OK erase"),
+      (example_read_back(id, rounded_b1001), "OK activate"),
+      ("RUNNING {id} MX5 2.0", "OK done"),
+    ] {
+      restart_with_example()
+      expect sign_in("B1001").send(request) == reply
+    }
+  })
+}
+
+test "an approved image is out of date once its choices would lapse, though no byte would move" {
+  with_server(() => {
+    (_, id) = stop_and_approve()
+    expect converted(id, "1.4", imprecise_b1001) == rounded_b1001
+    restart_with("layout.json", samples.new_table.replace("warmup", "settle"))
+    expect_held(id, "writing", read_back(id, rounded_b1001))
   })
 }
 
