@@ -14,8 +14,8 @@ pub fn answer(serial: Serial, request: BalanceRequest, releases: Catalog) -> Tex
   claim if succeeds and result == "OK erase" {
     request is :update(id, :change(:erase(memory)))
       and was_saved(result)
-      and any steps.allow_erasing(_, _, key, current) returned _ {
-        key == (serial, id) and current == memory
+      and any steps.allow_erasing(_, tables, key, current) returned _ {
+        identical(tables, releases) and key == (serial, id) and current == memory
       }
   }
 
@@ -23,8 +23,8 @@ pub fn answer(serial: Serial, request: BalanceRequest, releases: Catalog) -> Tex
   claim if succeeds and result == "OK activate" {
     request is :update(id, :change(:read_back(sent)))
       and was_saved(result)
-      and any steps.check_read_back(_, key, found) returned none {
-        key == (serial, id) and found == sent
+      and any steps.check_read_back(_, tables, key, found) returned none {
+        identical(tables, releases) and key == (serial, id) and found == sent
       }
   }
 

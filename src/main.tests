@@ -1,12 +1,14 @@
 // These tests run the real main on a simulated network, disk and clock.
 import codec
 import crc
+import json
 import sha256
 import tasks
 import server/scenarios {
   checkpoint, close, power_loss, run_command, send_sigterm, set_disk_fault, start, write_bytes,
   write_file,
 }
+import ./layout { LayoutTable, Span }
 import ./model { Instrument, Request, Sent }
 import ./samples {
   firmware, imprecise_b1001, rounded_b1001, new_b1001, new_b1002, new_retuned, old_b1001, old_b1002,
@@ -1779,6 +1781,100 @@ test "an approved image is out of date once its choices would lapse, though no b
     expect converted(id, "1.4", imprecise_b1001) == rounded_b1001
     restart_with("layout.json", samples.new_table.replace("warmup", "settle"))
     expect_held(id, "writing", read_back(id, rounded_b1001))
+  })
+}
+
+// Both sample tables have these fields.
+type Place = Int where 0 <= it <= 3
+
+// Each of these leaves a table that the server accepts.
+type TableEdit =
+  | double_step(Place)
+  | halve_step(Place)
+  | respell_step(Place)
+  | rename(Place)
+  | drop_unit(Place)
+  | flip_sign(Place)
+  | swap_last_places
+  | default(u8?)
+  | fill(u8)
+  | flip_byte_order
+  | flip_signature
+  | shorten_serial
+
+type TableEdits = List<TableEdit> where it.size <= 2
+
+fn edited(take table: LayoutTable, edits: [TableEdit]) -> Text {
+  for change in edits {
+    match change {
+      :double_step(at) => table.fields[at].step.numerator *= 2
+      :halve_step(at) => table.fields[at].step.denominator *= 2
+      :respell_step(at) => {
+        table.fields[at].step.numerator *= 3
+        table.fields[at].step.denominator *= 3
+      }
+      :rename(at) => table.fields[at].name += "_"
+      :drop_unit(at) => table.fields[at].unit = none
+      :flip_sign(at) => table.fields[at].kind = match table.fields[at].kind {
+        :int16 => :uint16
+        :uint16 => :int16
+        :int32 => :uint32
+        else => :int32
+      }
+      :swap_last_places => {
+        (third, fourth) = (table.fields[2].offset, table.fields[3].offset)
+        table.fields[2].offset = fourth
+        table.fields[3].offset = third
+      }
+      :default(count) => table.fields[table.fields.size - 1].default = count.map(it => Int(it))
+      :fill(byte) => table.fill = byte
+      :flip_byte_order => table.byte_order = if table.byte_order is :big { :little } else { :big }
+      :flip_signature => table.signature.bytes[1] ^= 4
+      :shorten_serial => {
+        table.serial.size -= 3
+        table.unused.push(Span { offset: table.serial.end(), size: 3 })
+      }
+    }
+  }
+
+  json.encode(table)
+}
+
+test "whatever is edited, an image goes on just if its update would get the same one again" (
+  old_edits: TableEdits,
+  new_edits: TableEdits,
+  is_approved: Bool,
+) {
+  set_time_limit(120s)
+  (old_memory, new_memory) = if is_approved {
+    (imprecise_b1001, rounded_b1001)
+  } else {
+    (old_b1001, new_b1001)
+  }
+
+  with_server(() => {
+    stopped = stop("B1001", imprecise_b1001)
+    id = if is_approved { approve(stopped, "reference=342") } else { order("B1001") }
+    expect converted(id, "1.4", old_memory) == new_memory
+    write_file("catalog/MX5/1.4/layout.json", edited(samples.old_layout(), old_edits))
+    restart_with("layout.json", edited(samples.new_layout(), new_edits))
+
+    balance = sign_in("B1001")
+    replies = (balance.send("ERASE {id} {old_memory}"), balance.send(read_back(id, new_memory)))
+    give_up()
+
+    request = if is_approved {
+      "APPROVE B1001 {stopped} reference=342"
+    } else {
+      "ORDER B1001 MX5 2.0"
+    }
+
+    again = sign_in("ann").send(request)
+    is_same = again.strip_prefix("OK ") is some(next)
+      and balance.send("MEMORY {next} MX5 1.4 {old_memory}") == "OK saved"
+      and balance.send("IMAGE {next}") == balance.send("IMAGE {id}")
+    expect replies
+      == if is_same { ("OK erase", "OK activate") } else { ("ERR release", "ERR release") }
   })
 }
 

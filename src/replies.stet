@@ -49,7 +49,8 @@ pub fn to_change(edit state: State, releases: Catalog, key: UpdateKey, change: C
       :accepted("OK erase")
     }
     :read_back(found) => {
-      mismatch = steps.check_read_back(edit state, key, found) else return :accepted("OK activate")
+      mismatch =
+        steps.check_read_back(edit state, releases, key, found) else return :accepted("OK activate")
       :refused(:mismatch(mismatch))
     }
     :running(release) => {

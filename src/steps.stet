@@ -197,6 +197,9 @@ pub fn allow_erasing(edit state: State, releases: Catalog, key: UpdateKey, curre
       and stage_of(state, key) == :writing
   }
 
+  // **Up to date.** That image has the right values by today's tables too.
+  claim if succeeds { has_right_values(old state, releases, key) }
+
   // Nothing else stands in its way.
   claim if stage_of(old state, key) is some(:ready | :writing)
       and (old state).backups.row(key) is some(backup)
@@ -223,6 +226,37 @@ spec fn has_its_firmware(state: State, releases: Catalog, key: UpdateKey) -> Boo
     and state.images.row(key) is some(built)
     and releases.firmware.get(update.target) is some(firmware)
     and sha256_of(firmware.bytes) == built.firmware_digest
+}
+
+// As the catalog's tables read them, the image and the saved copy are this instrument's, and have
+// the same values, apart from the choices of an approval that's in force. It takes both tables to
+// tell.
+spec fn has_right_values(state: State, releases: Catalog, key: UpdateKey) -> Bool {
+  update = state.updates.row(key) else return false
+  backup = state.backups.row(key) else return false
+  built = state.images.row(key) else return false
+  from = releases.layouts.get(backup.source) else return true
+  to = releases.layouts.get(update.target) else return true
+
+  memory.is_genuine(backup.memory, from, key.0)
+    and memory.is_genuine(built.memory, to, key.0)
+    and any entries: List<Entry> {
+      conversion.is_true_account(entries, backup.memory, from, to)
+        and conversion.shows_new_memory(entries, built.memory, to)
+        and conversion.keeps_every_value(backup.memory, from, built.memory, to, entries)
+        and every entry in entries {
+          if entry.approved_field() is not none {
+            state.approvals.row(key) is some(given)
+              and given.stands_behind(entry)
+              and is_in_force(
+                state,
+                key,
+                backup,
+                conversion.convert(backup.memory, from, to, key.0).entries,
+              )
+          }
+        }
+    }
 }
 
 // An update's image, with the firmware that it was built on.
@@ -276,13 +310,21 @@ pub data ReadBack { digest: List<u8>, memory: List<u8> }
 
 // Allows activation, or else returns what's wrong. That isn't a refusal, because it has to be
 // saved: a bad reading takes back what an earlier good one allowed.
-pub fn check_read_back(edit state: State, key: UpdateKey, found: ReadBack) -> Mismatch? {
+pub fn check_read_back(
+  edit state: State,
+  releases: Catalog,
+  key: UpdateKey,
+  found: ReadBack,
+) -> Mismatch? {
   // **Activation.** It's allowed exactly when the balance holds what was built for it.
   claim if succeeds {
     (old state).images.row(key) is some(built)
       and (result is none) == (found.memory == built.memory and found.digest == built.digest)
       and (result is none) == (stage_of(state, key) == :activating)
   }
+
+  // **Up to date.** What it holds has the right values by today's tables too.
+  claim if succeeds and result is none { has_right_values(old state, releases, key) }
 
   claim fails == (stage_of(old state, key) is not some(:writing | :activating))
 
