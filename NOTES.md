@@ -1,7 +1,7 @@
 # Notes
 
 ## Open questions
-- **May a recalled update end as `abandoned`, if its balance has been allowed to erase?** The ticket says that each ends as `canceled`. But `canceled` means that nothing was erased, and a balance only gets its saved copy back from an abandoned update. One that had erased would be left with no firmware and no way to begin the next update, which breaks rule 8. So `RECALL` cancels an update at `pulling` or `ready`, and abandons one at `writing` or `activating`. Either way it's ended and listed, and the instrument is free.
+None.
 
 ## Rules that must always hold
 1. My balance is never told to erase until a verified copy of the calibration that it holds is saved.
@@ -18,6 +18,7 @@
 12. The account shows each such choice, and who approved it.
 13. When a recall answers `OK`, none of the updates that were open to that release is still open, even after a crash.
 14. A recall changes no update to another release, and none that had already ended.
+15. My balance is never told to erase or activate for an image that's out of date.
 
 ## Other rules
 - Every calibration memory holds its instrument's serial number and ends in a checksum. No two instruments share a serial number, even across models.
@@ -27,7 +28,7 @@
 - For now, fields are integers. An old field that has no place in the new layout stops the update, and so does a change of unit. Only the first can be approved.
 - A field may be narrowed or given a coarser step, and an older release may be ordered, as long as this instrument's values fit exactly or a technician approves.
 - A balance that's calibrated again after its memory was saved gets `ERR changed`. A technician then ends that update, by `ABANDON` if erasing had been allowed, and orders another.
-- An image stays as it was built, and is still delivered, even if its table left a field out or is corrected later. To use the correction, end the update and order another.
+- Only the memory decides whether an image is out of date. An edit that changes the account but builds the same bytes holds nothing back, unless it makes an approval lapse. A missing firmware.bin doesn't make an image out of date.
 - An image is built on the firmware file that the catalog has when the memory arrives. If that file is then removed, or replaced along with its digest, the balance can't erase or fetch blocks until it's put back. One that has all its blocks can still finish.
 - A choice is `drop`, or decimal digits with an optional minus sign. Any other word, such as `none`, `+342` or `21.375`, gets `ERR syntax`. A count that wasn't offered gets `ERR choice`, however large it is.
 - `CHOICES` and `APPROVE` go by the stopped update's saved account. Whether today's tables still give that account is only found out when the memory arrives.

@@ -24,6 +24,8 @@ An update goes through the stages `pulling`, `ready`, `writing`, `activating` an
 
 A block's `crc` is the CRC-32 of the text `serial id n ` (with its last space) followed by the bytes, as eight hex digits. The balance works it out from its own serial number and what it asked for, so a block that's meant for another instrument, update or position fails the check.
 
+**Out of date.** An image is out of date if the catalog has both of its tables, and the same update wouldn't now build that very memory from its saved copy. An approval counts as it would for a memory that arrived now. For such an image, `ERR release` takes the place of `OK erase` and `OK activate`, and the stage stays as it is. Every other reply is the same. The image is never rebuilt, and goes on if the tables are put back.
+
 **Resuming.** Any request may be repeated if its reply was lost. A balance whose firmware can start may have been calibrated since the server last heard from it, so it keeps these rules:
 1. Begin an erase only right after `OK erase`, with no chance to be calibrated since the memory was read for it. Activate only right after `OK activate`. `STATUS` allows nothing.
 2. Take these steps in order, and finish each before the next. Keep the record where the erase won't reach it.
@@ -85,7 +87,7 @@ The first three also close the connection.
 | `denied` | The token doesn't belong to that name and role. |
 | `down` | The server can't do it now. The request may have taken effect, and is safe to repeat. |
 | `busy id` | The instrument already has this update open. |
-| `release` | The catalog doesn't have that release, or its firmware has changed since the image was built. |
+| `release` | The catalog doesn't have that release, its firmware has changed since the image was built, or the image is out of date. |
 | `long_serial` | The new layout has no room for the serial number. |
 | `missing` | The instrument has no such update. |
 | `stage name` | The update is at a stage that doesn't allow the request. |

@@ -75,6 +75,12 @@ Each line has the stage that the update had reached:
 
 The release isn't barred, so order it again once the mistake is corrected.
 
+## Correcting a table
+
+Edit the table and restart the server. An image is then out of date if its update would no longer build the same memory, whether the mistake was in the old release's table or the new one's. Its balance gets `ERR release` in place of `OK erase` or `OK activate`, and `HISTORY` shows that. End the update, by `CANCEL` or `ABANDON`, and order another.
+
+That takes both tables, so keep the old release's layout.json in the catalog. It doesn't help a balance that had already been told to activate.
+
 ## Bringing an older catalog up to date
 
 The server won't start until each layout.json has these keys where it needs them, as example/catalog/MX5/2.0 does:
@@ -85,11 +91,11 @@ The server won't start until each layout.json has these keys where it needs them
 - **`unused`** lists the bytes that aren't in the signature, the serial number, a field or the checksum. The server names the first one that's left out. Look it up in the maker's table before you call it unused, since it may be a field that's missing.
 - **`firmware_sha256`** is needed if the release has a firmware.bin. Copy the digest that the maker publishes. One that's worked out from your own copy would pass even if that copy is damaged.
 
-Saved data still opens, and updates that are under way go on with the images that were built for them. So if you find that a field was missing or a firmware file was damaged, end the open updates that used it, by `RECALL`, `CANCEL` or `ABANDON`, before their balances reconnect. Then order them again. For an update that's done, the saved copy still has the missing field's bytes.
+Saved data still opens, and updates that are under way go on with the images that were built for them, unless those are now out of date. If you find that a field was missing or a firmware file was damaged, end the open updates that used it, by `RECALL`, `CANCEL` or `ABANDON`, before their balances reconnect. Then order them again. For an update that's done, the saved copy still has the missing field's bytes.
 
 ## What's proved
 
-The proofs take the maker's tables and the digests in them to be right, a balance to report its true version, and the storage library to work as documented. They don't cover how an earlier version of the server converted a memory, even if this one delivers that image.
+The proofs take the maker's tables and the digests in them to be right, a balance to report its true version, and the storage library to work as documented. They don't cover an account that an earlier version of the server saved, nor its image if one of the two tables has left the catalog.
 
 **Converting**
 - A memory is saved only if its size, checksum, signature and serial number are right. No other path saves a copy, an account or an image.
@@ -109,10 +115,12 @@ The proofs take the maker's tables and the digests in them to be right, a balanc
 **Delivering**
 - A balance is sent `OK erase` only if the memory in that very request is byte for byte its saved copy, its image is saved, the catalog has that image's firmware, and the change is on disk.
 - It's sent `OK activate` only if the memory and the digest in that very request are those of its image, and the change is on disk.
+- It's sent neither for an image that's out of date. If the catalog has both tables, then as they read it, the image has this instrument's serial number and every value of its saved copy, apart from the choices of an approval that still applies.
+- A new image isn't out of date by the tables that built it. That it survives a restart, a harmless edit or the loss of a table is only tested.
 - A block is the right part of the image: the memory that was saved for that instrument and that update, after firmware with the same SHA-256 as the one that the image was built on.
 - That firmware has the SHA-256 that the ordered release's table gives. The catalog can't hold any other.
 - A balance can have back its saved copy from an abandoned update, to begin the next one with, and from no other.
-- No step refuses a request that's in order: a good memory, an erase of the saved copy, a block of the image, a right read-back, or the start of the ordered release. The disk may still fail.
+- No step refuses a request that's in order: a good memory, an erase of the saved copy, a block of the image, a right read-back, or the start of the ordered release. The exceptions are an image that's out of date, and firmware that has left the catalog. The disk may still fail.
 - A saved copy, account or image is never changed or removed. An update skips no stage, keeps its release, and is never reopened.
 
 **Recalling**

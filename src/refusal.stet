@@ -9,7 +9,7 @@ pub type Refusal =
   | denied  // The token doesn't belong to that name and role.
   | down  // The server can't do it now. The request may have taken effect, and is safe to repeat.
   | busy(open: Text)  // The instrument has an update open already.
-  | release  // The catalog doesn't have that release, or its firmware has changed.
+  | release  // The catalog doesn't have that release, or has changed since the image was built.
   | long_serial  // The new layout has no room for the instrument's serial number.
   | missing  // The instrument has no such update.
   | stage(Stage)  // The update is at a stage that doesn't allow it.

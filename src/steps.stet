@@ -3,9 +3,9 @@
 import sha256 { sha256_of }
 import ./approval { Approval }
 import ./catalog { Catalog, Firmware }
-import ./conversion { Entry, Obstacle }
+import ./conversion { Conversion, Entry, Obstacle }
 import ./image { Image }
-import ./layout { Field }
+import ./layout { Field, Layout }
 import ./memory
 import ./names { ReleaseName }
 import ./refusal { Mismatch, Refusal }
@@ -89,6 +89,11 @@ pub fn take_memory(
       }
   }
 
+  // A new image isn't out of date by the tables that built it.
+  claim if succeeds and (old state).images.row(key) is none and state.images.row(key) is not none {
+    not is_out_of_date(state, releases, key)
+  }
+
   // **Named.** It goes on exactly when every value fits or its approval is in force. If not, it
   // names a field that doesn't fit.
   claim if succeeds and (old state).backups.row(key) is none {
@@ -144,13 +149,32 @@ fn verify_and_convert(
   }
 
   target = releases.target(wanted, serial)
-  var converted = conversion.convert(sent.memory, old_layout, target.layout, serial)
-  if approval_in_force(state, key, sent, converted.entries) is some(given) {
-    converted = given.apply(converted.entries, sent.memory, old_layout, target.layout, serial)
-  }
-
+  converted = convert_for(state, key, sent, old_layout, target.layout)
   built = converted.new_memory.map(new_memory => Image(target.firmware, new_memory))
   (Account { entries: converted.entries }, built)
+}
+
+// What this update makes of the memory by these tables, with its approval if that's in force.
+fn convert_for(state: State, key: UpdateKey, sent: Backup, from: Layout, to: Layout) -> Conversion {
+  require sent.memory.size == from.size and key.0.size <= to.serial.size
+
+  converted = conversion.convert(sent.memory, from, to, key.0)
+  given = approval_in_force(state, key, sent, converted.entries) else return converted
+  given.apply(converted.entries, sent.memory, from, to, key.0)
+}
+
+// The catalog has both of the image's tables, and by them the update wouldn't build that very
+// memory from its saved copy.
+fn is_out_of_date(state: State, releases: Catalog, key: UpdateKey) -> Bool {
+  backup = state.backups.get(key) else panic("a backup is saved with each image")
+  built = state.images.get(key) else panic("only an update with an image is asked about")
+  update = state.updates.get(key) else panic("an image belongs to an update")
+  from = releases.layouts.get(backup.source) else return false
+  to = releases.layouts.get(update.target) else return false
+
+  memory.find_fault(backup.memory, from, key.0) is not none
+    or key.0.size > to.serial.size
+    or convert_for(state, key, backup, from, to).new_memory != built.memory
 }
 
 // The update was opened by approving one that this very memory of this instrument had stopped, and
@@ -197,14 +221,17 @@ pub fn allow_erasing(edit state: State, releases: Catalog, key: UpdateKey, curre
       and stage_of(state, key) == :writing
   }
 
-  // **Up to date.** That image has the right values by today's tables too.
-  claim if succeeds { has_right_values(old state, releases, key) }
+  // **Up to date.** Today's tables would build that image too, and by them its values are right.
+  claim if succeeds {
+    not is_out_of_date(old state, releases, key) and has_right_values(old state, releases, key)
+  }
 
   // Nothing else stands in its way.
   claim if stage_of(old state, key) is some(:ready | :writing)
       and (old state).backups.row(key) is some(backup)
       and backup.memory == current
-      and has_its_firmware(old state, releases, key) {
+      and has_its_firmware(old state, releases, key)
+      and not is_out_of_date(old state, releases, key) {
     never fails Refusal
   }
 
@@ -215,6 +242,8 @@ pub fn allow_erasing(edit state: State, releases: Catalog, key: UpdateKey, curre
   if backup.memory != current { fail Refusal.changed }
 
   _ = delivery(state, releases, key)  // Nothing is erased for firmware that has left the catalog.
+  if is_out_of_date(state, releases, key) { fail Refusal.release }
+
   state.move_to(key, :writing)
 }
 
@@ -323,10 +352,18 @@ pub fn check_read_back(
       and (result is none) == (stage_of(state, key) == :activating)
   }
 
-  // **Up to date.** What it holds has the right values by today's tables too.
-  claim if succeeds and result is none { has_right_values(old state, releases, key) }
+  // **Up to date.** Today's tables would build that too, and by them its values are right.
+  claim if succeeds and result is none {
+    not is_out_of_date(old state, releases, key) and has_right_values(old state, releases, key)
+  }
 
-  claim fails == (stage_of(old state, key) is not some(:writing | :activating))
+  // It's refused only at another stage, or for a right reading of an image that's out of date.
+  claim fails
+    == (stage_of(old state, key) is not some(:writing | :activating)
+      or ((old state).images.row(key) is some(built)
+        and found.memory == built.memory
+        and found.digest == built.digest
+        and is_out_of_date(old state, releases, key)))
 
   stage = state.update(key).stage
   if stage is not :writing | :activating { fail Refusal.stage(stage) }
@@ -334,6 +371,8 @@ pub fn check_read_back(
   built = state.images.get(key) else panic("an update that's being written has an image")
   account = state.accounts.get(key) else panic("an account is saved with each image")
   mismatch = find_mismatch(built, account, found)
+  if mismatch is none and is_out_of_date(state, releases, key) { fail Refusal.release }
+
   state.move_to(key, if mismatch is none { :activating } else { :writing })
   mismatch
 }
