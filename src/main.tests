@@ -1886,6 +1886,7 @@ type Writes = Int where 1 <= it <= write_count
 type Event =
   | update(power_fails_after: Writes?)
   | update_by_wrong_table(power_fails_after: Writes)  // It's given up before the balance activates.
+  | update_across_correction(power_fails_after: Writes)  // This one is left open.
   | give_up
   | recall
   | calibrate
@@ -1918,6 +1919,13 @@ fn live_through(events: [Event]) {
         balance.update(min(writes, write_count - 1))
         give_up()
         restart_with("layout.json", samples.new_table)
+      }
+      :update_across_correction(writes) => {
+        give_up()
+        restart_with("layout.json", wrong_table())
+        balance.update(min(writes, write_count - 1))
+        restart_with("layout.json", samples.new_table)
+        balance.update(none)
       }
       :give_up => give_up()
       :recall => expect recall().starts_with("OK ")
@@ -1957,6 +1965,7 @@ type Action =
   | send(Who, Named, Request)
   | approve(Who, Named)
   | recall(is_new: Bool)
+  | edit_table  // Gives release 2.0 another fill, or puts the first one back.
   | lose_power
 
 type Actions = List<Action> where it.size <= 24
@@ -1985,6 +1994,10 @@ fn compare(actions: [Action]) {
       }
       :recall(true) => compare_recall(edit models)
       :recall(false) => expect sign_in("ann").send("RECALL MX5 1.4") == "OK 0"
+      :edit_table => {
+        for edit own in models { own.fill = ~own.fill }
+        restart_with("layout.json", edited(samples.new_layout(), [:fill(models[0].fill)]))
+      }
       :lose_power => {
         power_loss()
         start([])
@@ -2089,6 +2102,13 @@ test "every request gets the model's reply at every stage, beside another instru
         + [:send(:second, :theirs, request), :send(:first, :latest, request)]
     )
   )
+}
+
+test "every request gets the model's reply while its table is edited, and once that's put back" {
+  set_time_limit(120s)
+  to_stage = List.filled(each(1..=5), Action.advance(:first))
+  send = Action.send(:first, :latest, each(every_request()))
+  with_server(() => compare(to_stage + [:edit_table, send, :edit_table, send]))
 }
 
 test "a recall gets the model's reply, whatever stage each of two instruments has reached" {

@@ -24,9 +24,16 @@ pub type Request =
 
 pub type Index = Int where 0 <= it <= 3
 
-pub data Update { id: Text, stage: Text = "pulling", saved: Sent? = none, from: Text? = none }
+pub data Update {
+  id: Text,
+  stage: Text = "pulling",
+  saved: Sent? = none,
+  from: Text? = none,
+  fill: u8 = 0xff,  // The table's fill when its memory was saved.
+}
 
-pub data Instrument { serial: Text, updates: List<Update> = [] }
+// `fill` is that of today's table for release 2.0, which is all that's ever edited.
+pub data Instrument { serial: Text, updates: List<Update> = [], fill: u8 = 0xff }
 
 // The old memory, and the new one that it converts to.
 fn Instrument.memories(self, sent: Sent) -> (Text, Text) {
@@ -42,11 +49,27 @@ fn Instrument.memories(self, sent: Sent) -> (Text, Text) {
   }
 }
 
-fn Instrument.image(self, sent: Sent) -> List<u8> {
-  samples.firmware + samples.unhex(@memories(sent).1)
+fn Instrument.new_memory(self, sent: Sent, fill: u8) -> List<u8> {
+  var bytes = samples.unhex(@memories(sent).1)
+  if sent is :unfit { return bytes }
+
+  bytes.truncate(25)
+  bytes.grow_to(28, fill)
+  bytes.put_le32(crc.crc32(0, bytes))
+  bytes
 }
 
-fn Instrument.digest(self, sent: Sent) -> Text { codec.hex(sha256.sha256(@image(sent))) }
+fn Instrument.image(self, sent: Sent, fill: u8) -> List<u8> {
+  samples.firmware + @new_memory(sent, fill)
+}
+
+fn Instrument.digest(self, sent: Sent, fill: u8) -> Text {
+  codec.hex(sha256.sha256(@image(sent, fill)))
+}
+
+fn Instrument.is_out_of_date(self, update: Update, saved: Sent) -> Bool {
+  @new_memory(saved, @fill) != @new_memory(saved, update.fill)
+}
 
 pub fn Instrument.line(self, id: Str, request: Request) -> Text {
   match request {
@@ -54,7 +77,10 @@ pub fn Instrument.line(self, id: Str, request: Request) -> Text {
     :image => "IMAGE {id}"
     :erase(sent) => "ERASE {id} {@memories(sent).0}"
     :block(index) => "BLOCK {id} {index}"
-    :read_back(sent) => "READBACK {id} {@digest(sent)} {@memories(sent).1}"
+    :read_back(sent) => {
+      fill = @updates.first_where(update => update.id == id)?.fill else @fill
+      "READBACK {id} {@digest(sent, fill)} {codec.hex(@new_memory(sent, fill))}"
+    }
     :running(is_new) => "RUNNING {id} MX5 {if is_new { "2.0" } else { "1.4" }}"
     :own_backup => "BACKUP {id}"
     :backup => "BACKUP {@serial} {id}"
@@ -120,6 +146,7 @@ fn Instrument.answer(self, edit update: Update, request: Request) -> Text {
     (:memory(:foreign), "pulling", _) => "ERR memory serial"
     (:memory(sent), "pulling", _) => {
       update.saved = sent
+      update.fill = @fill
       stage = if update.is_stopped_by(sent) { "stopped" } else { "ready" }
       update.move_to(stage, @reply_to_memory(update, sent))
     }
@@ -128,18 +155,21 @@ fn Instrument.answer(self, edit update: Update, request: Request) -> Text {
     } else {
       "ERR changed"
     }
-    (:image, _, some(saved)) if not update.is_stopped_by(saved) => "OK 2030 32 3 {@digest(saved)}"
+    (:image, _, some(saved)) if not update.is_stopped_by(saved) =>
+      "OK 2030 32 3 {@digest(saved, update.fill)}"
     (:erase(sent), "ready" | "writing", some(saved)) => if sent == saved {
+      if @is_out_of_date(update, saved) { return "ERR release" }
       update.move_to("writing", "OK erase")
     } else {
       "ERR changed"
     }
     (:block(index), "writing", some(saved)) => {
-      bytes = copy @image(saved).chunks(1024).list().get(index) else return "ERR range"
+      bytes = copy @image(saved, update.fill).chunks(1024).list().get(index) else return "ERR range"
       check = crc.crc32(0, concat(["{@serial} {update.id} {index} ", bytes]))
       "OK {codec.hex(bytes)} {check.hex(8)}"
     }
     (:read_back(sent), "writing" | "activating", some(saved)) => {
+      if sent == saved and @is_out_of_date(update, saved) { return "ERR release" }
       if sent == saved { return update.move_to("activating", "OK activate") }
       mismatch = match (sent, saved) {
         (:unfit, _) => "memory"
