@@ -119,6 +119,29 @@ test "the server won't start if a token's role is unclear" {
   })
 }
 
+test "the server won't start with a role that doesn't exist, even beside the name's good line" {
+  (name, role) = each(("ann", 0), ("B1001", 3))
+  line = "{name} {role} retired-token-of-{name}\n"
+  tokens = each(line + samples.tokens, "{samples.tokens}{line}")
+  with_server(() => {
+    send_sigterm()
+    write_file("tokens", tokens)
+    complaint = refusal_at_startup()
+    expect complaint.contains("{name} needs role 1 or 2") and not complaint.contains("token-of")
+  })
+}
+
+test "a name may have several tokens in its one role" {
+  with_server(() => {
+    send_sigterm()
+    write_file("tokens", "{samples.tokens}ann 2 second-example-token-of-ann\n")
+    start([])
+    _ = sign_in("ann")
+    expect Client { connection: "second" }.send("TECHNICIAN ann second-example-token-of-ann")
+      == "OK"
+  })
+}
+
 test "a shutdown doesn't wait for an idle client" {
   with_server(() => {
     _ = sign_in("ann")
@@ -153,7 +176,7 @@ test "the server won't start with a mistake in its catalog, and says where it is
   })
 }
 
-// Runs the server, which has to refuse its catalog, and returns what it says.
+// Runs the server, which has to refuse its catalog or its tokens, and returns what it says.
 fn refusal_at_startup() -> Text {
   ended = run_command(arguments)
   expect ended.exit_code == 2
