@@ -142,6 +142,67 @@ test "a name may have several tokens in its one role" {
   })
 }
 
+type Owner = ann | bo | cy
+type RoleNumber = Int where 0 <= it <= 1 << 30
+
+// Roles 1 and 2 have cases of their own, so that most drawn files are good ones.
+type ListedRole = balance | technician | other(RoleNumber)
+type Spelling = plain | hashed | padded | commented_out
+
+data TokenLine { owner: Owner, role: ListedRole, spelling: Spelling }
+type TokenLines = List<TokenLine> where 1 <= it.size <= 4
+
+fn TokenLine.number(self) -> Int {
+  match @role {
+    :balance => 1
+    :technician => 2
+    :other(number) => number
+  }
+}
+
+fn TokenLine.written(self, token: Str) -> Text {
+  match @spelling {
+    :plain => "{@owner.name} {@number()} {token}\n"
+    :hashed => "{@owner.name} {@number()} sha256:{codec.hex(sha256.sha256(token))}\n"
+    :padded => "\n \t{@owner.name}\t00{@number()}  {token} \r\n"
+    :commented_out => " #{@owner.name} {@number()} {token}\n"
+  }
+}
+
+test "the server starts just if each name has one real role, and a token has only its line's" (
+  lines: TokenLines,
+  has_byte_order_mark: Bool,
+) {
+  set_time_limit(120s)
+  var file = if has_byte_order_mark { "\u{feff}" } else { "" }
+  for at, line in lines { file.add(line.written("example-token-number-{at}")) }
+
+  live = lines.filter(line => line.spelling is not :commented_out)
+  is_good = live.all(line => {
+    line.number() is 1 | 2
+      and live.all(other => other.owner != line.owner or other.number() == line.number())
+  })
+
+  with_server(() => {
+    send_sigterm()
+    write_file("tokens", file)
+    if not is_good {
+      expect not refusal_at_startup().contains("example-token")
+      return
+    }
+
+    start([])
+    for at, line in lines {
+      for (word, number) in [("BALANCE", 1), ("TECHNICIAN", 2)] {
+        request = "{word} {line.owner.name} example-token-number-{at}"
+        is_own = line.spelling is not :commented_out and line.number() == number
+        expect Client { connection: request }.send(request)
+          == if is_own { "OK" } else { "ERR denied" }
+      }
+    }
+  })
+}
+
 test "a shutdown doesn't wait for an idle client" {
   with_server(() => {
     _ = sign_in("ann")
