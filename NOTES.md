@@ -19,6 +19,7 @@ None.
 13. When a recall answers `OK`, none of the updates that were open to that release is still open, even after a crash.
 14. A recall changes no update to another release, and none that had already ended.
 15. My balance is never told to erase or activate for an image that's out of date.
+16. A token signs in only in the role that its own line gives.
 
 ## Other rules
 - Every calibration memory holds its instrument's serial number and ends in a checksum. No two instruments share a serial number, even across models.

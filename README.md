@@ -9,7 +9,7 @@ A TCP server that updates the firmware of laboratory balances and keeps each one
     stet build
     tmp/main --listen 127.0.0.1:7070 --catalog example/catalog --tokens example/tokens
 
-It saves its data in ./data, or in the folder that `--data` names. It reads the catalog and the tokens at startup, and won't start if either has a mistake. Nothing is encrypted, so use a trusted network or a tunnel.
+It saves its data in ./data, or in the folder that `--data` names. It reads the catalog and the tokens at startup, and won't start if either has a mistake. Each line of the tokens needs role 1, for a balance, or 2, for a technician. A name may have several tokens in its one role, and a token is retired by removing its line. Nothing is encrypted, so use a trusted network or a tunnel.
 
 This plays a technician and a balance, in bash:
 
@@ -142,6 +142,7 @@ No index or sum in this program's own code can go out of range. A few explicit p
 
 - **The balance's side.** The server can't see what a balance really does. That an update never overwrites a newer calibration, and that a balance recovers from an abandoned one, rest on the resuming rules in PROTOCOL.md. A simulated balance keeps them through generated runs of updates, calibrations, abandons and recalls, and loses power after each of its writes in turn. No real one has been tried.
 - Reading the tables, the tokens and the words of a request.
+- That a token signs in only in the role that its own line gives.
 - That a good catalog is accepted, and which file, offset and mistake are named for a bad one.
 - Turning a step's result into its reply, apart from `OK erase` and `OK activate`: that the block which was asked for is the one that's sent, with its hex and check, what `IMAGE` and `BACKUP` say, and the account's wording.
 - What `STOPPED`, `CHOICES` and `HISTORY` print, that a good `APPROVE` is accepted, and which refusal a bad one gets.
