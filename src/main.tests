@@ -329,6 +329,51 @@ test "the server won't start with a malformed digest, even if there's no firmwar
   })
 }
 
+// The example's table for 2.0, with a `warmup` of 64 bits.
+fn table_with_wide_warmup(kind: Str, default: Str) -> Text {
+  samples.example_table
+    .replace(`"uint8"`, "\"{kind}\"")
+    .replace(`"default": 30`, "\"default\": {default}")
+    .replace(`"size": 32`, `"size": 39`)
+    .replace(`"offset": 25`, `"offset": 32`)
+}
+
+test "a uint64 may have its highest count as its default, which the saved account keeps" {
+  most = "18446744073709551615"
+  new_memory = "ca024231303031000000000000200001f4cfffff3cf65801ffffffffffffffffffffff9f55362e"
+  with_server(() => {
+    restart_with_tables(samples.old_table, table_with_wide_warmup("uint64", most))
+    id = erase("B1001", old_b1001)
+    expect fetch("B1001", id, 0) == samples.example_firmware + samples.unhex(new_memory)
+    for _ in 0..2 {
+      expect account(id).last()
+        == "warmup added: none -> {most} min ({most} in uint64 at 24, step 1 min)"
+      power_loss()
+      start([])
+    }
+
+    expect sign_in("B1001").send(example_read_back(id, new_memory)) == "OK activate"
+  })
+}
+
+test "the server won't start with a default that isn't a count of its field's type" {
+  (kind, default) = each(
+    ("uint64", "18446744073709551616"),
+    ("uint64", "-1"),
+    ("int64", "9223372036854775808"),
+    ("int64", "-9223372036854775809"),
+    ("uint64", "1000000000000000000000000000000000000000000"),
+    ("uint64", "30.0"),
+    ("uint64", "3e1"),
+    ("uint64", `"30"`),
+  )
+
+  with_server(() => {
+    replace_release(table_with_wide_warmup(kind, default), samples.example_firmware)
+    expect refusal_at_startup().contains("default")
+  })
+}
+
 // A table of 64 KiB with 4,096 fields, the first `span_count` of which have an unused span after.
 fn largest_table(span_count: Size) -> Text {
   fields = List.filled_by(4_096, i => {
