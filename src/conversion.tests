@@ -1,4 +1,6 @@
+import json
 import ./layout { LayoutTable }
+import ./numbers { NumberType }
 import ./samples { new_layout, old_layout, unhex }
 
 // Converts a memory of B1001's, which has to be stopped, and lists why.
@@ -30,6 +32,30 @@ test "unused bytes aren't carried over, and those of a new memory hold its fill"
   converted = convert(old_memory, from, LayoutTable { ..from, fill: new_fill }, "B1001")
   new_memory = converted.new_memory else panic("the conversion stopped")
   expect new_memory[..28] == old_memory[..25] + [new_fill, new_fill, new_fill]
+}
+
+// The count that's stored for a new field with this default, unless its table is refused.
+fn stored_default(kind: NumberType, default: i128) -> Raw? {
+  table = try json.try_decode<LayoutTable>("""
+    \{"size": {7 + kind.size}, "byte_order": "big", "signature": "", "checksum": "crc16",
+    "serial": \{"offset": 0, "size": 5},
+    "fields": [\{"name": "added", "offset": 5, "type": "{kind.name}", "default": {default}}]}
+    """)
+  if table.flaw() is not none { return none }
+
+  from = LayoutTable { ..table, size: 7, fields: [] }
+  converted = convert(memory.build(from, "B1001", []), from, table, "B1001")
+  new_memory = converted.new_memory else panic("the conversion stopped")
+  memory.read_field(new_memory, table, table.fields[0])
+}
+
+test "every count that a type holds can be its default, and no other" (drawn: i128, inside: u64) {
+  for kind in NumberType.all {
+    (low, high) = (kind.lowest, kind.highest)
+    for count in [low - 1, low, low + inside % (high - low + 1), high, high + 1, drawn] {
+      expect stored_default(kind, count) == if low <= count <= high { some(count) } else { none }
+    }
+  }
 }
 
 test "a default never replaces a measured value" {
