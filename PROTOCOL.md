@@ -125,6 +125,6 @@ A field has:
 | `offset`, `type` | Where it is, and `int` or `uint` with 8, 16, 24, 32 or 64, as in `int16`. |
 | `step` | What one count is worth, such as `"0.001"` or `"1/65536"`. It's 1 if left out. |
 | `unit` | Optional, but it has to be the same in both releases. |
-| `default` | The count to store if the old release has no such field. Without one, that stops the update. |
+| `default` | The count to store if the old release has no such field: any that the type holds, as a number with no point or exponent. Without one, that stops the update. |
 
 A memory may have 64 KiB and 4,096 fields, a table 4 MiB, and firmware 64 MiB. Serial numbers, models, versions, names and units are 1 to 64 letters, digits, dashes, underscores or dots.

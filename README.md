@@ -9,7 +9,9 @@ A TCP server that updates the firmware of laboratory balances and keeps each one
     stet build
     tmp/main --listen 127.0.0.1:7070 --catalog example/catalog --tokens example/tokens
 
-It saves its data in ./data, or in the folder that `--data` names. It reads the catalog and the tokens at startup, and won't start if either has a mistake. Each line of the tokens needs role 1, for a balance, or 2, for a technician. A name may have several tokens in its one role, and a token is retired by removing its line. Nothing is encrypted, so use a trusted network or a tunnel.
+It saves its data in ./data, or in the folder that `--data` names. It opens an earlier server's data, but that server can't open what this one saves, so back it up first if you may need to go back.
+
+It reads the catalog and the tokens at startup, and won't start if either has a mistake. Each line of the tokens needs role 1, for a balance, or 2, for a technician. A name may have several tokens in its one role, and a token is retired by removing its line. Nothing is encrypted, so use a trusted network or a tunnel.
 
 This plays a technician and a balance, in bash:
 
@@ -57,7 +59,7 @@ The balance then goes through the new update as through any other. The choices l
 
 An approval is good for one update, however that ends. If it's canceled, abandoned or recalled, approve the stopped one again, since a plain `ORDER` would stop as before.
 
-Updates that an earlier server stopped can be approved too. An earlier server can't open data that has an approval, so back it up first if you may need to go back.
+Updates that an earlier server stopped can be approved too.
 
 ## Recalling a release
 

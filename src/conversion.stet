@@ -168,7 +168,7 @@ pub spec fn Entry.explains(self, field: Field, old_memory: [u8], from: Layout) -
     :added(target) => target.field == field
       and from.field_named(field.name) is none
       and field.default is some(default)
-      and target.raw == default
+      and target.raw == default.raw
     :unfit(source, target, why) => target == field
       and source.is_old(field.name, old_memory, from)
       and not can_carry(source.field, source.raw, field)
@@ -309,7 +309,7 @@ fn entry_for(target: Field, old_memory: [u8], from: Layout) -> Entry {
   }
 
   default = target.default else return :no_default(target)
-  :added(Reading { field: target, raw: default })
+  :added(Reading { field: target, raw: default.raw })
 }
 
 fn carry(source: Reading, target: Field) -> Entry {

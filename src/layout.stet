@@ -2,8 +2,9 @@
 import codec
 import crc
 import json { Json }
+import server/store
 import ./names { Name }
-import ./numbers { ByteOrder, NumberType }
+import ./numbers { ByteOrder, NumberType, Raw }
 import ./scale { Step }
 
 pub const max_memory_size = 65_536
@@ -19,21 +20,58 @@ pub spec fn Span.has(self, at: Int) -> Bool { @offset <= at < @end() }
 
 pub fn Span.overlaps(self, other: Span) -> Bool { @offset < other.end() and other.offset < @end() }
 
+// A number that some type can hold. JSON has it without the quotes that an i128 would need.
+pub data Count { raw: Raw }
+
+pub Count is StandIn {
+  rejection = "must be a count that its type holds, with no point or exponent"
+
+  fn stand_in(self) -> json.Number {
+    json.Number.of("{@raw}") else panic("an integer is a JSON number")
+  }
+
+  fn from_stand_in(take number: json.Number) -> Count? {
+    raw = i128.parse(number.source) catch _ { return none }
+    Count { raw: try Raw.of(raw) }
+  }
+}
+
 pub data Field {
   name: Name,  // Fields of two releases hold the same correction value if they have the same name.
   offset: Offset,
   kind: NumberType,
   step: Step = Step { numerator: 1, denominator: 1 },
   unit: Name? = none,
-  default: Int? = none,  // The number to store if the old firmware has no such field.
+  default: Count? = none,  // The number to store if the old firmware has no such field.
 }
 
 pub Field is Json { kind as "type" }
 
+pub Field is store.Row {
+  version = 2
+
+  fn upgrade(take old: FieldV1) -> Field {
+    FieldV1 { name, offset, kind, step, unit, default } = take old
+    Field { name, offset, kind, step, unit, default: default.map(raw => Count { raw }) }
+  }
+}
+
+// A Field as the accounts of earlier servers have it.
+data FieldV1 {
+  name: Name,
+  offset: Offset,
+  kind: NumberType,
+  step: Step = Step { numerator: 1, denominator: 1 },
+  unit: Name? = none,
+  default: Int? = none,
+}
+
+pub FieldV1 is store.Row
+
 pub fn Field.span(self) -> Span { Span { offset: @offset, size: @kind.size } }
 
 pub spec fn Field.holds_its_default(self) -> Bool {
-  if @default is some(default) { @kind.holds(default) } else { true }
+  if @default is some(default) { @kind.holds(default.raw) } else { true }
 }
 
 // A memory ends with a checksum of all that comes before.
@@ -169,7 +207,7 @@ fn LayoutTable.flaw_at(self, index: Size) -> Text? {
   }
 
   if field.span().overlaps(@serial) { return "{field.name} overlaps the serial number" }
-  if field.default is some(default) and not field.kind.holds(default) {
+  if field.default is some(default) and not field.kind.holds(default.raw) {
     return "{field.name} can't hold its default"
   }
 

@@ -1,3 +1,4 @@
+import bytes
 import ./samples
 
 // These are the catalog's check values for CRC-16/CCITT-FALSE and CRC-32.
@@ -17,6 +18,15 @@ test "a maker's table is read" {
   }
 }
 
+test "a field that an earlier server saved keeps all that it had" (was: FieldV1) {
+  var saved = List<u8>()
+  bytes.write_row(was, edit saved)
+  now = bytes.read_row<Field>(saved) else panic("it can't be read")
+  expect (now.name, now.offset, now.kind, now.step, now.unit)
+    == (was.name, was.offset, was.kind, was.step, was.unit)
+  expect now.default?.raw == was.default.map(count => i128(count))
+}
+
 fn flaw_after(mistake: fn(edit LayoutTable)) -> Text {
   var draft: LayoutTable = samples.new_layout()
   mistake(edit draft)
@@ -27,7 +37,8 @@ test "a mistake in a table is named" {
   expect flaw_after(draft => { draft.fields[1].offset = 15 }) == "zero overlaps span"
   expect flaw_after(draft => { draft.fields[0].offset = 11 }) == "span overlaps the serial number"
   expect flaw_after(draft => { draft.fields[3].name = "span" }) == "span is listed twice"
-  expect flaw_after(draft => { draft.fields[4].default = 256 }) == "warmup can't hold its default"
+  expect flaw_after(draft => { draft.fields[4].default = Count { raw: 256 } })
+    == "warmup can't hold its default"
   expect flaw_after(draft => { draft.fields = draft.fields.repeat(820) })
     == "it has more than 4096 fields"
 }

@@ -8,7 +8,7 @@ import server/scenarios {
   checkpoint, close, power_loss, run_command, send_sigterm, set_disk_fault, start, write_bytes,
   write_file,
 }
-import ./layout { LayoutTable, Span }
+import ./layout { Count, LayoutTable, Span }
 import ./model { Instrument, Request, Sent }
 import ./samples {
   firmware, imprecise_b1001, rounded_b1001, new_b1001, new_b1002, new_retuned, old_b1001, old_b1002,
@@ -1955,7 +1955,8 @@ fn edited(take table: LayoutTable, edits: [TableEdit]) -> Text {
         table.fields[2].offset = fourth
         table.fields[3].offset = third
       }
-      :default(count) => table.fields[table.fields.size - 1].default = count.map(it => Int(it))
+      :default(count) =>
+        table.fields[table.fields.size - 1].default = count.map(raw => Count { raw })
       :fill(byte) => table.fill = byte
       :flip_byte_order => table.byte_order = if table.byte_order is :big { :little } else { :big }
       :flip_signature => table.signature.bytes[1] ^= 4
