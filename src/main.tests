@@ -737,6 +737,23 @@ test "a wrong reading is named, and takes back any leave to activate" {
   })
 }
 
+test "a good reading that arrives late doesn't keep an erased balance from its blocks" {
+  with_server(() => {
+    restart_with_example()
+    id = erase("B1001", old_b1001)
+    balance = sign_in("B1001")
+    block = balance.send("BLOCK {id} 0")
+    expect balance.send(example_read_back(id, "{new_b1001[..62]}00")) == "ERR mismatch memory"
+    expect sign_in("B1001").send(example_read_back(id, new_b1001)) == "OK activate"
+
+    expect balance.send("BLOCK {id} 0") == block
+    expect balance.send("BLOCK {id} 1") == "ERR range"
+    expect balance.send("STATUS") == "OK activating {id}"
+    finish_example(id)
+    expect balance.send("BLOCK {id} 0") == "ERR stage done"
+  })
+}
+
 test "whatever fails, a balance that was told to activate can finish its update" {
   with_server(() => {
     id = erase("B1001", old_b1001)
