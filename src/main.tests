@@ -754,6 +754,22 @@ test "a good reading that arrives late doesn't keep an erased balance from its b
   })
 }
 
+type ReadBacks = List<Bool> where it.size <= 3
+
+test "whatever read-backs race with its blocks, an erased balance gets them" (
+  are_right: ReadBacks,
+) {
+  set_time_limit(120s)
+  with_server(() => {
+    id = erase("B1001", old_b1001)
+    lines = are_right.map(is_right => read_back(id, if is_right { new_b1001 } else { new_retuned }))
+    requests = (["BLOCK {id} 2"] + lines).map(line => (sign_in("B1001"), copy line))
+    replies = simulate(only: [], () => tasks.map(requests, ((client, line)) => client.send(line)))
+    expect fetch("B1001", id, 0) + fetch("B1001", id, 1) + checked_block(replies[0], "B1001", id, 2)
+      == image_with(new_b1001)
+  })
+}
+
 test "whatever fails, a balance that was told to activate can finish its update" {
   with_server(() => {
     id = erase("B1001", old_b1001)

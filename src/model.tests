@@ -163,7 +163,7 @@ fn Instrument.answer(self, edit update: Update, request: Request) -> Text {
     } else {
       "ERR changed"
     }
-    (:block(index), "writing", some(saved)) => {
+    (:block(index), "writing" | "activating", some(saved)) => {
       bytes = copy @image(saved, update.fill).chunks(1024).list().get(index) else return "ERR range"
       check = crc.crc32(0, concat(["{@serial} {update.id} {index} ", bytes]))
       "OK {codec.hex(bytes)} {check.hex(8)}"

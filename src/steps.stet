@@ -249,6 +249,11 @@ pub fn allow_erasing(edit state: State, releases: Catalog, key: UpdateKey, curre
 
 spec fn stage_of(state: State, key: UpdateKey) -> Stage? { state.updates.row(key)?.stage }
 
+// The balance has been allowed to erase, and its update hasn't ended. So it may have no firmware.
+spec fn is_installing(state: State, key: UpdateKey) -> Bool {
+  stage_of(state, key) is some(:writing | :activating)
+}
+
 // The update has an image, and the catalog still has the firmware that it was built on.
 spec fn has_its_firmware(state: State, releases: Catalog, key: UpdateKey) -> Bool {
   state.updates.row(key) is some(update)
@@ -320,7 +325,7 @@ pub fn block(state: State, releases: Catalog, key: UpdateKey, index: Size) -> Li
 
   // A balance that has been allowed to erase can have every block of its image, and no other can.
   claim succeeds
-    == (stage_of(state, key) == :writing
+    == (is_installing(state, key)
       and has_its_firmware(state, releases, key)
       and state.updates.row(key) is some(update)
       and releases.firmware.get(update.target) is some(firmware)
@@ -357,9 +362,14 @@ pub fn check_read_back(
     not is_out_of_date(old state, releases, key) and has_right_values(old state, releases, key)
   }
 
+  // **Never stranded.** Whatever is read back, nothing changes that `block` goes by.
+  claim is_installing(state, key) == is_installing(old state, key)
+    and state.updates.row(key)?.target == (old state).updates.row(key)?.target
+    and state.differs_only_in_updates(old state)
+
   // It's refused only at another stage, or for a right reading of an image that's out of date.
   claim fails
-    == (stage_of(old state, key) is not some(:writing | :activating)
+    == (not is_installing(old state, key)
       or ((old state).images.row(key) is some(built)
         and found.memory == built.memory
         and found.digest == built.digest
