@@ -20,6 +20,7 @@ None.
 14. A recall changes no update to another release, and none that had already ended.
 15. My balance is never told to erase or activate for an image that's out of date.
 16. A token signs in only in the role that its own line gives.
+17. No order of read-backs keeps an erased balance from its blocks.
 
 ## Other rules
 - Every calibration memory holds its instrument's serial number and ends in a checksum. No two instruments share a serial number, even across models.

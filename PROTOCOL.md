@@ -18,7 +18,7 @@ An update goes through the stages `pulling`, `ready`, `writing`, `activating` an
 | `BACKUP id` | `OK model version memory` | I erased for this update, and it was abandoned. What was my calibration? |
 | `IMAGE id` | `OK firmware-size memory-size blocks sha256` | The image is the firmware, followed by this balance's new memory. |
 | `ERASE id memory` | `OK erase` | Here is my memory, read again just now. May I erase it? |
-| `BLOCK id n` | `OK bytes crc` | Send the image's 1,024 bytes from n × 1,024. Only the last block may be shorter. |
+| `BLOCK id n` | `OK bytes crc` | Send the image's 1,024 bytes from n × 1,024. Only the last block may be shorter. It's answered at `writing` and `activating`, and leaves the stage as it is. |
 | `READBACK id sha256 memory` | `OK activate` | Here are the digest of the image in my flash, and my new memory. May I activate? |
 | `RUNNING id model version` | `OK done` | The new firmware has started. |
 

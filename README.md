@@ -121,6 +121,7 @@ The proofs take the maker's tables and the digests in them to be right, a balanc
 - A new image isn't out of date by the tables that built it. That it survives a restart, a harmless edit or the loss of a table is only tested.
 - A block is the right part of the image: the memory that was saved for that instrument and that update, after firmware with the same SHA-256 as the one that the image was built on.
 - That firmware has the SHA-256 that the ordered release's table gives. The catalog can't hold any other.
+- A balance that has been allowed to erase can have every block until its update ends, so long as the catalog has its firmware. No read-back changes that.
 - A balance can have back its saved copy from an abandoned update, to begin the next one with, and from no other.
 - No step refuses a request that's in order: a good memory, an erase of the saved copy, a block of the image, a right read-back, or the start of the ordered release. The exceptions are an image that's out of date, and firmware that has left the catalog. The disk may still fail.
 - A saved copy, account or image is never changed or removed. An update skips no stage, keeps its release, and is never reopened.

@@ -332,8 +332,9 @@ pub fn block(state: State, releases: Catalog, key: UpdateKey, index: Size) -> Li
       and state.images.row(key) is some(built)
       and index * 1_024 < firmware.bytes.size + built.memory.size)
 
+  // A good read-back may arrive late, when the balance is already erasing again.
   stage = state.update(key).stage
-  if stage is not :writing { fail Refusal.stage(stage) }
+  if stage is not :writing | :activating { fail Refusal.stage(stage) }
 
   found = delivery(state, releases, key)
   found.image.block(found.firmware, index) else fail Refusal.range
