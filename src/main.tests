@@ -374,6 +374,30 @@ test "the server won't start with a default that isn't a count of its field's ty
   })
 }
 
+test "a step may be written as the account prints it, or with more zeros" {
+  with_server(() => {
+    restart_with_example()
+    first = prepare("B1001", old_b1001)
+    give_up()
+    restart_with_tables(
+      samples.old_table.replace(`"0.1", "unit": "mg"`, `"0.1000000000000000000000", "unit": "mg"`),
+      samples.example_table.replace("1/16777216", "0.000000059604644775390625"),
+    )
+
+    id = erase("B1001", old_b1001)
+    finish_example(id)
+    expect account(id) == account(first)
+  })
+}
+
+test "the server won't start with a step that's beyond the limit, and gives the limit" {
+  step = each("0.0000000000000000000000000000000000000001", "1/9223372036854775808")
+  with_server(() => {
+    replace_release(samples.new_table.replace("1/16777216", step), firmware)
+    expect refusal_at_startup().contains("at most 9223372036854775807")
+  })
+}
+
 // A table of 64 KiB with 4,096 fields, the first `span_count` of which have an unused span after.
 fn largest_table(span_count: Size) -> Text {
   fields = List.filled_by(4_096, i => {
