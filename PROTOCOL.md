@@ -123,7 +123,7 @@ A field has:
 |-|-|
 | `name` | Fields of two releases hold the same value if they have the same name. |
 | `offset`, `type` | Where it is, and `int` or `uint` with 8, 16, 24, 32 or 64, as in `int16`. |
-| `step` | What one count is worth, such as `"0.001"` or `"1/65536"`. It's 1 if left out. |
+| `step` | What one count is worth, such as `"0.001"` or `"1/65536"`. It's 1 if left out. A fraction's numerator and denominator may each be at most 9223372036854775807. A decimal may have any number of places, if its value in lowest terms is such a fraction. |
 | `unit` | Optional, but it has to be the same in both releases. |
 | `default` | The count to store if the old release has no such field: any that the type holds, as a number with no point or exponent. Without one, that stops the update. |
 

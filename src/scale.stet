@@ -1,5 +1,5 @@
 // What stored numbers stand for, and how to carry one to another scale. Nothing here rounds.
-import big { Integer }
+import big { Integer, Nat }
 import ./numbers { NumberType, Raw }
 
 pub type Positive = Int where it >= 1
@@ -13,7 +13,8 @@ pub Step is Shown {
 }
 
 pub Step is FromText {
-  misfit = `must be a positive decimal or fraction in quotes, such as "0.001" or "1/256"`
+  misfit = `must be a positive decimal or fraction in quotes, such as "0.001" or "1/256",`
+    + " whose numerator and denominator (a decimal's in lowest terms) are at most 9223372036854775807"
 
   fn read(text: Str) -> Step? {
     (numerator, rest) = text.cut('/')
@@ -22,13 +23,24 @@ pub Step is FromText {
   }
 }
 
+// In lowest terms, a decimal that needs n places has a denominator of at least 2^n. So one that
+// needs more than this is beyond the limit.
+const max_places = 62
+
 fn read_decimal(text: Str) -> Step? {
   (whole, rest) = text.cut('.')
-  places = rest else ""
-  Step {
-    numerator: try read_positive("{whole}{places}"),
-    denominator: try 10.checked_pow(places.size),
-  }
+  places = (rest else "").trim_end_chars("0")
+  if places.size > max_places { return none }
+
+  numerator = try Nat.parse_decimal("{whole}{places}".trim_start_chars("0"))
+  denominator = Nat.from_u64(10).pow(places.size)
+  common = numerator.gcd(denominator)
+  Step { numerator: try reduced(numerator, common), denominator: try reduced(denominator, common) }
+}
+
+fn reduced(term: Nat, common: Nat) -> Positive? {
+  division = term.div_rem(common) else panic("a power of ten isn't zero, so nor is its divisor")
+  Positive.of(try division.quotient.to_integer().to_int())
 }
 
 fn read_positive(digits: Str) -> Positive? { Positive.of(try digits.parse_digits(10)) }

@@ -3,7 +3,7 @@ import big { Nat }
 fn step(text: Text) -> Step { Step.read(text) else panic("that isn't a step") }
 
 expect step("0.001") == Step { numerator: 1, denominator: 1000 }
-expect step("2.5") == Step { numerator: 25, denominator: 10 }
+expect step("2.5") == Step { numerator: 5, denominator: 2 }
 expect step("10") == Step { numerator: 10, denominator: 1 }
 expect step("1/65536") == Step { numerator: 1, denominator: 65_536 }
 
