@@ -31,9 +31,10 @@ None.
 - A field may be narrowed or given a coarser step, and an older release may be ordered, as long as this instrument's values fit exactly or a technician approves.
 - A balance that's calibrated again after its memory was saved gets `ERR changed`. A technician then ends that update, by `ABANDON` if erasing had been allowed, and orders another.
 - Only the memory decides whether an image is out of date. An edit that changes the account but builds the same bytes holds nothing back, unless it makes an approval lapse. A missing firmware.bin doesn't make an image out of date.
+- `ERASE` and a right `READBACK` convert the saved copy again, so they take as long as `MEMORY`. Other changes wait for that, about 0.2 s with the largest tables.
 - An image is built on the firmware file that the catalog has when the memory arrives. If that file is then removed, or replaced along with its digest, the balance can't erase or fetch blocks until it's put back. One that has all its blocks can still finish.
 - A choice is `drop`, or decimal digits with an optional minus sign. Any other word, such as `none`, `+342` or `21.375`, gets `ERR syntax`. A count that wasn't offered gets `ERR choice`, however large it is.
-- `CHOICES` and `APPROVE` go by the stopped update's saved account. Whether today's tables still give that account is only found out when the memory arrives.
+- `CHOICES` and `APPROVE` go by the stopped update's saved account. Whether today's tables still give that account isn't found out until the memory arrives.
 - Accounts are compared as `ACCOUNT` prints them. So choices outlast an edit to a table that shows in no line, such as a step of `0.0625` for `1/16`, and they outlast new firmware for the same release.
 - A memory that fails verification doesn't use up an update's choices.
 - An `APPROVE` whose reply was lost gets `ERR busy` with the new id when it's repeated, as an `ORDER` does.

@@ -97,7 +97,7 @@ Saved data still opens, and updates that are under way go on with the images tha
 
 ## What's proved
 
-The proofs take the maker's tables and the digests in them to be right, a balance to report its true version, and the storage library to work as documented. They don't cover an account that an earlier version of the server saved, nor its image if one of the two tables has left the catalog.
+The proofs take the maker's tables and the digests in them to be right, a balance to report its true version, and the storage library to work as documented. They don't cover how an earlier version of the server converted a memory, apart from the check that its image isn't out of date.
 
 **Converting**
 - A memory is saved only if its size, checksum, signature and serial number are right. No other path saves a copy, an account or an image.
@@ -117,8 +117,8 @@ The proofs take the maker's tables and the digests in them to be right, a balanc
 **Delivering**
 - A balance is sent `OK erase` only if the memory in that very request is byte for byte its saved copy, its image is saved, the catalog has that image's firmware, and the change is on disk.
 - It's sent `OK activate` only if the memory and the digest in that very request are those of its image, and the change is on disk.
-- It's sent neither for an image that's out of date. If the catalog has both tables, then as they read it, the image has this instrument's serial number and every value of its saved copy, apart from the choices of an approval that still applies.
-- A new image isn't out of date by the tables that built it. That it survives a restart, a harmless edit or the loss of a table is only tested.
+- If the catalog has both tables, it's sent neither unless the image is right by them: it has this instrument's serial number, every value of its saved copy and each added field's default, apart from the choices of an approval that still applies. That an image is also out of date if only its unused bytes would differ is only tested.
+- A new image isn't out of date by the tables that built it. That it still goes on after a restart, a harmless edit or the loss of a table is only tested.
 - A block is the right part of the image: the memory that was saved for that instrument and that update, after firmware with the same SHA-256 as the one that the image was built on.
 - That firmware has the SHA-256 that the ordered release's table gives. The catalog can't hold any other.
 - A balance that has been allowed to erase can have every block until its update ends, so long as the catalog has its firmware. No read-back changes that.
@@ -143,7 +143,7 @@ No index or sum in this program's own code can go out of range. A few explicit p
 
 ## What's only tested
 
-- **The balance's side.** The server can't see what a balance really does. That an update never overwrites a newer calibration, and that a balance recovers from an abandoned one, rest on the resuming rules in PROTOCOL.md. A simulated balance keeps them through generated runs of updates, calibrations, abandons and recalls, and loses power after each of its writes in turn. No real one has been tried.
+- **The balance's side.** The server can't see what a balance really does. That an update never overwrites a newer calibration, and that a balance recovers from an abandoned one, rest on the resuming rules in PROTOCOL.md. A simulated balance keeps them through generated runs of updates, calibrations, corrected tables, abandons and recalls, and loses power after each of its writes in turn. No real one has been tried.
 - Reading the tables, the tokens and the words of a request.
 - That a token signs in only in the role that its own line gives.
 - That a good catalog is accepted, and which file, offset and mistake are named for a bad one.
@@ -152,6 +152,7 @@ No index or sum in this program's own code can go out of range. A few explicit p
 - What `RECALL` prints, and that its lines are sorted and don't repeat.
 - Which field a bad read-back names, and the reply to a repeated `MEMORY`.
 - That a step's refusal reaches the balance unchanged, and the rest of a technician's requests. The whole server is compared with a plain model, at every stage and on generated runs.
+- That an earlier server's saved fields read back the same.
 - That the CRCs are the standard ones. The claims use the same functions as the code.
 - That whole updates go through, and resume after the server crashes, loses power or has a disk fault.
 - Races between clients, a hundred balances at once, a recall of 10,000 updates, and the largest sizes.

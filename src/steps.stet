@@ -351,7 +351,7 @@ pub fn check_read_back(
   key: UpdateKey,
   found: ReadBack,
 ) -> Mismatch? {
-  // **Activation.** It's allowed exactly when the balance holds what was built for it.
+  // **Activation.** Unless it's refused, it's allowed just if the balance holds what was built.
   claim if succeeds {
     (old state).images.row(key) is some(built)
       and (result is none) == (found.memory == built.memory and found.digest == built.digest)
