@@ -50,7 +50,7 @@ A block's `crc` is the CRC-32 of the text `serial id n ` (with its last space) f
 | Request | Reply | Meaning |
 |-|-|-|
 | `ORDER serial model version` | `OK id` | Open an update to this release. |
-| `HISTORY serial` | a listing | The instrument's updates, each with its stage, and the balance's last refusal since it took a step. Fetching blocks and repeating `MEMORY` don't clear that, so it may be out of date. |
+| `HISTORY serial` | a listing | The instrument's updates, each with its stage, and the balance's last refusal since it took a step. Fetching blocks and repeating `MEMORY` don't clear that, so it may be out of date. Ending the update clears it, and an update that has ended gets no more. |
 | `ACCOUNT serial id` | a listing | What the conversion made of each field. Those that stopped it are marked `STOP`, and those that a technician chose for, `APPROVED`. |
 | `BACKUP serial id` | `OK model version memory` | The saved copy of the old memory. |
 | `CANCEL serial id` | `OK canceled` | End an update. It's refused once erasing has been allowed. |
@@ -115,7 +115,7 @@ Each release is a folder `MODEL/VERSION` with a `layout.json`. One that balances
 | `unused` | The spans that hold nothing, each with an `offset` and a `size` of at least 1, in any order. It's empty if left out. |
 | `firmware_sha256` | The SHA-256 of firmware.bin as the maker publishes it: 64 hex digits, in either case. A release with no firmware.bin may leave it out. |
 
-Each byte of the memory belongs to exactly one of the signature, the serial number, a field, an unused span and the checksum. An old memory may hold anything in its unused bytes. They stay in the saved copy, but aren't carried over or shown in the account.
+Every memory holds its instrument's serial number and ends in a checksum, and its fields are integers. Each byte belongs to exactly one of the signature, the serial number, a field, an unused span and the checksum. An old memory may hold anything in its unused bytes. They stay in the saved copy, but aren't carried over or shown in the account.
 
 A field has:
 
