@@ -5,8 +5,8 @@ import json
 import sha256
 import tasks
 import server/scenarios {
-  checkpoint, close, power_loss, run_command, send_sigterm, set_disk_fault, start, write_bytes,
-  write_file,
+  checkpoint, close, power_loss, run_command, send_sigterm, set_disk_fault, start, wait,
+  write_bytes, write_file,
 }
 import ./layout { Count, LayoutTable, Span }
 import ./model { Instrument, Request, Sent }
@@ -203,6 +203,21 @@ test "the server starts just if each name has one real role, and a token has onl
   })
 }
 
+test "a connection is closed after five minutes of silence, and not before" {
+  with_server(() => {
+    id = order("B1001")
+    (first, second) = (sign_in("B1001"), sign_in("B1001"))
+    wait(290s)
+    expect first.send("STATUS") == "OK pulling {id}"
+    expect not write_bytes(second.connection, "", 100ms).is_closed()
+
+    wait(20s)
+    heard = write_bytes(second.connection, "", 1s)
+    expect heard.is_closed() and heard.bytes().is_empty()
+    expect first.send("STATUS") == "OK pulling {id}"
+  })
+}
+
 test "a shutdown doesn't wait for an idle client" {
   with_server(() => {
     _ = sign_in("ann")
@@ -307,6 +322,39 @@ test "firmware needs a digest, but a release with no firmware doesn't" {
 
     start([])
     expect sign_in("ann").send("ORDER B1001 MX5 2.0") == "ERR release"
+  })
+}
+
+test "a digest of null counts as left out" {
+  member = `, "firmware_sha256": null`
+  with_server(() => {
+    restart_with_tables(
+      samples.old_table.replace(`"crc16"`, "\"crc16\"{member}"),
+      samples.example_table,
+    )
+    _ = prepare("B1001", old_b1001)
+
+    replace_release(table_with_digest(member), samples.example_firmware)
+    expect refusal_at_startup().contains(`2.0/layout.json" is missing the firmware's digest`)
+  })
+}
+
+fn make_empty_folder(path: Str) {
+  write_file("{path}/file", "")
+  scenarios.remove_file("{path}/file")
+}
+
+test "a folder whose name begins with a dot is passed over, but no other odd name is" {
+  with_server(() => {
+    make_empty_folder("catalog/.git")
+    make_empty_folder("catalog/MX5/.draft")
+    restart_with_example()
+    _ = order("B1001")
+
+    send_sigterm()
+    make_empty_folder("catalog/MX5/2.0 copy")
+    complaint = refusal_at_startup()
+    expect complaint.contains("2.0 copy") and complaint.contains("can't be a model or a version")
   })
 }
 
@@ -437,6 +485,15 @@ test "an order needs firmware that the instrument can take" {
   })
 }
 
+test "a serial number may fill its bytes, and is case-sensitive" {
+  with_server(() => {
+    id = order("B123456789")
+    ann = sign_in("ann")
+    expect ann.send("HISTORY B123456789").starts_with("OK 1\n{id} pulling MX5 2.0, ")
+    expect ann.send("HISTORY b123456789") == "OK 0"
+  })
+}
+
 test "an order survives a power failure" {
   with_server(() => {
     id = order("B1001")
@@ -485,6 +542,23 @@ test "a memory that doesn't pass verification isn't saved, and can be sent again
     expect balance.send("MEMORY {id} MX6 1.4 {old_b1001}") == "ERR model"
     expect balance.send("STATUS") == "OK pulling {id}"
     expect balance.send("MEMORY {id} MX5 1.4 {old_b1001}") == "OK saved"
+  })
+}
+
+test "a bad memory is refused before missing firmware, and that before a long serial number" {
+  with_server(() => {
+    id = order("B1001")
+    no_room = samples.new_table
+      .replace(`"size": 10`, `"size": 4`)
+      .replace(`"unused": [`, `"unused": [{ "offset": 6, "size": 6 }, `)
+    has_firmware = each(true, false)
+    if not has_firmware { scenarios.remove_file("catalog/MX5/2.0/firmware.bin") }
+    restart_with("layout.json", no_room)
+
+    balance = sign_in("B1001")
+    expect balance.send("MEMORY {id} MX5 1.4 {old_b1002}") == "ERR memory serial"
+    expect balance.send("MEMORY {id} MX5 1.4 {old_b1001}")
+      == if has_firmware { "ERR long_serial" } else { "ERR release" }
   })
 }
 
@@ -889,6 +963,26 @@ test "the technician sees what a balance is stuck on, until it gets past it" {
     expect ann.send("HISTORY B1001").ends_with(", last refused: mismatch field span")
 
     expect balance.send(read_back(id, new_b1001)) == "OK activate"
+    expect not ann.send("HISTORY B1001").contains("refused")
+  })
+}
+
+test "a last refusal outlasts a block and a repeated memory, but not the end of its update" {
+  with_server(() => {
+    restart_with_example()
+    id = erase("B1001", old_b1001)
+    ann = sign_in("ann")
+    balance = sign_in("B1001")
+    expect balance.send("BLOCK {id} 1") == "ERR range"
+    expect ann.send("HISTORY B1001").ends_with(", last refused: range")
+
+    _ = fetch("B1001", id, 0)
+    expect balance.send("MEMORY {id} MX5 1.4 {old_b1001}") == "OK saved"
+    expect ann.send("HISTORY B1001").ends_with(", last refused: range")
+
+    expect ann.send("ABANDON B1001 {id}") == "OK abandoned"
+    expect not ann.send("HISTORY B1001").contains("refused")
+    expect balance.send("BLOCK {id} 0") == "ERR stage abandoned"
     expect not ann.send("HISTORY B1001").contains("refused")
   })
 }
@@ -1350,6 +1444,46 @@ test "choices lapse if any other line of the account would change" {
     (_, id) = stop_and_approve()
     restart_with("layout.json", samples.new_table.replace(was, now))
     expect_stopped_again(id, "1.4", imprecise_b1001)
+  })
+}
+
+// Takes an update that was approved with `reference=342` on from `OK saved`.
+fn finish_rounded(id: Str, digest: Str) {
+  balance = sign_in("B1001")
+  expect balance.send("ERASE {id} {imprecise_b1001}") == "OK erase"
+  expect fetch("B1001", id, 0).ends_with(samples.unhex(rounded_b1001))
+  expect balance.send("READBACK {id} {digest} {rounded_b1001}") == "OK activate"
+  expect balance.send("RUNNING {id} MX5 2.0") == "OK done"
+}
+
+test "a stop may be approved again once its update is done, and that changes no value" {
+  with_server(() => {
+    restart_with_example()
+    (stopped, first) = stop_and_approve()
+    balance = sign_in("B1001")
+    expect balance.send("MEMORY {first} MX5 1.4 {imprecise_b1001}") == "OK saved"
+    finish_rounded(first, rounded_digest)
+
+    id = approve(stopped, "reference=343")
+    expect id != first and id != stopped
+    expect balance.send("MEMORY {id} MX5 2.0 {rounded_b1001}") == "OK saved"
+    expect account(id).map(line => "{line.cut(':').0}")
+      == ["span kept", "zero kept", "drift kept", "reference kept", "warmup kept"]
+    expect account(id)[3].contains("-> 21.375 degC (342 in ")
+  })
+}
+
+test "choices outlast new firmware for the same release" {
+  digest = "dfd0ea65d51e107a3343d71f308570d73b194919beb88880c17780b47518db8a"
+  with_server(() => {
+    restart_with_example()
+    (_, id) = stop_and_approve()
+    restart_with_firmware("abc")
+
+    balance = sign_in("B1001")
+    expect balance.send("MEMORY {id} MX5 1.4 {imprecise_b1001}") == "OK saved"
+    expect balance.send("IMAGE {id}") == "OK 3 32 1 {digest}"
+    finish_rounded(id, digest)
   })
 }
 
