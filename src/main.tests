@@ -1,59 +1,25 @@
 // These tests run the real main on a simulated network, disk and clock.
 import codec
-import crc
 import json
 import sha256
 import tasks
 import server/scenarios {
-  checkpoint, close, power_loss, run_command, send_sigterm, set_disk_fault, start, wait,
-  write_bytes, write_file,
+  checkpoint, power_loss, run_command, send_sigterm, set_disk_fault, start, wait, write_bytes,
+  write_file,
 }
+import ./harness/clients {
+  account, approve, checked_block, Client, converted, erase, fetch, finish_example, give_up, order,
+  prepare, recall, sign_in, stages, stop, stop_and_approve,
+}
+import ./harness/server { arguments, refusal_at_startup, with_server }
 import ./layout { Count, LayoutTable, Span }
 import ./model { Instrument, Request, Sent }
 import ./samples {
-  firmware, imprecise_b1001, rounded_b1001, new_b1001, new_b1002, new_retuned, old_b1001, old_b1002,
-  old_retuned, unfit_b1001,
+  firmware, imprecise_b1001, new_b1001, new_b1002, new_retuned, old_b1001, old_b1002, old_retuned,
+  rounded_b1001, unfit_b1001,
 }
 
 with scenarios
-
-const arguments: Str = "--listen 127.0.0.1:8090 --catalog catalog --tokens tokens"
-
-fn with_server(scenario: fn()) {
-  scenarios.run(
-    main,
-    settings: arguments.words().list(),
-    files: [
-      ("tokens", samples.tokens),
-      ("catalog/MX5/1.4/layout.json", samples.old_table),
-      ("catalog/MX5/2.0/layout.json", samples.new_table),
-      ("catalog/MX5/2.0/firmware.bin", firmware),
-    ],
-    scenario,
-  )
-}
-
-data Client { connection: Text }
-
-// The reply is empty if there was none.
-fn Client.send(self, request: Str) -> Text {
-  write_bytes(@connection, "{request}\n", 10s).bytes().utf8_lossy().trim_end()
-}
-
-// Each call makes a new connection.
-fn sign_in(name: Str) -> Client {
-  client = Client { connection: "{name} at {checkpoint().at}" }
-  role = if name is "ann" | "bo" { "TECHNICIAN" } else { "BALANCE" }
-  expect client.send("{role} {name} example-token-of-{name}") == "OK"
-  client
-}
-
-// Has Ann order release 2.0 for a balance, and returns the update's id.
-fn order(serial: Str) -> Text {
-  reply = sign_in("ann").send("ORDER {serial} MX5 2.0")
-  expect reply.starts_with("OK ")
-  reply.trim_prefix("OK ")
-}
 
 // ## Connections
 
@@ -252,13 +218,6 @@ test "the server won't start with a mistake in its catalog, and says where it is
   })
 }
 
-// Runs the server, which has to refuse its catalog or its tokens, and returns what it says.
-fn refusal_at_startup() -> Text {
-  ended = run_command(arguments)
-  expect ended.exit_code == 2
-  ended.stderr
-}
-
 test "the server won't start if a table leaves a field out, and names its first byte" {
   without_drift = samples.old_table.lines().filter(line => not line.contains("drift")).join("\n")
   with_server(() => {
@@ -284,16 +243,6 @@ test "the README's example goes through, with the firmware's digest in either ca
     start([])
     finish_example(erase("B1001", old_b1001))
   })
-}
-
-// Takes the README's update on from `OK erase`.
-fn finish_example(id: Str) {
-  digest = "9980e69975df1b1dd37c56d88defc89b90ddb9b5dde6a784a71558146a373701"
-  balance = sign_in("B1001")
-  expect balance.send("IMAGE {id}") == "OK 17 32 1 {digest}"
-  expect fetch("B1001", id, 0) == samples.example_firmware + samples.unhex(new_b1001)
-  expect balance.send("READBACK {id} {digest} {new_b1001}") == "OK activate"
-  expect balance.send("RUNNING {id} MX5 2.0") == "OK done"
 }
 
 test "the server won't start with firmware that's cut short or has a byte changed" {
@@ -589,13 +538,6 @@ test "a value that doesn't fit stops the update, and is named" {
 
 // ## The image
 
-// Takes an update as far as `ready`, and returns its id.
-fn prepare(serial: Str, old_memory: Str) -> Text {
-  id = order(serial)
-  expect sign_in(serial).send("MEMORY {id} MX5 1.4 {old_memory}") == "OK saved"
-  id
-}
-
 fn image_with(new_memory: Str) -> List<u8> { firmware + samples.unhex(new_memory) }
 
 fn digest_with(new_memory: Str) -> Text { codec.hex(sha256.sha256(image_with(new_memory))) }
@@ -665,26 +607,6 @@ test "whatever fails, a balance that was told to erase still has its backup and 
 }
 
 // ## Blocks
-
-// Takes an update as far as `writing`, and returns its id.
-fn erase(serial: Str, old_memory: Str) -> Text {
-  id = prepare(serial, old_memory)
-  expect sign_in(serial).send("ERASE {id} {old_memory}") == "OK erase"
-  id
-}
-
-// Checks the reply to a BLOCK as a balance does, and returns its bytes.
-fn checked_block(reply: Str, serial: Str, id: Str, index: Int) -> List<u8> {
-  ["OK", hex, check] = reply.words().list() else panic("a block was refused: {reply}")
-  bytes = samples.unhex(hex)
-  expect check == crc.crc32(0, concat(["{serial} {id} {index} ", bytes])).hex(8)
-  bytes
-}
-
-// Fetches one block, on a connection of its own.
-fn fetch(serial: Str, id: Str, index: Int) -> List<u8> {
-  checked_block(sign_in(serial).send("BLOCK {id} {index}"), serial, id, index)
-}
 
 test "a transfer resumes after a power failure at every block" {
   with_server(() => {
@@ -1021,13 +943,6 @@ test "an abandoned update keeps its backup, from which a new one can begin" {
 
 // ## Finding and reviewing the stops
 
-// Orders an update that this memory stops, and returns its id.
-fn stop(serial: Str, old_memory: Str) -> Text {
-  id = order(serial)
-  expect sign_in(serial).send("MEMORY {id} MX5 1.4 {old_memory}").starts_with("ERR stopped ")
-  id
-}
-
 test "an instrument is listed as stopped only while its newest update is" {
   with_server(() => {
     ann = sign_in("ann")
@@ -1131,13 +1046,6 @@ test "an old field with no place may be dropped" {
 
 // ## Approving
 
-// Has Ann approve these choices for B1001, and returns the new update's id.
-fn approve(stopped: Str, pairs: Str) -> Text {
-  reply = sign_in("ann").send("APPROVE B1001 {stopped} {pairs}")
-  expect reply.starts_with("OK ")
-  reply.trim_prefix("OK ")
-}
-
 test "an approval that's refused opens nothing, and a good one opens one update" {
   with_server(() => {
     stopped = stop("B1001", imprecise_b1001)
@@ -1213,19 +1121,6 @@ test "a history names the stopped update right after the time" {
 }
 
 // ## An approved update
-
-fn account(id: Str) -> List<Text> {
-  sign_in("ann").send("ACCOUNT B1001 {id}").lines()[1..].map(line => "{line}")
-}
-
-// Sends B1001's memory, with its release, and returns the new memory in the image's blocks.
-fn converted(id: Str, version: Str, old_memory: Str) -> Text {
-  balance = sign_in("B1001")
-  expect balance.send("MEMORY {id} MX5 {version} {old_memory}") == "OK saved"
-  expect balance.send("ERASE {id} {old_memory}") == "OK erase"
-  received = fetch("B1001", id, 0) + fetch("B1001", id, 1) + fetch("B1001", id, 2)
-  codec.hex(received[firmware.size..])
-}
 
 const rounded_digest: Str = "5a654344d1d0871009298e9238023d0824072957a8cd9aaee411ab2446746adb"
 
@@ -1359,12 +1254,6 @@ test "whatever fails, an update that an approval opened has its choices" {
 
 // ## When choices lapse
 
-// Returns the ids of a stopped update, and of the one that's approved to follow it.
-fn stop_and_approve() -> (Text, Text) {
-  stopped = stop("B1001", imprecise_b1001)
-  (stopped, approve(stopped, "reference=342"))
-}
-
 fn expect_stopped_again(id: Str, version: Str, old_memory: Str) {
   expect sign_in("B1001").send("MEMORY {id} MX5 {version} {old_memory}")
     == "ERR stopped reference precision"
@@ -1497,13 +1386,6 @@ test "choices outlast an edit to a table that changes no line" {
 }
 
 // ## Recalling a release
-
-fn recall() -> Text { sign_in("ann").send("RECALL MX5 2.0") }
-
-// The id and the stage of each of the instrument's updates.
-fn stages(serial: Str) -> List<Text> {
-  sign_in("ann").send("HISTORY {serial}").lines()[1..].map(line => "{line.cut_text(" MX5").0}")
-}
 
 test "a recall cancels each open update for good, keeps what was saved, and bars nothing" {
   with_server(() => {
@@ -2218,14 +2100,6 @@ fn Balance.update(edit self, power_fails_after: Int?) {
   _ = sign_in("ann").send("ORDER {@serial} MX5 2.0")
   @writes_left = power_fails_after
   @resume()
-}
-
-// Ends B1001's open update, if it has one.
-fn give_up() {
-  status = sign_in("B1001").send("STATUS")
-  ["OK", stage, id] = status.words().list() else return
-  verb = if stage is "pulling" | "ready" { "CANCEL" } else { "ABANDON" }
-  expect sign_in("ann").send("{verb} B1001 {id}").starts_with("OK ")
 }
 
 fn live_through(events: [Event]) {
