@@ -4,14 +4,16 @@ import json
 import sha256
 import tasks
 import server/scenarios {
-  checkpoint, power_loss, run_command, send_sigterm, set_disk_fault, start, wait, write_bytes,
-  write_file,
+  checkpoint, kill, power_loss, send_sigterm, set_disk_fault, start, wait, write_bytes, write_file,
 }
 import ./harness/clients {
   account, approve, checked_block, Client, converted, erase, fetch, finish_example, give_up, order,
   prepare, recall, sign_in, stages, stop, stop_and_approve,
 }
-import ./harness/server { arguments, refusal_at_startup, with_server }
+import ./harness/server {
+  cut_power_and_restart, example, Files, refusal_at_startup, restart, restart_without, reversible,
+  usual, with_server,
+}
 import ./layout { Count, LayoutTable, Span }
 import ./model { Instrument, Request, Sent }
 import ./samples {
@@ -78,10 +80,8 @@ test "only a technician can order an update" {
 test "the server won't start if a token's role is unclear" {
   (line, complaint) = each(("B1001 2", "has two roles"), ("bo 3", "needs role 1 or 2"))
   with_server(() => {
-    send_sigterm()
-    write_file("tokens", "{samples.tokens}{line} one-more-example-token\n")
-    ended = run_command(arguments)
-    expect ended.exit_code == 2 and ended.stderr.contains(complaint)
+    tokens = "{samples.tokens}{line} one-more-example-token\n"
+    expect refusal_at_startup(Files { tokens }).contains(complaint)
   })
 }
 
@@ -90,18 +90,13 @@ test "the server won't start with a role that doesn't exist, even beside the nam
   line = "{name} {role} retired-token-of-{name}\n"
   tokens = each(line + samples.tokens, "{samples.tokens}{line}")
   with_server(() => {
-    send_sigterm()
-    write_file("tokens", tokens)
-    complaint = refusal_at_startup()
+    complaint = refusal_at_startup(Files { tokens })
     expect complaint.contains("{name} needs role 1 or 2") and not complaint.contains("token-of")
   })
 }
 
 test "a name may have several tokens in its one role" {
-  with_server(() => {
-    send_sigterm()
-    write_file("tokens", "{samples.tokens}ann 2 second-example-token-of-ann\n")
-    start([])
+  with_server(Files { tokens: "{samples.tokens}ann 2 second-example-token-of-ann\n" }, () => {
     _ = sign_in("ann")
     expect Client { connection: "second" }.send("TECHNICIAN ann second-example-token-of-ann")
       == "OK"
@@ -150,14 +145,12 @@ test "the server starts just if each name has one real role, and a token has onl
   })
 
   with_server(() => {
-    send_sigterm()
-    write_file("tokens", file)
     if not is_good {
-      expect not refusal_at_startup().contains("example-token")
+      expect not refusal_at_startup(Files { tokens: file }).contains("example-token")
       return
     }
 
-    start([])
+    restart(Files { tokens: file })
     for at, line in lines {
       for (word, number) in [("BALANCE", 1), ("TECHNICIAN", 2)] {
         request = "{word} {line.owner.name} example-token-number-{at}"
@@ -198,49 +191,30 @@ test "a shutdown doesn't wait for an idle client" {
 // ## The catalog
 
 test "the server won't start with a mistake in its catalog, and says where it is" {
-  (file, contents, complaint) = each(
-    (
-      "layout.json",
-      samples.new_table.replace(`"offset": 16`, `"offset": 15`),
-      "zero overlaps span",
-    ),
-    ("layout.json", samples.new_table.replace("step", "stepp"), "stepp"),
-    ("layout.json", samples.new_table.replace("1/16", "0/16"), "must be a positive decimal"),
-    ("firmware.bin", "", "is empty"),
+  (files, file, mistake) = each(
+    (usual.with_edit(`"offset": 16`, `"offset": 15`), "layout.json", "zero overlaps span"),
+    (usual.with_edit("step", "stepp"), "layout.json", "stepp"),
+    (usual.with_edit("1/16", "0/16"), "layout.json", "must be a positive decimal"),
+    (Files { firmware: some([]) }, "firmware.bin", "is empty"),
   )
 
   with_server(() => {
-    send_sigterm()
-    write_file("catalog/MX5/2.0/{file}", contents)
-    ended = run_command(arguments)
-    expect ended.exit_code == 2
-    expect ended.stderr.contains("catalog/MX5/2.0/{file}") and ended.stderr.contains(complaint)
+    complaint = refusal_at_startup(files)
+    expect complaint.contains("catalog/MX5/2.0/{file}") and complaint.contains(mistake)
   })
 }
 
 test "the server won't start if a table leaves a field out, and names its first byte" {
   without_drift = samples.old_table.lines().filter(line => not line.contains("drift")).join("\n")
   with_server(() => {
-    send_sigterm()
-    write_file("catalog/MX5/1.4/layout.json", without_drift)
-    complaint = refusal_at_startup()
+    complaint = refusal_at_startup(Files { old_table: without_drift })
     expect complaint.contains("catalog/MX5/1.4/layout.json") and complaint.contains("offset 14 ")
   })
 }
 
-// Stops the server, and replaces the files of release 2.0.
-fn replace_release(table: Str, bytes: [u8]) {
-  send_sigterm()
-  write_file("catalog/MX5/2.0/layout.json", table)
-  write_file("catalog/MX5/2.0/firmware.bin", bytes)
-}
-
 test "the README's example goes through, with the firmware's digest in either case" {
   published = each(copy samples.example_digest, samples.example_digest.upper_ascii())
-  table = samples.example_table.replace(samples.example_digest, published)
-  with_server(() => {
-    replace_release(table, samples.example_firmware)
-    start([])
+  with_server(example.with_edit(samples.example_digest, published), () => {
     finish_example(erase("B1001", old_b1001))
   })
 }
@@ -249,42 +223,33 @@ test "the server won't start with firmware that's cut short or has a byte change
   var damaged = copy samples.example_firmware
   if each(true, false) { damaged.truncate(8) } else { damaged[each(0..17)] ^= 1 }
   with_server(() => {
-    replace_release(samples.example_table, damaged)
-    expect refusal_at_startup().contains(`"catalog/MX5/2.0/firmware.bin" has the wrong digest`)
+    expect refusal_at_startup(Files { ..example, firmware: damaged })
+      .contains(`"catalog/MX5/2.0/firmware.bin" has the wrong digest`)
   })
 }
 
-// The example's table for 2.0, with this in place of its digest's key and value.
-fn table_with_digest(member: Str) -> Text {
-  "{samples.example_table.cut_text(",\n  \"firmware_sha256\"").0}{member}}"
+// The example, with this in place of its digest's key and value.
+fn example_with_digest(member: Str) -> Files {
+  example.with_edit(",\n  \"firmware_sha256\": \"{samples.example_digest}\"", member)
 }
 
 test "firmware needs a digest, but a release with no firmware doesn't" {
   with_server(() => {
-    replace_release(table_with_digest(""), samples.example_firmware)
-    expect refusal_at_startup().contains(`"catalog/MX5/2.0/layout.json" is missing`)
+    files = example_with_digest("")
+    expect refusal_at_startup(files).contains(`"catalog/MX5/2.0/layout.json" is missing`)
 
-    scenarios.remove_file("catalog/MX5/2.0/firmware.bin")
-    if each(false, true) {
-      write_file("catalog/MX5/2.0/layout.json", samples.example_table)
-    }
-
-    start([])
+    restart(Files { table: each(copy files.table, copy example.table), firmware: none })
     expect sign_in("ann").send("ORDER B1001 MX5 2.0") == "ERR release"
   })
 }
 
 test "a digest of null counts as left out" {
   member = `, "firmware_sha256": null`
-  with_server(() => {
-    restart_with_tables(
-      samples.old_table.replace(`"crc16"`, "\"crc16\"{member}"),
-      samples.example_table,
-    )
+  old_table = samples.old_table.replace(`"crc16"`, "\"crc16\"{member}")
+  with_server(Files { ..example, old_table }, () => {
     _ = prepare("B1001", old_b1001)
-
-    replace_release(table_with_digest(member), samples.example_firmware)
-    expect refusal_at_startup().contains(`2.0/layout.json" is missing the firmware's digest`)
+    expect refusal_at_startup(example_with_digest(member))
+      .contains(`2.0/layout.json" is missing the firmware's digest`)
   })
 }
 
@@ -297,12 +262,11 @@ test "a folder whose name begins with a dot is passed over, but no other odd nam
   with_server(() => {
     make_empty_folder("catalog/.git")
     make_empty_folder("catalog/MX5/.draft")
-    restart_with_example()
+    restart(example)
     _ = order("B1001")
 
-    send_sigterm()
     make_empty_folder("catalog/MX5/2.0 copy")
-    complaint = refusal_at_startup()
+    complaint = refusal_at_startup(example)
     expect complaint.contains("2.0 copy") and complaint.contains("can't be a model or a version")
   })
 }
@@ -319,34 +283,33 @@ test "the server won't start with a malformed digest, even if there's no firmwar
     "[]",
   )
 
+  var files = example_with_digest(", \"firmware_sha256\": {value}")
+  if each(false, true) { files.firmware = none }
   with_server(() => {
-    replace_release(table_with_digest(", \"firmware_sha256\": {value}"), samples.example_firmware)
-    if each(false, true) { scenarios.remove_file("catalog/MX5/2.0/firmware.bin") }
-    expect refusal_at_startup().contains(`"catalog/MX5/2.0/layout.json" has a malformed digest`)
+    expect refusal_at_startup(files)
+      .contains(`"catalog/MX5/2.0/layout.json" has a malformed digest`)
   })
 }
 
-// The example's table for 2.0, with a `warmup` of 64 bits.
-fn table_with_wide_warmup(kind: Str, default: Str) -> Text {
-  samples.example_table
-    .replace(`"uint8"`, "\"{kind}\"")
-    .replace(`"default": 30`, "\"default\": {default}")
-    .replace(`"size": 32`, `"size": 39`)
-    .replace(`"offset": 25`, `"offset": 32`)
+// The example, with a `warmup` of 64 bits.
+fn example_with_wide_warmup(kind: Str, default: Str) -> Files {
+  example
+    .with_edit(`"uint8"`, "\"{kind}\"")
+    .with_edit(`"default": 30`, "\"default\": {default}")
+    .with_edit(`"size": 32`, `"size": 39`)
+    .with_edit(`"offset": 25`, `"offset": 32`)
 }
 
 test "a uint64 may have its highest count as its default, which the saved account keeps" {
   most = "18446744073709551615"
   new_memory = "ca024231303031000000000000200001f4cfffff3cf65801ffffffffffffffffffffff9f55362e"
-  with_server(() => {
-    restart_with_tables(samples.old_table, table_with_wide_warmup("uint64", most))
+  with_server(example_with_wide_warmup("uint64", most), () => {
     id = erase("B1001", old_b1001)
     expect fetch("B1001", id, 0) == samples.example_firmware + samples.unhex(new_memory)
     for _ in 0..2 {
       expect account(id).last()
         == "warmup added: none -> {most} min ({most} in uint64 at 24, step 1 min)"
-      power_loss()
-      start([])
+      cut_power_and_restart()
     }
 
     expect sign_in("B1001").send(example_read_back(id, new_memory)) == "OK activate"
@@ -366,20 +329,17 @@ test "the server won't start with a default that isn't a count of its field's ty
   )
 
   with_server(() => {
-    replace_release(table_with_wide_warmup(kind, default), samples.example_firmware)
-    expect refusal_at_startup().contains("default")
+    expect refusal_at_startup(example_with_wide_warmup(kind, default)).contains("default")
   })
 }
 
 test "a step may be written as the account prints it, or with more zeros" {
-  with_server(() => {
-    restart_with_example()
+  with_server(example, () => {
     first = prepare("B1001", old_b1001)
     give_up()
-    restart_with_tables(
-      samples.old_table.replace(`"0.1", "unit": "mg"`, `"0.1000000000000000000000", "unit": "mg"`),
-      samples.example_table.replace("1/16777216", "0.000000059604644775390625"),
-    )
+    old_table =
+      samples.old_table.replace(`"0.1", "unit": "mg"`, `"0.1000000000000000000000", "unit": "mg"`)
+    restart(Files { ..example.with_edit("1/16777216", "0.000000059604644775390625"), old_table })
 
     id = erase("B1001", old_b1001)
     finish_example(id)
@@ -390,8 +350,8 @@ test "a step may be written as the account prints it, or with more zeros" {
 test "the server won't start with a step that's beyond the limit, and gives the limit" {
   step = each("0.0000000000000000000000000000000000000001", "1/9223372036854775808")
   with_server(() => {
-    replace_release(samples.new_table.replace("1/16777216", step), firmware)
-    expect refusal_at_startup().contains("at most 9223372036854775807")
+    expect refusal_at_startup(usual.with_edit("1/16777216", step))
+      .contains("at most 9223372036854775807")
   })
 }
 
@@ -413,13 +373,9 @@ fn largest_table(span_count: Size) -> Text {
 }
 
 test "the largest table is accepted with a span after each field, but not without its last" {
-  with_server(() => {
-    restart_with("layout.json", largest_table(4_096))
+  with_server(Files { table: largest_table(4_096) }, () => {
     _ = order("B1001")
-
-    send_sigterm()
-    write_file("catalog/MX5/2.0/layout.json", largest_table(4_095))
-    expect refusal_at_startup().contains("offset 65532 ")
+    expect refusal_at_startup(Files { table: largest_table(4_095) }).contains("offset 65532 ")
   })
 }
 
@@ -446,8 +402,7 @@ test "a serial number may fill its bytes, and is case-sensitive" {
 test "an order survives a power failure" {
   with_server(() => {
     id = order("B1001")
-    power_loss()
-    start([])
+    cut_power_and_restart()
     expect sign_in("ann").send("ORDER B1001 MX5 2.0") == "ERR busy {id}"
   })
 }
@@ -497,12 +452,12 @@ test "a memory that doesn't pass verification isn't saved, and can be sent again
 test "a bad memory is refused before missing firmware, and that before a long serial number" {
   with_server(() => {
     id = order("B1001")
-    no_room = samples.new_table
-      .replace(`"size": 10`, `"size": 4`)
-      .replace(`"unused": [`, `"unused": [{ "offset": 6, "size": 6 }, `)
+    var no_room = usual
+      .with_edit(`"size": 10`, `"size": 4`)
+      .with_edit(`"unused": [`, `"unused": [{ "offset": 6, "size": 6 }, `)
     has_firmware = each(true, false)
-    if not has_firmware { scenarios.remove_file("catalog/MX5/2.0/firmware.bin") }
-    restart_with("layout.json", no_room)
+    if not has_firmware { no_room.firmware = none }
+    restart(no_room)
 
     balance = sign_in("B1001")
     expect balance.send("MEMORY {id} MX5 1.4 {old_b1002}") == "ERR memory serial"
@@ -594,8 +549,7 @@ test "whatever fails, a balance that was told to erase still has its backup and 
       balance.send("ERASE {id} {old_b1001}")
     })
 
-    power_loss()
-    start([])
+    cut_power_and_restart()
     if reply == "OK erase" {
       expect sign_in("ann").send("BACKUP B1001 {id}") == "OK MX5 1.4 {old_b1001}"
 
@@ -613,8 +567,7 @@ test "a transfer resumes after a power failure at every block" {
     id = erase("B1001", old_b1001)
     var received = List<u8>()
     for index in 0..3 {
-      power_loss()
-      start([])
+      cut_power_and_restart()
       received.append(fetch("B1001", id, index))
     }
 
@@ -655,38 +608,26 @@ test "a balance can't resume another's update" {
   })
 }
 
-fn restart_with(file: Str, contents: [u8]) {
-  send_sigterm()
-  write_file("catalog/MX5/2.0/{file}", contents)
-  start([])
-}
-
-fn restart_with_firmware(bytes: [u8]) {
-  replace_release(samples.table_for(bytes), bytes)
-  start([])
-}
-
 test "an update waits while its firmware file is a different one" {
   with_server(() => {
     erased = erase("B1001", old_b1001)
     ready = prepare("B1002", old_b1002)
-    restart_with_firmware(firmware.reversed())
+    restart(usual.with_firmware(firmware.reversed()))
     expect sign_in("B1001").send("BLOCK {erased} 0") == "ERR release"
     expect sign_in("B1002").send("ERASE {ready} {old_b1002}") == "ERR release"
 
-    restart_with_firmware(firmware)
+    restart(usual)
     expect fetch("B1001", erased, 0) == firmware[..1024]
   })
 }
 
 test "an update finishes with its own image once its firmware and digest are put back" {
-  with_server(() => {
-    restart_with_firmware(samples.example_firmware)
+  with_server(example, () => {
     id = erase("B1001", old_b1001)
-    restart_with_firmware(firmware)
+    restart(usual)
     expect sign_in("B1001").send("BLOCK {id} 0") == "ERR release"
 
-    restart_with_firmware(samples.example_firmware)
+    restart(example)
     finish_example(id)
   })
 }
@@ -695,13 +636,11 @@ test "an update waits while its firmware file is gone" {
   with_server(() => {
     erased = erase("B1001", old_b1001)
     ready = prepare("B1002", old_b1002)
-    send_sigterm()
-    scenarios.remove_file("catalog/MX5/2.0/firmware.bin")
-    start([])
+    restart(Files { firmware: none })
     expect sign_in("B1001").send("BLOCK {erased} 0") == "ERR release"
     expect sign_in("B1002").send("ERASE {ready} {old_b1002}") == "ERR release"
 
-    restart_with("firmware.bin", firmware)
+    restart(usual)
     expect sign_in("B1002").send("ERASE {ready} {old_b1002}") == "OK erase"
   })
 }
@@ -709,7 +648,7 @@ test "an update waits while its firmware file is gone" {
 test "an image stays as it was built if its table is edited" {
   with_server(() => {
     id = erase("B1001", old_b1001)
-    restart_with("layout.json", samples.new_table.replace("1/16", "1/32"))
+    restart(usual.with_edit("1/16", "1/32"))
     expect fetch("B1001", id, 2) == image_with(new_b1001)[2048..]
   })
 }
@@ -758,8 +697,7 @@ test "a wrong reading is named, and takes back any leave to activate" {
 }
 
 test "a good reading that arrives late doesn't keep an erased balance from its blocks" {
-  with_server(() => {
-    restart_with_example()
+  with_server(example, () => {
     id = erase("B1001", old_b1001)
     balance = sign_in("B1001")
     block = balance.send("BLOCK {id} 0")
@@ -796,8 +734,7 @@ test "whatever fails, a balance that was told to activate can finish its update"
     balance = sign_in("B1001")
     reply = simulate(() => balance.send(read_back(id, new_b1001)))
 
-    power_loss()
-    start([])
+    cut_power_and_restart()
     if reply == "OK activate" {
       expect sign_in("B1001").send("RUNNING {id} MX5 2.0") == "OK done"
     }
@@ -811,8 +748,7 @@ test "the technician gets the account and the backup of a stopped update, even a
     id = order("B1001")
     expect sign_in("ann").send("ACCOUNT B1001 {id}") == "ERR stage pulling"
     _ = sign_in("B1001").send("MEMORY {id} MX5 1.4 {unfit_b1001}")
-    power_loss()
-    start([])
+    cut_power_and_restart()
 
     ann = sign_in("ann")
     expect ann.send("ACCOUNT B1001 {id}").lines().map(line => "{line.cut(':').0}") == [
@@ -834,7 +770,7 @@ test "an account has the numbers that were delivered, even after its table is ed
     var balance = Balance("B1001", old_b1001)
     balance.resume()
     expect_updated(balance, new_b1001)
-    restart_with("layout.json", samples.new_table.replace("1/16", "1/32"))
+    restart(usual.with_edit("1/16", "1/32"))
 
     lines = sign_in("ann").send("ACCOUNT B1001 {id}").lines().map(line => "{line}")
     expect lines.size == 6 and lines[0] == "OK 5"
@@ -890,8 +826,7 @@ test "the technician sees what a balance is stuck on, until it gets past it" {
 }
 
 test "a last refusal outlasts a block and a repeated memory, but not the end of its update" {
-  with_server(() => {
-    restart_with_example()
+  with_server(example, () => {
     id = erase("B1001", old_b1001)
     ann = sign_in("ann")
     balance = sign_in("B1001")
@@ -963,10 +898,7 @@ test "an instrument is listed as stopped only while its newest update is" {
 test "stopped instruments are sorted by their serial numbers' bytes" {
   serials: List<Text> = ["b1", "B2", "B10", "_", "B1.", "B1", "B1-"]
   tokens = serials.map(serial => "{serial} 1 example-token-of-{serial}\n").join("")
-  with_server(() => {
-    send_sigterm()
-    write_file("tokens", "{samples.tokens}{tokens}")
-    start([])
+  with_server(Files { tokens: "{samples.tokens}{tokens}" }, () => {
     for serial in serials { _ = stop(serial, samples.imprecise_memory_of(serial)) }
 
     expect sign_in("ann").send("STOPPED").lines().map(line => "{line.cut(' ').0}")
@@ -980,9 +912,7 @@ test "only a stopped update has choices, and they stay the same if its table is 
   with_server(() => {
     stopped = stop("B1001", imprecise_b1001)
     open = order("B1001")
-    if each(false, true) {
-      restart_with("layout.json", samples.new_table.replace("1/16", "1/32"))
-    }
+    if each(false, true) { restart(usual.with_edit("1/16", "1/32")) }
 
     ann = sign_in("ann")
     expect ann.send("CHOICES B1001 {stopped}") == "OK 1\n{reference_offer}"
@@ -992,8 +922,7 @@ test "only a stopped update has choices, and they stay the same if its table is 
 }
 
 test "an overflow or a change of unit has no offer" {
-  with_server(() => {
-    restart_with("layout.json", samples.new_table.replace(`"mg"`, `"g"`))
+  with_server(usual.with_edit(`"mg"`, `"g"`), () => {
     stopped = stop("B1001", samples.overflowing_b1001)
     expect sign_in("ann").send("CHOICES B1001 {stopped}").lines() == [
       "OK 3",
@@ -1005,7 +934,7 @@ test "an overflow or a change of unit has no offer" {
 }
 
 fn stop_without_default() -> Text {
-  restart_with("layout.json", samples.new_table.replace(`, "default": 30`, ""))
+  restart(usual.with_edit(`, "default": 30`, ""))
   stop("B1001", imprecise_b1001)
 }
 
@@ -1017,17 +946,9 @@ test "a new field with no default may have any count" {
   })
 }
 
-fn give_old_release_firmware() {
-  digest = "\"firmware_sha256\": \"{codec.hex(sha256.sha256(firmware))}\""
-  send_sigterm()
-  write_file("catalog/MX5/1.4/layout.json", "\{{digest},{samples.old_table.trim_prefix("\{")}")
-  write_file("catalog/MX5/1.4/firmware.bin", firmware)
-  start([])
-}
-
 // Orders B1001 back to release 1.4, and returns the stopped update's id.
 fn stop_going_back() -> Text {
-  give_old_release_firmware()
+  restart(reversible)
   id = sign_in("ann").send("ORDER B1001 MX5 1.4").trim_prefix("OK ")
   expect sign_in("B1001").send("MEMORY {id} MX5 2.0 {samples.cooler_b1001}")
     == "ERR stopped reference precision"
@@ -1103,9 +1024,7 @@ test "a new field with no default needs a count that its type holds" {
 test "an approval needs firmware, as an order does" {
   with_server(() => {
     stopped = stop("B1001", imprecise_b1001)
-    send_sigterm()
-    scenarios.remove_file("catalog/MX5/2.0/firmware.bin")
-    start([])
+    restart(Files { firmware: none })
     expect sign_in("ann").send("APPROVE B1001 {stopped} reference=342") == "ERR release"
   })
 }
@@ -1125,15 +1044,13 @@ test "a history names the stopped update right after the time" {
 const rounded_digest: Str = "5a654344d1d0871009298e9238023d0824072957a8cd9aaee411ab2446746adb"
 
 test "an approved update survives a restart, has the chosen count, and says who chose it" {
-  with_server(() => {
-    restart_with_firmware(samples.example_firmware)
+  with_server(example, () => {
     stopped = stop("B1001", imprecise_b1001)
     stopped_account = account(stopped)
     expect sign_in("ann").send("STOPPED") == "OK 1\nB1001 {stopped} MX5 2.0"
     id = approve(stopped, "reference=342")
     expect sign_in("ann").send("STOPPED") == "OK 0"
-    power_loss()
-    start([])
+    cut_power_and_restart()
 
     balance = sign_in("B1001")
     expect balance.send("STATUS") == "OK pulling {id}"
@@ -1149,8 +1066,7 @@ test "an approved update survives a restart, has the chosen count, and says who 
       == "ERR mismatch field reference"
     expect balance.send("READBACK {id} {rounded_digest} {rounded_b1001}") == "OK activate"
     expect balance.send("RUNNING {id} MX5 2.0") == "OK done"
-    power_loss()
-    start([])
+    cut_power_and_restart()
 
     var expected = copy stopped_account
     expected[3] = "reference APPROVED precision by ann: 21.4 degC (214 in int16 at 16,"
@@ -1186,8 +1102,7 @@ test "a value that's dropped stays in the saved copy" {
 }
 
 test "an approval belongs to one update, so after an abandon it has to be given again" {
-  with_server(() => {
-    restart_with_firmware(samples.example_firmware)
+  with_server(example, () => {
     stopped = stop("B1001", imprecise_b1001)
     first = approve(stopped, "reference=342")
     balance = sign_in("B1001")
@@ -1206,15 +1121,8 @@ test "an approval belongs to one update, so after an abandon it has to be given 
   })
 }
 
-fn add_technician_bo() {
-  send_sigterm()
-  write_file("tokens", "{samples.tokens}bo 2 example-token-of-bo\n")
-  start([])
-}
-
 test "of approvals and an order at once, one is taken, with its own choice and technician" {
-  with_server(() => {
-    add_technician_bo()
+  with_server(Files { tokens: "{samples.tokens}bo 2 example-token-of-bo\n" }, () => {
     stopped = stop("B1001", imprecise_b1001)
     requests: List<(Client, Text)> = [
       (sign_in("ann"), "APPROVE B1001 {stopped} reference=342"),
@@ -1241,8 +1149,7 @@ test "whatever fails, an update that an approval opened has its choices" {
     stopped = stop("B1001", imprecise_b1001)
     ann = sign_in("ann")
     reply = simulate(() => ann.send("APPROVE B1001 {stopped} reference=342"))
-    power_loss()
-    start([])
+    cut_power_and_restart()
 
     status = sign_in("B1001").send("STATUS")
     if reply.starts_with("OK ") { expect status == "OK pulling {reply.trim_prefix("OK ")}" }
@@ -1282,20 +1189,14 @@ test "a memory that now fits is converted exactly, with no approved line" {
 test "choices lapse if the same bytes come from another version" {
   with_server(() => {
     (_, id) = stop_and_approve()
-    send_sigterm()
-    write_file("catalog/MX5/1.5/layout.json", samples.old_table)
-    start([])
+    restart(Files { other_tables: [("1.5", samples.old_table)] })
     expect_stopped_again(id, "1.5", imprecise_b1001)
   })
 }
 
 test "choices lapse if only an unused byte has changed" {
-  with_server(() => {
-    send_sigterm()
-    write_file("catalog/MX5/1.9/layout.json", samples.new_table)
-    start([])
-    restart_with("layout.json", samples.new_table.replace(`"1/16"`, `"1"`))
-
+  files = Files { ..usual.with_edit(`"1/16"`, `"1"`), other_tables: [("1.9", samples.new_table)] }
+  with_server(files, () => {
     balance = sign_in("B1001")
     stopped = order("B1001")
     expect balance.send("MEMORY {stopped} MX5 1.9 {new_b1001}") == "ERR stopped reference precision"
@@ -1308,7 +1209,7 @@ test "choices lapse if only an unused byte has changed" {
 test "choices lapse if the stop's step has changed, and each update keeps its own offer" {
   with_server(() => {
     (stopped, id) = stop_and_approve()
-    restart_with("layout.json", samples.new_table.replace(`"1/16"`, `"1/32"`))
+    restart(usual.with_edit(`"1/16"`, `"1/32"`))
     expect_stopped_again(id, "1.4", imprecise_b1001)
 
     ann = sign_in("ann")
@@ -1321,7 +1222,7 @@ test "choices lapse if the stop's step has changed, and each update keeps its ow
 test "a value that a corrected table can hold is carried exactly, whatever was chosen" {
   with_server(() => {
     (_, id) = stop_and_approve()
-    restart_with("layout.json", samples.new_table.replace(`"1/16"`, `"0.01"`))
+    restart(usual.with_edit(`"1/16"`, `"0.01"`))
     expect samples.unhex(converted(id, "1.4", imprecise_b1001)).le16(22) == 2140
     expect account(id)[3].starts_with("reference moved,rescaled: ")
   })
@@ -1331,7 +1232,7 @@ test "choices lapse if any other line of the account would change" {
   (was, now) = each((`"default": 30`, `"default": 31`), ("warmup", "settle"), ("0.001", "0.002"))
   with_server(() => {
     (_, id) = stop_and_approve()
-    restart_with("layout.json", samples.new_table.replace(was, now))
+    restart(usual.with_edit(was, now))
     expect_stopped_again(id, "1.4", imprecise_b1001)
   })
 }
@@ -1346,8 +1247,7 @@ fn finish_rounded(id: Str, digest: Str) {
 }
 
 test "a stop may be approved again once its update is done, and that changes no value" {
-  with_server(() => {
-    restart_with_example()
+  with_server(example, () => {
     (stopped, first) = stop_and_approve()
     balance = sign_in("B1001")
     expect balance.send("MEMORY {first} MX5 1.4 {imprecise_b1001}") == "OK saved"
@@ -1364,10 +1264,9 @@ test "a stop may be approved again once its update is done, and that changes no 
 
 test "choices outlast new firmware for the same release" {
   digest = "dfd0ea65d51e107a3343d71f308570d73b194919beb88880c17780b47518db8a"
-  with_server(() => {
-    restart_with_example()
+  with_server(example, () => {
     (_, id) = stop_and_approve()
-    restart_with_firmware("abc")
+    restart(example.with_firmware("abc"))
 
     balance = sign_in("B1001")
     expect balance.send("MEMORY {id} MX5 1.4 {imprecise_b1001}") == "OK saved"
@@ -1380,7 +1279,7 @@ test "choices outlast an edit to a table that changes no line" {
   (was, now) = each((`"1/16"`, `"0.0625"`), (`"unit": "degC"`, `"unit": "degC", "default": 0`))
   with_server(() => {
     (_, id) = stop_and_approve()
-    restart_with("layout.json", samples.new_table.replace(was, now))
+    restart(usual.with_edit(was, now))
     expect converted(id, "1.4", imprecise_b1001) == rounded_b1001
   })
 }
@@ -1388,13 +1287,12 @@ test "choices outlast an edit to a table that changes no line" {
 // ## Recalling a release
 
 test "a recall cancels each open update for good, keeps what was saved, and bars nothing" {
-  with_server(() => {
-    restart_with_firmware(samples.example_firmware)
+  with_server(example, () => {
     pulling = order("B1002")
     ready = prepare("B1001", old_b1001)
     saved_account = account(ready)
     expect recall() == "OK 2\nB1001 {ready} ready\nB1002 {pulling} pulling"
-    if each(true, false) { scenarios.kill() } else { power_loss() }
+    if each(true, false) { kill() } else { power_loss() }
     start([])
 
     for (serial, id) in [("B1001", ready), ("B1002", pulling)] {
@@ -1441,8 +1339,7 @@ test "a recall has to name the ordered release exactly, and not the one that a b
 }
 
 test "a recall leaves an update to another release alone" {
-  with_server(() => {
-    give_old_release_firmware()
+  with_server(reversible, () => {
     id = order("B1001")
     other = sign_in("ann").send("ORDER B1002 MX5 1.4").trim_prefix("OK ")
     expect recall() == "OK 1\nB1001 {id} pulling"
@@ -1451,8 +1348,7 @@ test "a recall leaves an update to another release alone" {
 }
 
 test "a recall leaves the updates that had ended alone" {
-  with_server(() => {
-    restart_with_firmware(samples.example_firmware)
+  with_server(example, () => {
     ann = sign_in("ann")
     expect ann.send("CANCEL B1001 {order("B1001")}") == "OK canceled"
     finish_example(erase("B1001", old_b1001))
@@ -1477,16 +1373,10 @@ test "a recall ends an approved update, and the stopped one can be approved agai
   })
 }
 
-fn start_on_smaller_catalog() {
-  start(arguments.replace("--catalog catalog", "--catalog smaller").words().map(word => "{word}"))
-}
-
 test "a release can be recalled after it has left the catalog" {
   with_server(() => {
     id = order("B1001")
-    send_sigterm()
-    write_file("smaller/MX5/1.4/layout.json", samples.old_table)
-    start_on_smaller_catalog()
+    restart_without("2.0", usual)
     expect sign_in("ann").send("ORDER B1002 MX5 2.0") == "ERR release"
     expect recall() == "OK 1\nB1001 {id} pulling"
   })
@@ -1539,8 +1429,7 @@ test "whatever fails, a recall ends all of its updates or none, and all if it an
     pulling = order("B1002")
     clients = List.filled_by(2, _ => sign_in("ann"))
     replies = simulate(() => tasks.map(clients, client => client.send("RECALL MX5 2.0")))
-    power_loss()
-    start([])
+    cut_power_and_restart()
 
     found = stages("B1001") + stages("B1002")
     if found != ["{erased} abandoned", "{pulling} canceled"] {
@@ -1801,13 +1690,12 @@ fn wrong_table() -> Text {
 }
 
 test "values that were written by a wrong table, and never activated, aren't carried on" {
-  with_server(() => {
-    restart_with("layout.json", wrong_table())
+  with_server(Files { table: wrong_table() }, () => {
     first = order("B1001")
     var balance = cut_after(write_count - 1)
     expect sign_in("ann").send("ABANDON B1001 {first}") == "OK abandoned"
 
-    restart_with("layout.json", samples.new_table)
+    restart(usual)
     _ = order("B1001")
     balance.resume()
     expect balance.new_memory() == new_b1001
@@ -1836,17 +1724,6 @@ test "whatever fails while two balances update at once, each resumes and ends wi
 
 // ## Images that are out of date
 
-// Restarts the server with the example's firmware, and these tables for releases 1.4 and 2.0.
-fn restart_with_tables(from: Str, to: Str) {
-  replace_release(to, samples.example_firmware)
-  write_file("catalog/MX5/1.4/layout.json", from)
-  start([])
-}
-
-fn restart_with_example() {
-  restart_with_tables(samples.old_table, samples.example_table)
-}
-
 fn example_read_back(id: Str, new_memory: Str) -> Text {
   digest = sha256.sha256(samples.example_firmware + samples.unhex(new_memory))
   "READBACK {id} {codec.hex(digest)} {new_memory}"
@@ -1861,11 +1738,10 @@ fn expect_held(id: Str, stage: Str, request: Str) {
 
 test "a balance may not erase once the table that it's coming from has been corrected" {
   mistaken = samples.old_table.replace(`"0.1", "unit": "mg"`, `"1", "unit": "mg"`)
-  with_server(() => {
-    restart_with_tables(mistaken, samples.example_table)
+  with_server(Files { ..example, old_table: mistaken }, () => {
     id = prepare("B1001", old_b1001)
     saved_account = account(id)
-    restart_with_example()
+    restart(example)
     expect sign_in("B1001").send("ERASE {id} {old_retuned}") == "ERR changed"
     expect_held(id, "ready", "ERASE {id} {old_b1001}")
 
@@ -1882,14 +1758,14 @@ const misbuilt_b1001: Str = "ca02423130303100000000000020000132fbffff3cf658011ef
 // Takes B1001 as far as `writing`, by a 2.0 table that gives `zero` a step of 0.01 mg.
 fn erase_by_wrong_table() -> Text {
   mistaken = samples.example_table.replace(`"0.001", "unit": "mg"`, `"0.01", "unit": "mg"`)
-  restart_with_tables(samples.old_table, mistaken)
+  restart(Files { ..example, table: mistaken })
   erase("B1001", old_b1001)
 }
 
 test "a balance may not activate once its new table has been corrected, and keeps its values" {
   with_server(() => {
     id = erase_by_wrong_table()
-    restart_with_example()
+    restart(example)
     expect fetch("B1001", id, 0) == samples.example_firmware + samples.unhex(misbuilt_b1001)
     expect_held(id, "writing", example_read_back(id, misbuilt_b1001))
     expect_held(id, "writing", "ERASE {id} {old_b1001}")
@@ -1904,7 +1780,7 @@ test "a correction doesn't take back an earlier leave to activate, though a bad 
   with_server(() => {
     id = erase_by_wrong_table()
     expect sign_in("B1001").send(example_read_back(id, misbuilt_b1001)) == "OK activate"
-    restart_with_example()
+    restart(example)
     if each(false, true) {
       expect_held(id, "activating", example_read_back(id, misbuilt_b1001))
     }
@@ -1920,29 +1796,24 @@ test "a correction doesn't take back an earlier leave to activate, though a bad 
 }
 
 test "an image waits while its byte order is another, though no line of the account shows that" {
-  with_server(() => {
-    restart_with_example()
+  with_server(example, () => {
     id = prepare("B1001", old_b1001)
-    restart_with_tables(samples.old_table, samples.example_table.replace("little", "big"))
+    restart(example.with_edit("little", "big"))
     expect_held(id, "ready", "ERASE {id} {old_b1001}")
 
-    restart_with_example()
+    restart(example)
     expect sign_in("B1001").send("ERASE {id} {old_b1001}") == "OK erase"
     finish_example(id)
   })
 }
 
 test "an image goes on if a step is only respelled, or the old release has left the catalog" {
-  with_server(() => {
-    restart_with_example()
+  with_server(example, () => {
     id = prepare("B1001", old_b1001)
     if each(false, true) {
-      restart_with_tables(samples.old_table, samples.example_table.replace(`"1/16"`, `"0.0625"`))
+      restart(example.with_edit(`"1/16"`, `"0.0625"`))
     } else {
-      send_sigterm()
-      write_file("smaller/MX5/2.0/layout.json", samples.example_table)
-      write_file("smaller/MX5/2.0/firmware.bin", samples.example_firmware)
-      start_on_smaller_catalog()
+      restart_without("1.4", example)
     }
 
     expect sign_in("B1001").send("ERASE {id} {old_b1001}") == "OK erase"
@@ -1953,17 +1824,18 @@ test "an image goes on if a step is only respelled, or the old release has left 
 test "a balance that has all its blocks may activate without the catalog's firmware or new table" {
   with_server(() => {
     id = erase("B1001", old_b1001)
-    send_sigterm()
-    write_file("smaller/MX5/1.4/layout.json", samples.old_table)
-    if each(false, true) { write_file("smaller/MX5/2.0/layout.json", samples.new_table) }
-    start_on_smaller_catalog()
+    if each(false, true) {
+      restart(Files { firmware: none })
+    } else {
+      restart_without("2.0", usual)
+    }
+
     expect sign_in("B1001").send(read_back(id, new_b1001)) == "OK activate"
   })
 }
 
 test "an approved update goes on with a restart after each request" {
-  with_server(() => {
-    restart_with_example()
+  with_server(example, () => {
     (_, id) = stop_and_approve()
     for (request, reply) in [
       ("MEMORY {id} MX5 1.4 {imprecise_b1001}", "OK saved"),
@@ -1971,7 +1843,7 @@ test "an approved update goes on with a restart after each request" {
       (example_read_back(id, rounded_b1001), "OK activate"),
       ("RUNNING {id} MX5 2.0", "OK done"),
     ] {
-      restart_with_example()
+      restart(example)
       expect sign_in("B1001").send(request) == reply
     }
   })
@@ -1981,7 +1853,7 @@ test "an approved image is out of date once its choices would lapse, though no b
   with_server(() => {
     (_, id) = stop_and_approve()
     expect converted(id, "1.4", imprecise_b1001) == rounded_b1001
-    restart_with("layout.json", samples.new_table.replace("warmup", "settle"))
+    restart(usual.with_edit("warmup", "settle"))
     expect_held(id, "writing", read_back(id, rounded_b1001))
   })
 }
@@ -2059,8 +1931,10 @@ test "whatever is edited, an image goes on just if its update would get the same
     stopped = stop("B1001", imprecise_b1001)
     id = if is_approved { approve(stopped, "reference=342") } else { order("B1001") }
     expect converted(id, "1.4", old_memory) == new_memory
-    write_file("catalog/MX5/1.4/layout.json", edited(samples.old_layout(), old_edits))
-    restart_with("layout.json", edited(samples.new_layout(), new_edits))
+    restart(Files {
+      old_table: edited(samples.old_layout(), old_edits),
+      table: edited(samples.new_layout(), new_edits),
+    })
 
     balance = sign_in("B1001")
     replies = (balance.send("ERASE {id} {old_memory}"), balance.send(read_back(id, new_memory)))
@@ -2110,16 +1984,16 @@ fn live_through(events: [Event]) {
       :update(writes) => balance.update(writes)
       :update_by_wrong_table(writes) => {
         give_up()
-        restart_with("layout.json", wrong_table())
+        restart(Files { table: wrong_table() })
         balance.update(min(writes, write_count - 1))
         give_up()
-        restart_with("layout.json", samples.new_table)
+        restart(usual)
       }
       :update_across_correction(writes) => {
         give_up()
-        restart_with("layout.json", wrong_table())
+        restart(Files { table: wrong_table() })
         balance.update(min(writes, write_count - 1))
-        restart_with("layout.json", samples.new_table)
+        restart(usual)
         balance.update(none)
       }
       :give_up => give_up()
@@ -2191,12 +2065,9 @@ fn compare(actions: [Action]) {
       :recall(false) => expect sign_in("ann").send("RECALL MX5 1.4") == "OK 0"
       :edit_table => {
         for edit own in models { own.fill = ~own.fill }
-        restart_with("layout.json", edited(samples.new_layout(), [:fill(models[0].fill)]))
+        restart(Files { table: edited(samples.new_layout(), [:fill(models[0].fill)]) })
       }
-      :lose_power => {
-        power_loss()
-        start([])
-      }
+      :lose_power => cut_power_and_restart()
     }
 
     for own in models { expect sign_in(own.serial).send("STATUS") == own.status() }

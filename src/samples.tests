@@ -15,10 +15,10 @@ pub const firmware: List<u8> = List.filled_by(2030, at => u8(at % 251))
 
 pub const example_digest: Str = "0e63c059686d617623efb80a485202b7438eaf37e053ea71e6ec73cd1668b719"
 
+pub fn digest_of(bytes: [u8]) -> Text { codec.hex(sha256.sha256(bytes)) }
+
 // The example's table for 2.0, with the digest of this firmware.
-pub fn table_for(bytes: [u8]) -> Text {
-  example_table.replace(example_digest, codec.hex(sha256.sha256(bytes)))
-}
+pub fn table_for(bytes: [u8]) -> Text { example_table.replace(example_digest, digest_of(bytes)) }
 
 pub const new_table: Text = table_for(firmware)
 
