@@ -1,14 +1,13 @@
 // These tests run the real main on a simulated network, disk and clock.
 import codec
 import json
-import sha256
 import tasks
 import server/scenarios {
   checkpoint, kill, power_loss, send_sigterm, set_disk_fault, start, wait, write_bytes, write_file,
 }
 import ./harness/clients {
-  account, approve, checked_block, Client, converted, erase, fetch, finish_example, give_up, order,
-  prepare, recall, sign_in, stages, stop, stop_and_approve,
+  account, approve, checked_block, Client, converted, digest_with, erase, fetch, finish_example,
+  give_up, image_with, order, prepare, read_back, recall, sign_in, stages, stop, stop_and_approve,
 }
 import ./harness/server {
   cut_power_and_restart, example, Files, refusal_at_startup, restart, restart_without, reversible,
@@ -124,7 +123,7 @@ fn TokenLine.number(self) -> Int {
 fn TokenLine.written(self, token: Str) -> Text {
   match @spelling {
     :plain => "{@owner.name} {@number()} {token}\n"
-    :hashed => "{@owner.name} {@number()} sha256:{codec.hex(sha256.sha256(token))}\n"
+    :hashed => "{@owner.name} {@number()} sha256:{samples.digest_of(token)}\n"
     :padded => "\n \t{@owner.name}\t00{@number()}  {token} \r\n"
     :commented_out => " #{@owner.name} {@number()} {token}\n"
   }
@@ -305,14 +304,14 @@ test "a uint64 may have its highest count as its default, which the saved accoun
   new_memory = "ca024231303031000000000000200001f4cfffff3cf65801ffffffffffffffffffffff9f55362e"
   with_server(example_with_wide_warmup("uint64", most), () => {
     id = erase("B1001", old_b1001)
-    expect fetch("B1001", id, 0) == samples.example_firmware + samples.unhex(new_memory)
+    expect fetch("B1001", id, 0) == image_with(new_memory)
     for _ in 0..2 {
       expect account(id).last()
         == "warmup added: none -> {most} min ({most} in uint64 at 24, step 1 min)"
       cut_power_and_restart()
     }
 
-    expect sign_in("B1001").send(example_read_back(id, new_memory)) == "OK activate"
+    expect sign_in("B1001").send(read_back(id, new_memory)) == "OK activate"
   })
 }
 
@@ -368,7 +367,7 @@ fn largest_table(span_count: Size) -> Text {
   """
     \{"size": 65536, "byte_order": "big", "signature": "ca", "serial": \{"offset": 1, "size": 7},
     "checksum": "crc16", "fields": [{fields.join(",")}], "unused": [{unused.join(",")}],
-    "firmware_sha256": "{codec.hex(sha256.sha256(firmware))}"}
+    "firmware_sha256": "{samples.digest_of(firmware)}"}
     """
 }
 
@@ -492,10 +491,6 @@ test "a value that doesn't fit stops the update, and is named" {
 }
 
 // ## The image
-
-fn image_with(new_memory: Str) -> List<u8> { firmware + samples.unhex(new_memory) }
-
-fn digest_with(new_memory: Str) -> Text { codec.hex(sha256.sha256(image_with(new_memory))) }
 
 test "each balance gets an image of its own" {
   with_server(() => {
@@ -655,10 +650,6 @@ test "an image stays as it was built if its table is edited" {
 
 // ## Reading back and activating
 
-fn read_back(id: Str, new_memory: Str) -> Text {
-  "READBACK {id} {digest_with(new_memory)} {new_memory}"
-}
-
 test "a balance may activate once it has read back its new values" {
   with_server(() => {
     id = prepare("B1001", old_b1001)
@@ -701,8 +692,8 @@ test "a good reading that arrives late doesn't keep an erased balance from its b
     id = erase("B1001", old_b1001)
     balance = sign_in("B1001")
     block = balance.send("BLOCK {id} 0")
-    expect balance.send(example_read_back(id, "{new_b1001[..62]}00")) == "ERR mismatch memory"
-    expect sign_in("B1001").send(example_read_back(id, new_b1001)) == "OK activate"
+    expect balance.send(read_back(id, "{new_b1001[..62]}00")) == "ERR mismatch memory"
+    expect sign_in("B1001").send(read_back(id, new_b1001)) == "OK activate"
 
     expect balance.send("BLOCK {id} 0") == block
     expect balance.send("BLOCK {id} 1") == "ERR range"
@@ -732,7 +723,8 @@ test "whatever fails, a balance that was told to activate can finish its update"
   with_server(() => {
     id = erase("B1001", old_b1001)
     balance = sign_in("B1001")
-    reply = simulate(() => balance.send(read_back(id, new_b1001)))
+    request = read_back(id, new_b1001)
+    reply = simulate(() => balance.send(request))
 
     cut_power_and_restart()
     if reply == "OK activate" {
@@ -1061,7 +1053,7 @@ test "an approved update survives a restart, has the chosen count, and says who 
 
     expect balance.send("IMAGE {id}") == "OK 17 32 1 {rounded_digest}"
     expect balance.send("ERASE {id} {imprecise_b1001}") == "OK erase"
-    expect fetch("B1001", id, 0) == samples.example_firmware + samples.unhex(rounded_b1001)
+    expect fetch("B1001", id, 0) == image_with(rounded_b1001)
     expect balance.send("READBACK {id} {rounded_digest} {new_b1001}")
       == "ERR mismatch field reference"
     expect balance.send("READBACK {id} {rounded_digest} {rounded_b1001}") == "OK activate"
@@ -1558,7 +1550,7 @@ fn Balance.install(edit self, line: Client) {
     @wrote()
   }
 
-  digest = codec.hex(sha256.sha256(@flash))
+  digest = samples.digest_of(@flash)
   reply = line.send("READBACK {@record.id} {digest} {@new_memory()}")
   if reply.starts_with("ERR mismatch") { @record = Record { id: @record.id } }
   if reply != "OK activate" { fail Interrupted {} }
@@ -1684,13 +1676,8 @@ test "an approved update resumes after any write, or is abandoned and approved a
   })
 }
 
-// By this table, the firmware would take `zero` for a tenth of what it is.
-fn wrong_table() -> Text {
-  samples.new_table.replace(`"step": "0.001", "unit": "mg"`, `"step": "0.01", "unit": "mg"`)
-}
-
 test "values that were written by a wrong table, and never activated, aren't carried on" {
-  with_server(Files { table: wrong_table() }, () => {
+  with_server(usual.with_wrong_table(), () => {
     first = order("B1001")
     var balance = cut_after(write_count - 1)
     expect sign_in("ann").send("ABANDON B1001 {first}") == "OK abandoned"
@@ -1724,11 +1711,6 @@ test "whatever fails while two balances update at once, each resumes and ends wi
 
 // ## Images that are out of date
 
-fn example_read_back(id: Str, new_memory: Str) -> Text {
-  digest = sha256.sha256(samples.example_firmware + samples.unhex(new_memory))
-  "READBACK {id} {codec.hex(digest)} {new_memory}"
-}
-
 // B1001's request gets `ERR release`, which the technician sees, and the update stays at its stage.
 fn expect_held(id: Str, stage: Str, request: Str) {
   expect sign_in("B1001").send(request) == "ERR release"
@@ -1753,21 +1735,15 @@ test "a balance may not erase once the table that it's coming from has been corr
   })
 }
 
+// This is what the wrong table makes of `old_b1001`.
 const misbuilt_b1001: Str = "ca02423130303100000000000020000132fbffff3cf658011effffffea60c7db"
 
-// Takes B1001 as far as `writing`, by a 2.0 table that gives `zero` a step of 0.01 mg.
-fn erase_by_wrong_table() -> Text {
-  mistaken = samples.example_table.replace(`"0.001", "unit": "mg"`, `"0.01", "unit": "mg"`)
-  restart(Files { ..example, table: mistaken })
-  erase("B1001", old_b1001)
-}
-
 test "a balance may not activate once its new table has been corrected, and keeps its values" {
-  with_server(() => {
-    id = erase_by_wrong_table()
+  with_server(example.with_wrong_table(), () => {
+    id = erase("B1001", old_b1001)
     restart(example)
-    expect fetch("B1001", id, 0) == samples.example_firmware + samples.unhex(misbuilt_b1001)
-    expect_held(id, "writing", example_read_back(id, misbuilt_b1001))
+    expect fetch("B1001", id, 0) == image_with(misbuilt_b1001)
+    expect_held(id, "writing", read_back(id, misbuilt_b1001))
     expect_held(id, "writing", "ERASE {id} {old_b1001}")
 
     expect sign_in("ann").send("ABANDON B1001 {id}") == "OK abandoned"
@@ -1777,17 +1753,15 @@ test "a balance may not activate once its new table has been corrected, and keep
 }
 
 test "a correction doesn't take back an earlier leave to activate, though a bad reading does" {
-  with_server(() => {
-    id = erase_by_wrong_table()
-    expect sign_in("B1001").send(example_read_back(id, misbuilt_b1001)) == "OK activate"
+  with_server(example.with_wrong_table(), () => {
+    id = erase("B1001", old_b1001)
+    expect sign_in("B1001").send(read_back(id, misbuilt_b1001)) == "OK activate"
     restart(example)
-    if each(false, true) {
-      expect_held(id, "activating", example_read_back(id, misbuilt_b1001))
-    }
+    if each(false, true) { expect_held(id, "activating", read_back(id, misbuilt_b1001)) }
 
     balance = sign_in("B1001")
     if each(false, true) {
-      expect balance.send(example_read_back(id, new_b1001)) == "ERR mismatch field zero"
+      expect balance.send(read_back(id, new_b1001)) == "ERR mismatch field zero"
       expect balance.send("STATUS") == "OK writing {id}"
     } else {
       expect balance.send("RUNNING {id} MX5 2.0") == "OK done"
@@ -1824,13 +1798,14 @@ test "an image goes on if a step is only respelled, or the old release has left 
 test "a balance that has all its blocks may activate without the catalog's firmware or new table" {
   with_server(() => {
     id = erase("B1001", old_b1001)
+    request = read_back(id, new_b1001)
     if each(false, true) {
       restart(Files { firmware: none })
     } else {
       restart_without("2.0", usual)
     }
 
-    expect sign_in("B1001").send(read_back(id, new_b1001)) == "OK activate"
+    expect sign_in("B1001").send(request) == "OK activate"
   })
 }
 
@@ -1840,7 +1815,7 @@ test "an approved update goes on with a restart after each request" {
     for (request, reply) in [
       ("MEMORY {id} MX5 1.4 {imprecise_b1001}", "OK saved"),
       ("ERASE {id} {imprecise_b1001}", "OK erase"),
-      (example_read_back(id, rounded_b1001), "OK activate"),
+      (read_back(id, rounded_b1001), "OK activate"),
       ("RUNNING {id} MX5 2.0", "OK done"),
     ] {
       restart(example)
@@ -1984,14 +1959,14 @@ fn live_through(events: [Event]) {
       :update(writes) => balance.update(writes)
       :update_by_wrong_table(writes) => {
         give_up()
-        restart(Files { table: wrong_table() })
+        restart(usual.with_wrong_table())
         balance.update(min(writes, write_count - 1))
         give_up()
         restart(usual)
       }
       :update_across_correction(writes) => {
         give_up()
-        restart(Files { table: wrong_table() })
+        restart(usual.with_wrong_table())
         balance.update(min(writes, write_count - 1))
         restart(usual)
         balance.update(none)

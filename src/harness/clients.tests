@@ -2,6 +2,7 @@
 import codec
 import crc
 import server/scenarios { checkpoint, write_bytes }
+import ./server { example, new_firmware }
 import ../samples { firmware, imprecise_b1001, new_b1001 }
 
 // ## Connections
@@ -69,6 +70,16 @@ pub fn checked_block(reply: Str, serial: Str, id: Str, index: Int) -> List<u8> {
 // Fetches one block, on a connection of its own.
 pub fn fetch(serial: Str, id: Str, index: Int) -> List<u8> {
   checked_block(sign_in(serial).send("BLOCK {id} {index}"), serial, id, index)
+}
+
+// The image that has this memory, after whichever firmware the catalog has now.
+pub fn image_with(new_memory: Str) -> List<u8> { new_firmware() + samples.unhex(new_memory) }
+
+pub fn digest_with(new_memory: Str) -> Text { samples.digest_of(image_with(new_memory)) }
+
+// The request of a balance that has that image in its flash.
+pub fn read_back(id: Str, new_memory: Str) -> Text {
+  "READBACK {id} {digest_with(new_memory)} {new_memory}"
 }
 
 // ## Taking an update through its stages

@@ -1,5 +1,7 @@
 // Runs the real main on a simulated network, disk and clock, and gives it its files.
-import server/scenarios { power_loss, remove_file, run_command, send_sigterm, start, write_file }
+import server/scenarios {
+  power_loss, read_file_bytes, remove_file, run_command, send_sigterm, start, write_file,
+}
 import ../main
 import ../samples
 
@@ -39,6 +41,11 @@ pub fn Files.with_firmware(self, bytes: [u8]) -> Files {
 pub fn Files.with_edit(self, was: Str, now: Str) -> Files {
   if not @table.contains(was) { panic("the table doesn't have {was}") }
   Files { ..self, table: @table.replace(was, now) }
+}
+
+// By this table, the new firmware would take `zero` for a tenth of what it is.
+pub fn Files.with_wrong_table(self) -> Files {
+  @with_edit(`"0.001", "unit": "mg"`, `"0.01", "unit": "mg"`)
 }
 
 // Each file's path, with its bytes if it's there.
@@ -86,7 +93,8 @@ pub fn restart(files: Files) {
   start([])
 }
 
-// A scene can't remove a folder, so this moves the server to another catalog, for good.
+// A scene can't remove a folder, so this moves the server to another catalog. `restart` and
+// `new_firmware` know only the first one, so use neither after it.
 pub fn restart_without(version: Str, files: Files) {
   write_files(files.listed("smaller").filter(((path, _)) => not path.contains("/{version}/")))
   start(arguments("smaller").words().map(word => "{word}"))
@@ -104,4 +112,9 @@ pub fn refusal_at_startup(files: Files) -> Text {
 pub fn cut_power_and_restart() {
   power_loss()
   start([])
+}
+
+// The firmware that the catalog now has for release 2.0.
+pub fn new_firmware() -> List<u8> {
+  read_file_bytes("catalog/MX5/2.0/firmware.bin") else panic("release 2.0 has no firmware")
 }
