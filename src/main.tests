@@ -1,5 +1,4 @@
 // These tests run the real main on a simulated network, disk and clock.
-import codec
 import json
 import tasks
 import server/scenarios {
@@ -13,6 +12,7 @@ import ./harness/server {
   cut_power_and_restart, example, Files, refusal_at_startup, restart, restart_without, reversible,
   usual, with_server,
 }
+import ./harness/simulated_balance { Balance, expect_updated }
 import ./layout { Count, LayoutTable, Span }
 import ./model { Instrument, Request, Sent }
 import ./samples {
@@ -1442,273 +1442,6 @@ test "a recall doesn't answer OK on the strength of another that hasn't reached 
   })
 }
 
-// ## Whole updates
-
-// What a balance records where an erase won't reach it.
-data Record { id: Text, is_erased: Bool = false, blocks_written: Int = 0 }
-
-// A balance that follows PROTOCOL.md. Its flash has its firmware and then its memory, and is erased
-// and written a block at a time.
-data Balance {
-  serial: Text,
-  flash: List<u8>,
-  can_start: Bool = true,  // whether its firmware, old or new, can run and so be calibrated
-  record: Record = Record { id: "" },
-  writes_left: Int? = none,  // Its power fails after this many more writes.
-}
-
-// The balance has lost its power, or got a reply that it can't go on from.
-type Interrupted {}
-
-fn Balance.new(serial: Str, old_memory: Str) -> Balance {
-  var flash = firmware.reversed() + samples.unhex(old_memory)
-  flash.grow_to(firmware.size + 32, 0xff)
-  Balance { serial, flash }
-}
-
-fn Balance.old_memory(self) -> Text { codec.hex(@flash[firmware.size..firmware.size + 20]) }
-
-fn Balance.new_memory(self) -> Text { codec.hex(@flash[firmware.size..]) }
-
-fn Balance.has_new_firmware(self) -> Bool { @flash.starts_with(firmware) }
-
-// Its release and its memory, in the words that MEMORY takes.
-fn Balance.holding(self) -> Text {
-  if @has_new_firmware() { "MX5 2.0 {@new_memory()}" } else { "MX5 1.4 {@old_memory()}" }
-}
-
-fn Balance.calibrate(edit self, memory: Str) {
-  for at, byte in samples.unhex(memory) { @flash[firmware.size + at] = byte }
-}
-
-// This follows each write, so that a test can cut the power between any two.
-fn Balance.wrote(edit self) {
-  left = @writes_left else return
-  @writes_left = if left > 1 { left - 1 } else { none }
-  if left == 1 { fail Interrupted {} }
-}
-
-fn Client.insist(self, request: Str, reply: Str) {
-  if @send(request) != reply { fail Interrupted {} }
-}
-
-// Connects, and goes on with its update until that's done or it's interrupted.
-fn Balance.resume(edit self) {
-  @follow_rules(Client { connection: "{@serial} at {checkpoint().at}" }) catch _ {}
-}
-
-fn Balance.follow_rules(edit self, line: Client) {
-  line.insist("BALANCE {@serial} example-token-of-{@serial}", "OK")
-  status = line.send("STATUS")
-  ["OK", _, id] = status.words().list() else return
-
-  if @record.id != id or (@can_start and not @record.is_erased) { @ask_to_erase(line, id) }
-  if not @record.is_erased { @erase() }
-  if not @can_start { @install(line) }
-  _ = line.send("RUNNING {id} MX5 2.0")
-}
-
-fn Balance.ask_to_erase(edit self, line: Client, id: Str) {
-  sent = if @can_start { @holding() } else { @fetch_backup(line) }
-  [_, _, memory] = sent.words().list() else panic("that isn't a release and a memory")
-  line.insist("MEMORY {id} {sent}", "OK saved")
-  line.insist("ERASE {id} {memory}", "OK erase")
-  @record = Record { id }
-  @wrote()
-  @can_start = false
-  @wrote()
-}
-
-fn Balance.fetch_backup(self, line: Client) -> Text {
-  reply = line.send("BACKUP {@record.id}")
-  reply.strip_prefix("OK ") else fail Interrupted {}
-}
-
-fn Balance.erase(edit self) {
-  for block in 0..3 {
-    for at in 1024 * block..min(1024 * (block + 1), @flash.size) { @flash[at] = 0xff }
-    @wrote()
-  }
-
-  @record.is_erased = true
-  @wrote()
-}
-
-fn Balance.install(edit self, line: Client) {
-  while @record.blocks_written < 3 {
-    index = @record.blocks_written
-    reply = line.send("BLOCK {@record.id} {index}")
-    if not reply.starts_with("OK ") { fail Interrupted {} }
-
-    // A write can only clear bits, so one over flash that wasn't erased is spoiled.
-    for at, byte in checked_block(reply, @serial, @record.id, index) {
-      @flash[1024 * index + at] &= byte
-    }
-
-    @wrote()
-    @record.blocks_written += 1
-    @wrote()
-  }
-
-  digest = samples.digest_of(@flash)
-  reply = line.send("READBACK {@record.id} {digest} {@new_memory()}")
-  if reply.starts_with("ERR mismatch") { @record = Record { id: @record.id } }
-  if reply != "OK activate" { fail Interrupted {} }
-  @can_start = true
-  @wrote()
-}
-
-// An update that isn't interrupted makes this many writes. The last one activates.
-const write_count = 13
-
-fn cut_after(writes: Int) -> Balance {
-  var balance = Balance("B1001", old_b1001)
-  balance.writes_left = writes
-  balance.resume()
-  expect balance.writes_left is none
-  balance
-}
-
-fn expect_updated(balance: Balance, new_memory: Str) {
-  expect balance.can_start and balance.flash == image_with(new_memory)
-  latest = sign_in("ann").send("HISTORY {balance.serial}").lines().last() else ""
-  expect latest.starts_with("{balance.record.id} done ")
-}
-
-test "a balance that loses power after any write, and again after the next, ends with its values" {
-  with_server(() => {
-    _ = order("B1001")
-    var balance = cut_after(each(1..=write_count))
-    balance.writes_left = each(none, some(1))
-    for _ in 0..2 { balance.resume() }
-    expect_updated(balance, new_b1001)
-  })
-}
-
-test "a balance can be calibrated only before its erase has begun, or once it has activated" {
-  with_server(() => {
-    _ = order("B1001")
-    writes = each(1..=write_count)
-    expect cut_after(writes).can_start == (writes == 1 or writes == write_count)
-  })
-}
-
-test "a balance that's calibrated between recording the id and erasing keeps the newer values" {
-  with_server(() => {
-    first = order("B1001")
-    var balance = cut_after(1)
-    expect balance.record.id == first
-    balance.calibrate(old_retuned)
-    balance.resume()
-    expect balance.can_start and balance.flash == Balance("B1001", old_retuned).flash
-
-    ann = sign_in("ann")
-    expect ann.send("HISTORY B1001").ends_with(", last refused: changed")
-    expect ann.send("ABANDON B1001 {first}") == "OK abandoned"
-    _ = order("B1001")
-    balance.resume()
-    expect_updated(balance, new_retuned)
-  })
-}
-
-test "a balance that's calibrated between activating and saying so keeps the newer values" {
-  with_server(() => {
-    _ = order("B1001")
-    var balance = cut_after(write_count)
-    balance.calibrate(new_retuned)
-    for _ in 0..2 { balance.resume() }
-    expect_updated(balance, new_retuned)
-  })
-}
-
-test "a block that was written badly is found by the read-back, and written again" {
-  with_server(() => {
-    _ = order("B1001")
-    var balance = cut_after(write_count - 1)
-    balance.flash[each(7, firmware.size + 14)] ^= 1
-    balance.resume()
-    expect not balance.can_start
-
-    balance.resume()
-    expect_updated(balance, new_b1001)
-  })
-}
-
-test "a balance whose update is abandoned after any write gets its values from the next update" {
-  with_server(() => {
-    first = order("B1001")
-    var balance = cut_after(each(1..=write_count))
-    expect sign_in("ann").send("ABANDON B1001 {first}") == "OK abandoned"
-
-    _ = order("B1001")
-    balance.resume()
-    expect_updated(balance, new_b1001)
-  })
-}
-
-test "a balance whose release is recalled after any write gets its values from the next update" {
-  with_server(() => {
-    first = order("B1001")
-    writes = each(1..=write_count)
-    var balance = cut_after(writes)
-    stage = if writes == write_count { "activating" } else { "writing" }
-    expect recall() == "OK 1\nB1001 {first} {stage}"
-
-    _ = order("B1001")
-    balance.resume()
-    expect_updated(balance, new_b1001)
-  })
-}
-
-test "an approved update resumes after any write, or is abandoned and approved again" {
-  with_server(() => {
-    (stopped, first) = stop_and_approve()
-    var balance = Balance("B1001", imprecise_b1001)
-    balance.writes_left = each(1..=write_count)
-    balance.resume()
-    if each(false, true) {
-      expect sign_in("ann").send("ABANDON B1001 {first}") == "OK abandoned"
-      _ = approve(stopped, "reference=342")
-    }
-
-    balance.resume()
-    expect_updated(balance, rounded_b1001)
-  })
-}
-
-test "values that were written by a wrong table, and never activated, aren't carried on" {
-  with_server(usual.with_wrong_table(), () => {
-    first = order("B1001")
-    var balance = cut_after(write_count - 1)
-    expect sign_in("ann").send("ABANDON B1001 {first}") == "OK abandoned"
-
-    restart(usual)
-    _ = order("B1001")
-    balance.resume()
-    expect balance.new_memory() == new_b1001
-    expect_updated(balance, new_b1001)
-  })
-}
-
-test "whatever fails while two balances update at once, each resumes and ends with its own values" {
-  set_time_limit(120s)
-  with_server(() => {
-    var balances: List<Balance> = [Balance("B1001", old_b1001), Balance("B1002", old_b1002)]
-    ids = balances.map(balance => order(balance.serial))
-
-    simulate(() => tasks.each(edit balances, (_, balance) => balance.resume()))
-    for edit balance in balances { balance.resume() }
-
-    expect balances[0].flash == image_with(new_b1001)
-    expect balances[1].flash == image_with(new_b1002)
-    ann = sign_in("ann")
-    for i, balance in balances {
-      expect balance.can_start
-      expect ann.send("HISTORY {balance.serial}").starts_with("OK 1\n{ids[i]} done ")
-    }
-  })
-}
-
 // ## Images that are out of date
 
 // B1001's request gets `ERR release`, which the technician sees, and the update stays at its stage.
@@ -1928,72 +1661,6 @@ test "whatever is edited, an image goes on just if its update would get the same
     expect replies
       == if is_same { ("OK erase", "OK activate") } else { ("ERR release", "ERR release") }
   })
-}
-
-// ## A balance's life, over several updates
-
-type Writes = Int where 1 <= it <= write_count
-
-// Each update is ordered unless one is open already, and the balance's power may fail during it.
-type Event =
-  | update(power_fails_after: Writes?)
-  | update_by_wrong_table(power_fails_after: Writes)  // It's given up before the balance activates.
-  | update_across_correction(power_fails_after: Writes)  // This one is left open.
-  | give_up
-  | recall
-  | calibrate
-
-type Events = List<Event> where it.size <= 8
-
-fn Balance.update(edit self, power_fails_after: Int?) {
-  _ = sign_in("ann").send("ORDER {@serial} MX5 2.0")
-  @writes_left = power_fails_after
-  @resume()
-}
-
-fn live_through(events: [Event]) {
-  var balance = Balance("B1001", old_b1001)
-  var latest = (old_b1001, new_b1001), next = (old_retuned, new_retuned)
-  for event in events {
-    match event {
-      :update(writes) => balance.update(writes)
-      :update_by_wrong_table(writes) => {
-        give_up()
-        restart(usual.with_wrong_table())
-        balance.update(min(writes, write_count - 1))
-        give_up()
-        restart(usual)
-      }
-      :update_across_correction(writes) => {
-        give_up()
-        restart(usual.with_wrong_table())
-        balance.update(min(writes, write_count - 1))
-        restart(usual)
-        balance.update(none)
-      }
-      :give_up => give_up()
-      :recall => expect recall().starts_with("OK ")
-      :calibrate => if balance.can_start {
-        swap(edit latest, edit next)
-        balance.calibrate(if balance.has_new_firmware() { latest.1 } else { latest.0 })
-      }
-    }
-
-    if balance.can_start {
-      expect balance.holding() == "MX5 1.4 {latest.0}" or balance.flash == image_with(latest.1)
-    }
-  }
-
-  give_up()
-  balance.update(none)
-  expect_updated(balance, latest.1)
-}
-
-test "a balance only ever runs with its latest calibration, and can always be updated" (
-  events: Events,
-) {
-  set_time_limit(120s)
-  with_server(() => live_through(events))
 }
 
 // ## Against a plain model
