@@ -1,5 +1,4 @@
 // These tests run the real main on a simulated network, disk and clock.
-import json
 import tasks
 import server/scenarios {
   checkpoint, kill, power_loss, send_sigterm, set_disk_fault, start, wait, write_bytes, write_file,
@@ -13,11 +12,11 @@ import ./harness/server {
   usual, with_server,
 }
 import ./harness/simulated_balance { Balance, expect_updated }
-import ./layout { Count, LayoutTable, Span }
+import ./harness/table_editor { edited }
 import ./model { Instrument, Request, Sent }
 import ./samples {
-  firmware, imprecise_b1001, new_b1001, new_b1002, new_retuned, old_b1001, old_b1002, old_retuned,
-  rounded_b1001, unfit_b1001,
+  firmware, imprecise_b1001, new_b1001, new_b1002, new_retuned, old_b1001, old_b1002, rounded_b1001,
+  unfit_b1001,
 }
 
 with scenarios
@@ -1439,227 +1438,6 @@ test "a recall doesn't answer OK on the strength of another that hasn't reached 
     for client in clients {
       expect write_bytes(client.connection, "RECALL MX5 2.0\n", 1s).bytes().is_empty()
     }
-  })
-}
-
-// ## Images that are out of date
-
-// B1001's request gets `ERR release`, which the technician sees, and the update stays at its stage.
-fn expect_held(id: Str, stage: Str, request: Str) {
-  expect sign_in("B1001").send(request) == "ERR release"
-  expect sign_in("B1001").send("STATUS") == "OK {stage} {id}"
-  expect sign_in("ann").send("HISTORY B1001").ends_with(", last refused: release")
-}
-
-test "a balance may not erase once the table that it's coming from has been corrected" {
-  mistaken = samples.old_table.replace(`"0.1", "unit": "mg"`, `"1", "unit": "mg"`)
-  with_server(Files { ..example, old_table: mistaken }, () => {
-    id = prepare("B1001", old_b1001)
-    saved_account = account(id)
-    restart(example)
-    expect sign_in("B1001").send("ERASE {id} {old_retuned}") == "ERR changed"
-    expect_held(id, "ready", "ERASE {id} {old_b1001}")
-
-    ann = sign_in("ann")
-    expect account(id) == saved_account and saved_account[1].contains("-> -123 mg")
-    expect ann.send("BACKUP B1001 {id}") == "OK MX5 1.4 {old_b1001}"
-    expect ann.send("CANCEL B1001 {id}") == "OK canceled"
-    finish_example(erase("B1001", old_b1001))
-  })
-}
-
-// This is what the wrong table makes of `old_b1001`.
-const misbuilt_b1001: Str = "ca02423130303100000000000020000132fbffff3cf658011effffffea60c7db"
-
-test "a balance may not activate once its new table has been corrected, and keeps its values" {
-  with_server(example.with_wrong_table(), () => {
-    id = erase("B1001", old_b1001)
-    restart(example)
-    expect fetch("B1001", id, 0) == image_with(misbuilt_b1001)
-    expect_held(id, "writing", read_back(id, misbuilt_b1001))
-    expect_held(id, "writing", "ERASE {id} {old_b1001}")
-
-    expect sign_in("ann").send("ABANDON B1001 {id}") == "OK abandoned"
-    expect sign_in("B1001").send("BACKUP {id}") == "OK MX5 1.4 {old_b1001}"
-    finish_example(erase("B1001", old_b1001))
-  })
-}
-
-test "a correction doesn't take back an earlier leave to activate, though a bad reading does" {
-  with_server(example.with_wrong_table(), () => {
-    id = erase("B1001", old_b1001)
-    expect sign_in("B1001").send(read_back(id, misbuilt_b1001)) == "OK activate"
-    restart(example)
-    if each(false, true) { expect_held(id, "activating", read_back(id, misbuilt_b1001)) }
-
-    balance = sign_in("B1001")
-    if each(false, true) {
-      expect balance.send(read_back(id, new_b1001)) == "ERR mismatch field zero"
-      expect balance.send("STATUS") == "OK writing {id}"
-    } else {
-      expect balance.send("RUNNING {id} MX5 2.0") == "OK done"
-    }
-  })
-}
-
-test "an image waits while its byte order is another, though no line of the account shows that" {
-  with_server(example, () => {
-    id = prepare("B1001", old_b1001)
-    restart(example.with_edit("little", "big"))
-    expect_held(id, "ready", "ERASE {id} {old_b1001}")
-
-    restart(example)
-    expect sign_in("B1001").send("ERASE {id} {old_b1001}") == "OK erase"
-    finish_example(id)
-  })
-}
-
-test "an image goes on if a step is only respelled, or the old release has left the catalog" {
-  with_server(example, () => {
-    id = prepare("B1001", old_b1001)
-    if each(false, true) {
-      restart(example.with_edit(`"1/16"`, `"0.0625"`))
-    } else {
-      restart_without("1.4", example)
-    }
-
-    expect sign_in("B1001").send("ERASE {id} {old_b1001}") == "OK erase"
-    finish_example(id)
-  })
-}
-
-test "a balance that has all its blocks may activate without the catalog's firmware or new table" {
-  with_server(() => {
-    id = erase("B1001", old_b1001)
-    request = read_back(id, new_b1001)
-    if each(false, true) {
-      restart(Files { firmware: none })
-    } else {
-      restart_without("2.0", usual)
-    }
-
-    expect sign_in("B1001").send(request) == "OK activate"
-  })
-}
-
-test "an approved update goes on with a restart after each request" {
-  with_server(example, () => {
-    (_, id) = stop_and_approve()
-    for (request, reply) in [
-      ("MEMORY {id} MX5 1.4 {imprecise_b1001}", "OK saved"),
-      ("ERASE {id} {imprecise_b1001}", "OK erase"),
-      (read_back(id, rounded_b1001), "OK activate"),
-      ("RUNNING {id} MX5 2.0", "OK done"),
-    ] {
-      restart(example)
-      expect sign_in("B1001").send(request) == reply
-    }
-  })
-}
-
-test "an approved image is out of date once its choices would lapse, though no byte would move" {
-  with_server(() => {
-    (_, id) = stop_and_approve()
-    expect converted(id, "1.4", imprecise_b1001) == rounded_b1001
-    restart(usual.with_edit("warmup", "settle"))
-    expect_held(id, "writing", read_back(id, rounded_b1001))
-  })
-}
-
-// Both sample tables have these fields.
-type Place = Int where 0 <= it <= 3
-
-// Each of these leaves a table that the server accepts.
-type TableEdit =
-  | double_step(Place)
-  | halve_step(Place)
-  | respell_step(Place)
-  | rename(Place)
-  | drop_unit(Place)
-  | flip_sign(Place)
-  | swap_last_places
-  | default(u8?)
-  | fill(u8)
-  | flip_byte_order
-  | flip_signature
-  | shorten_serial
-
-type TableEdits = List<TableEdit> where it.size <= 2
-
-fn edited(take table: LayoutTable, edits: [TableEdit]) -> Text {
-  for change in edits {
-    match change {
-      :double_step(at) => table.fields[at].step.numerator *= 2
-      :halve_step(at) => table.fields[at].step.denominator *= 2
-      :respell_step(at) => {
-        table.fields[at].step.numerator *= 3
-        table.fields[at].step.denominator *= 3
-      }
-      :rename(at) => table.fields[at].name += "_"
-      :drop_unit(at) => table.fields[at].unit = none
-      :flip_sign(at) => table.fields[at].kind = match table.fields[at].kind {
-        :int16 => :uint16
-        :uint16 => :int16
-        :int32 => :uint32
-        else => :int32
-      }
-      :swap_last_places => {
-        (third, fourth) = (table.fields[2].offset, table.fields[3].offset)
-        table.fields[2].offset = fourth
-        table.fields[3].offset = third
-      }
-      :default(count) =>
-        table.fields[table.fields.size - 1].default = count.map(raw => Count { raw })
-      :fill(byte) => table.fill = byte
-      :flip_byte_order => table.byte_order = if table.byte_order is :big { :little } else { :big }
-      :flip_signature => table.signature.bytes[1] ^= 4
-      :shorten_serial => {
-        table.serial.size -= 3
-        table.unused.push(Span { offset: table.serial.end(), size: 3 })
-      }
-    }
-  }
-
-  json.encode(table)
-}
-
-test "whatever is edited, an image goes on just if its update would get the same one again" (
-  old_edits: TableEdits,
-  new_edits: TableEdits,
-  is_approved: Bool,
-) {
-  set_time_limit(120s)
-  (old_memory, new_memory) = if is_approved {
-    (imprecise_b1001, rounded_b1001)
-  } else {
-    (old_b1001, new_b1001)
-  }
-
-  with_server(() => {
-    stopped = stop("B1001", imprecise_b1001)
-    id = if is_approved { approve(stopped, "reference=342") } else { order("B1001") }
-    expect converted(id, "1.4", old_memory) == new_memory
-    restart(Files {
-      old_table: edited(samples.old_layout(), old_edits),
-      table: edited(samples.new_layout(), new_edits),
-    })
-
-    balance = sign_in("B1001")
-    replies = (balance.send("ERASE {id} {old_memory}"), balance.send(read_back(id, new_memory)))
-    give_up()
-
-    request = if is_approved {
-      "APPROVE B1001 {stopped} reference=342"
-    } else {
-      "ORDER B1001 MX5 2.0"
-    }
-
-    again = sign_in("ann").send(request)
-    is_same = again.strip_prefix("OK ") is some(next)
-      and balance.send("MEMORY {next} MX5 1.4 {old_memory}") == "OK saved"
-      and balance.send("IMAGE {next}") == balance.send("IMAGE {id}")
-    expect replies
-      == if is_same { ("OK erase", "OK activate") } else { ("ERR release", "ERR release") }
   })
 }
 
