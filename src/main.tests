@@ -12,8 +12,6 @@ import ./harness/server {
   usual, with_server,
 }
 import ./harness/simulated_balance { Balance, expect_updated }
-import ./harness/table_editor { edited }
-import ./model { Instrument, Request, Sent }
 import ./samples {
   firmware, imprecise_b1001, new_b1001, new_b1002, new_retuned, old_b1001, old_b1002, rounded_b1001,
   unfit_b1001,
@@ -1439,205 +1437,4 @@ test "a recall doesn't answer OK on the strength of another that hasn't reached 
       expect write_bytes(client.connection, "RECALL MX5 2.0\n", 1s).bytes().is_empty()
     }
   })
-}
-
-// ## Against a plain model
-
-type Who = first | second
-
-// The update that a request names: the instrument's latest or oldest, or the other one's latest.
-type Named = latest | oldest | theirs
-
-type Action =
-  | advance(Who)  // Orders an update, or takes the open one to its next stage.
-  | order(Who)
-  | send(Who, Named, Request)
-  | approve(Who, Named)
-  | recall(is_new: Bool)
-  | edit_table  // Gives release 2.0 another fill, or puts the first one back.
-  | lose_power
-
-type Actions = List<Action> where it.size <= 24
-
-// Takes each action on both the server and the model, and compares every reply in full.
-fn compare(actions: [Action]) {
-  var models: List<Instrument> = [Instrument { serial: "B1001" }, Instrument { serial: "B1002" }]
-  for action in actions {
-    match action {
-      :advance(who) => {
-        edit own = models[Int(who)]
-        if own.open() is some(update) {
-          compare_request(edit own, update.id, update.next_request())
-        } else {
-          compare_order(edit own)
-        }
-      }
-      :order(who) => compare_order(edit models[Int(who)])
-      :send(who, named, request) => {
-        id = id_named(models, who, named)
-        compare_request(edit models[Int(who)], id, request)
-      }
-      :approve(who, named) => {
-        id = id_named(models, who, named)
-        compare_approval(edit models[Int(who)], id)
-      }
-      :recall(true) => compare_recall(edit models)
-      :recall(false) => expect sign_in("ann").send("RECALL MX5 1.4") == "OK 0"
-      :edit_table => {
-        for edit own in models { own.fill = ~own.fill }
-        restart(Files { table: edited(samples.new_layout(), [:fill(models[0].fill)]) })
-      }
-      :lose_power => cut_power_and_restart()
-    }
-
-    for own in models { expect sign_in(own.serial).send("STATUS") == own.status() }
-
-    stopped = models.filter_map(own => own.stopped_line())
-    expect sign_in("ann").send("STOPPED").lines()[1..].join("\n") == stopped.join("\n")
-  }
-
-  for edit own in models {
-    history = sign_in("ann")
-      .send("HISTORY {own.serial}")
-      .lines()[1..]
-      .map(line => "{line.cut_text(" MX5").0} {(line.cut_text(", from ").1 else "").cut(',').0}")
-    expect history == own.updates.map(update => "{update.id} {update.stage} {update.from else ""}")
-    for id in own.updates.map(update => copy update.id) { compare_request(edit own, id, :backup) }
-  }
-}
-
-fn id_named(models: [Instrument], who: Who, named: Named) -> Text {
-  update = match named {
-    :latest => models[Int(who)].updates.last()
-    :oldest => models[Int(who)].updates.first()
-    :theirs => models[1 - Int(who)].updates.last()
-  }
-
-  update?.id else "none"
-}
-
-fn compare_approval(edit own: Instrument, id: Str) {
-  reply = sign_in("ann").send("APPROVE {own.serial} {id} reference=342")
-  if own.refusal_to_approve(id) is some(refusal) {
-    expect reply == refusal
-  } else {
-    expect reply.starts_with("OK ")
-    own.updates.push(model.Update { id: reply.trim_prefix("OK "), from: id })
-  }
-}
-
-fn compare_recall(edit models: [Instrument]) {
-  var lines = List<Text>()
-  for edit own in models {
-    if own.recall() is some(line) { lines.push("\n{line}") }
-  }
-
-  expect recall() == "OK {lines.size}{lines.join("")}"
-}
-
-fn compare_order(edit own: Instrument) {
-  if own.open() is some(update) {
-    expect sign_in("ann").send("ORDER {own.serial} MX5 2.0") == "ERR busy {update.id}"
-  } else {
-    own.updates.push(model.Update { id: order(own.serial) })
-  }
-}
-
-fn compare_request(edit own: Instrument, id: Str, request: Request) {
-  sender = if request is :backup | :cancel | :abandon | :choices { "ann" } else { copy own.serial }
-  reply = sign_in(sender).send(own.line(id, request))
-  expect reply == own.reply(id, request)
-}
-
-fn every_request() -> List<Request> {
-  var requests: List<Request> = [
-    :image,
-    :block(2),
-    :block(3),
-    :running(true),
-    :running(false),
-    :own_backup,
-    :cancel,
-    :abandon,
-    :choices,
-  ]
-  for sent in Sent.all { requests += [:memory(sent), :erase(sent), :read_back(sent)] }
-  requests
-}
-
-test "every request gets the model's reply at every stage, beside another instrument's update" {
-  set_time_limit(120s)
-  go = Action.advance(:first)
-  to_stage: List<Action> = each(
-    [go],
-    [go, go],
-    [go, go, go],
-    [go, go, go, go],
-    [go, go, go, go, go],
-    [go, :send(:first, :latest, :memory(:unfit))],
-    [go, :send(:first, :latest, :cancel)],
-    [go, go, :send(:first, :latest, :cancel)],
-    [go, go, go, :send(:first, :latest, :abandon)],
-  )
-
-  request = each(every_request())
-  with_server(
-    () => compare(
-      List.filled(3, Action.advance(:second))
-        + to_stage
-        + [:send(:second, :theirs, request), :send(:first, :latest, request)]
-    )
-  )
-}
-
-test "every request gets the model's reply while its table is edited, and once that's put back" {
-  set_time_limit(120s)
-  to_stage = List.filled(each(1..=5), Action.advance(:first))
-  send = Action.send(:first, :latest, each(every_request()))
-  with_server(() => compare(to_stage + [:edit_table, send, :edit_table, send]))
-}
-
-test "a recall gets the model's reply, whatever stage each of two instruments has reached" {
-  set_time_limit(120s)
-  to_stages = List.filled(each(0..=5), Action.advance(:second))
-    + List.filled(each(0..=5), Action.advance(:first))
-  with_server(
-    () => compare(
-      to_stages
-        + [:recall(false), :recall(true), :send(:first, :latest, :own_backup), :order(:first)]
-    )
-  )
-}
-
-test "any run of requests and power failures gets the model's replies" (actions: Actions) {
-  set_time_limit(120s)
-  with_server(() => compare(actions))
-}
-
-// Few drawn runs would get this far by themselves.
-fn stopped_and_approved(who: Who) -> List<Action> {
-  [:order(who), :send(who, :latest, :memory(:imprecise)), :approve(who, :latest)]
-}
-
-test "every request gets the model's reply at every stage of an approved update" {
-  set_time_limit(120s)
-  to_stage = stopped_and_approved(:first) + List.filled(each(0..=4), Action.advance(:first))
-  request = each(every_request())
-  with_server(
-    () => compare(
-      to_stage + [
-        :send(:first, :latest, request),
-        :approve(:second, :theirs),
-        :approve(:first, :latest),
-        :approve(:first, :oldest),
-      ]
-    )
-  )
-}
-
-test "any run that follows an approval for each instrument gets the model's replies" (
-  actions: Actions,
-) {
-  set_time_limit(120s)
-  with_server(() => compare(stopped_and_approved(:first) + stopped_and_approved(:second) + actions))
 }

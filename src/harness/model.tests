@@ -1,9 +1,10 @@
-// A plain model of PROTOCOL.md, which main.tests compares the server with. It shares no code with
-// the server, and has just one instrument's data, so its replies can't depend on another's.
+// A plain model of PROTOCOL.md, which model_driver.tests compares the server with. It shares no
+// code with the server, and has just one instrument's data, so its replies can't depend on
+// another's.
 import codec
 import crc
 import sha256
-import ./samples
+import ../samples
 
 // Which memory a balance sends. `foreign` is the other instrument's. `imprecise` is `measured` with
 // a reference of 21.4 degC, and is the only one that's ever approved.
