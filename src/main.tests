@@ -23,7 +23,7 @@ test "an order needs firmware that the instrument can take" {
 }
 
 test "a serial number may fill its bytes, and is case-sensitive" {
-  with_server(() => {
+  with_server(example, () => {
     id = order("B123456789")
     ann = sign_in("ann")
     expect ann.send("HISTORY B123456789").starts_with("OK 1\n{id} pulling MX5 2.0, ")

@@ -2,7 +2,7 @@
 import codec
 import crc
 import server/scenarios { checkpoint, write_bytes }
-import ./server { example, new_firmware }
+import ./server { new_firmware }
 import ../samples { firmware, imprecise_b1001, new_b1001 }
 
 // ## Connections

@@ -22,6 +22,11 @@ fn every_request() -> List<Request> {
   requests
 }
 
+// Few drawn runs would get this far by themselves.
+fn stopped_and_approved(who: Who) -> List<Action> {
+  [:order(who), :send(who, :latest, :memory(:imprecise)), :approve(who, :latest)]
+}
+
 test "every request gets the model's reply at every stage, beside another instrument's update" {
   set_time_limit(120s)
   go = Action.advance(:first)
@@ -69,11 +74,6 @@ test "a recall gets the model's reply, whatever stage each of two instruments ha
 test "any run of requests and power failures gets the model's replies" (actions: Actions) {
   set_time_limit(120s)
   with_server(() => compare(actions))
-}
-
-// Few drawn runs would get this far by themselves.
-fn stopped_and_approved(who: Who) -> List<Action> {
-  [:order(who), :send(who, :latest, :memory(:imprecise)), :approve(who, :latest)]
 }
 
 test "every request gets the model's reply at every stage of an approved update" {

@@ -1,7 +1,7 @@
 // What closes a connection.
 import server/scenarios { checkpoint, send_sigterm, wait, write_bytes }
 import ../harness/clients { order, sign_in }
-import ../harness/server { with_server }
+import ../harness/server { example, with_server }
 
 with scenarios
 
@@ -36,7 +36,7 @@ test "a technician's line may be longer than a balance's, but has a limit too" {
 }
 
 test "a connection is closed after five minutes of silence, and not before" {
-  with_server(() => {
+  with_server(example, () => {
     id = order("B1001")
     (first, second) = (sign_in("B1001"), sign_in("B1001"))
     wait(290s)

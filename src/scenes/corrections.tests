@@ -10,6 +10,9 @@ import ../samples { imprecise_b1001, new_b1001, old_b1001, old_retuned, rounded_
 
 with scenarios
 
+// This is what the wrong table makes of `old_b1001`.
+const misbuilt_b1001: Str = "ca02423130303100000000000020000132fbffff3cf658011effffffea60c7db"
+
 // B1001's request gets `ERR release`, which the technician sees, and the update stays at its stage.
 fn expect_held(id: Str, stage: Str, request: Str) {
   expect sign_in("B1001").send(request) == "ERR release"
@@ -33,9 +36,6 @@ test "a balance may not erase once the table that it's coming from has been corr
     finish_example(erase("B1001", old_b1001))
   })
 }
-
-// This is what the wrong table makes of `old_b1001`.
-const misbuilt_b1001: Str = "ca02423130303100000000000020000132fbffff3cf658011effffffea60c7db"
 
 test "a balance may not activate once its new table has been corrected, and keeps its values" {
   with_server(example.with_wrong_table(), () => {

@@ -10,6 +10,42 @@ import ../samples { firmware, old_b1001 }
 
 with scenarios
 
+// The example, with this in place of its digest's key and value.
+fn example_with_digest(member: Str) -> Files {
+  example.with_edit(",\n  \"firmware_sha256\": \"{samples.example_digest}\"", member)
+}
+
+// The example, with a `warmup` of 64 bits.
+fn example_with_wide_warmup(kind: Str, default: Str) -> Files {
+  example
+    .with_edit(`"uint8"`, "\"{kind}\"")
+    .with_edit(`"default": 30`, "\"default\": {default}")
+    .with_edit(`"size": 32`, `"size": 39`)
+    .with_edit(`"offset": 25`, `"offset": 32`)
+}
+
+// A table of 64 KiB with 4,096 fields, the first `span_count` of which have an unused span after.
+fn largest_table(span_count: Size) -> Text {
+  fields = List.filled_by(4_096, i => {
+    "\{\"name\": \"f{i}\", \"offset\": {16 * i + 8}, \"type\": \"uint32\"}"
+  })
+
+  unused = List.filled_by(span_count, i => {
+    "\{\"offset\": {16 * i + 12}, \"size\": {if i == 4_095 { 2 } else { 12 }}}"
+  })
+
+  """
+    \{"size": 65536, "byte_order": "big", "signature": "ca", "serial": \{"offset": 1, "size": 7},
+    "checksum": "crc16", "fields": [{fields.join(",")}], "unused": [{unused.join(",")}],
+    "firmware_sha256": "{samples.digest_of(firmware)}"}
+    """
+}
+
+fn make_empty_folder(path: Str) {
+  write_file("{path}/file", "")
+  scenarios.remove_file("{path}/file")
+}
+
 test "the server won't start with a mistake in its catalog, and says where it is" {
   (files, file, mistake) = each(
     (usual.with_edit(`"offset": 16`, `"offset": 15`), "layout.json", "zero overlaps span"),
@@ -48,11 +84,6 @@ test "the server won't start with firmware that's cut short or has a byte change
   })
 }
 
-// The example, with this in place of its digest's key and value.
-fn example_with_digest(member: Str) -> Files {
-  example.with_edit(",\n  \"firmware_sha256\": \"{samples.example_digest}\"", member)
-}
-
 test "firmware needs a digest, but a release with no firmware doesn't" {
   with_server(() => {
     files = example_with_digest("")
@@ -71,11 +102,6 @@ test "a digest of null counts as left out" {
     expect refusal_at_startup(example_with_digest(member))
       .contains(`2.0/layout.json" is missing the firmware's digest`)
   })
-}
-
-fn make_empty_folder(path: Str) {
-  write_file("{path}/file", "")
-  scenarios.remove_file("{path}/file")
 }
 
 test "a folder whose name begins with a dot is passed over, but no other odd name is" {
@@ -109,15 +135,6 @@ test "the server won't start with a malformed digest, even if there's no firmwar
     expect refusal_at_startup(files)
       .contains(`"catalog/MX5/2.0/layout.json" has a malformed digest`)
   })
-}
-
-// The example, with a `warmup` of 64 bits.
-fn example_with_wide_warmup(kind: Str, default: Str) -> Files {
-  example
-    .with_edit(`"uint8"`, "\"{kind}\"")
-    .with_edit(`"default": 30`, "\"default\": {default}")
-    .with_edit(`"size": 32`, `"size": 39`)
-    .with_edit(`"offset": 25`, `"offset": 32`)
 }
 
 test "a uint64 may have its highest count as its default, which the saved account keeps" {
@@ -173,23 +190,6 @@ test "the server won't start with a step that's beyond the limit, and gives the 
     expect refusal_at_startup(usual.with_edit("1/16777216", step))
       .contains("at most 9223372036854775807")
   })
-}
-
-// A table of 64 KiB with 4,096 fields, the first `span_count` of which have an unused span after.
-fn largest_table(span_count: Size) -> Text {
-  fields = List.filled_by(4_096, i => {
-    "\{\"name\": \"f{i}\", \"offset\": {16 * i + 8}, \"type\": \"uint32\"}"
-  })
-
-  unused = List.filled_by(span_count, i => {
-    "\{\"offset\": {16 * i + 12}, \"size\": {if i == 4_095 { 2 } else { 12 }}}"
-  })
-
-  """
-    \{"size": 65536, "byte_order": "big", "signature": "ca", "serial": \{"offset": 1, "size": 7},
-    "checksum": "crc16", "fields": [{fields.join(",")}], "unused": [{unused.join(",")}],
-    "firmware_sha256": "{samples.digest_of(firmware)}"}
-    """
 }
 
 test "the largest table is accepted with a span after each field, but not without its last" {

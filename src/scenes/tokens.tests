@@ -1,7 +1,7 @@
 // Who may sign in, and which files of tokens the server starts on.
 import server/scenarios { write_bytes }
 import ../harness/clients { Client, sign_in }
-import ../harness/server { example, Files, refusal_at_startup, restart, with_server }
+import ../harness/server { Files, refusal_at_startup, restart, with_server }
 import ../samples
 
 with scenarios
