@@ -38,11 +38,13 @@ pub spec fn is_published(bytes: [u8], table: Layout?) -> Bool {
 // A release that an instrument can be updated to.
 pub data Target { layout: read Layout, firmware: read Firmware }
 
-pub fn Catalog.target(self, name: ReleaseName, serial: Serial) -> Target {
-  layout = @layouts.get(name) else fail Refusal.release
-  firmware = @firmware.get(name) else fail Refusal.release
+pub fn Catalog.target(self, name: ReleaseName) -> Target? {
+  Target { layout: try @layouts.get(name), firmware: try @firmware.get(name) }
+}
+
+// Refuses an instrument whose serial number wouldn't fit in its new memory.
+pub fn check_room(layout: Layout, serial: Serial) {
   if serial.size > layout.serial.size { fail Refusal.long_serial }
-  Target { layout, firmware }
 }
 
 pub fn load(folder: Path) -> Catalog {

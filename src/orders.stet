@@ -16,7 +16,8 @@ pub fn order(
   serial: Serial,
   target: ReleaseName,
 ) -> Text {
-  _ = releases.target(target, serial)
+  release = releases.target(target) else fail Refusal.release
+  catalog.check_room(release.layout, serial)
   if state.open_update(serial) is some((open, _)) { fail Refusal.busy(open) }
 
   id = tx.new_id()

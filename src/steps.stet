@@ -1,11 +1,11 @@
 // The steps that a balance takes through its update. Each edits a draft of the State, which is
 // discarded if the step is refused. Each is safe to repeat, since its reply may have been lost.
 import sha256 { sha256_of }
-import ./approval { Approval }
+import ./building { is_out_of_date }
 import ./catalog { Catalog, Firmware }
-import ./conversion { Conversion, Entry, Obstacle }
+import ./conversion { Entry, Obstacle }
 import ./image { Image }
-import ./layout { Field, Layout }
+import ./layout { Field }
 import ./memory
 import ./names { ReleaseName }
 import ./refusal { Mismatch, Refusal }
@@ -117,7 +117,7 @@ pub fn take_memory(
   stage = state.update(key).stage
   match stage {
     :pulling => {
-      (account, built) = verify_and_convert(state, releases, key, sent)
+      (account, built) = building.build(state, releases, key, sent)
       state.save_calibration(key, sent, account, built)
     }
     :ready | :writing | :stopped => if state.backups.get(key) != sent { fail Refusal.changed }
@@ -132,51 +132,6 @@ fn first_obstacle(account: Account) -> Obstacle? {
   account.entries.filter_map(entry => entry.obstacle()).first()
 }
 
-// There's no image if a field stops the update.
-fn verify_and_convert(
-  state: State,
-  releases: Catalog,
-  key: UpdateKey,
-  sent: Backup,
-) -> (Account, Image?) {
-  serial = key.0
-  wanted = state.update(key).target
-  if sent.source.model != wanted.model { fail Refusal.model }
-
-  old_layout = releases.layouts.get(sent.source) else fail Refusal.release
-  if memory.find_fault(sent.memory, old_layout, serial) is some(fault) {
-    fail Refusal.memory(fault)
-  }
-
-  target = releases.target(wanted, serial)
-  converted = convert_for(state, key, sent, old_layout, target.layout)
-  built = converted.new_memory.map(new_memory => Image(target.firmware, new_memory))
-  (Account { entries: converted.entries }, built)
-}
-
-// What this update makes of the memory by these tables, with its approval if that's in force.
-fn convert_for(state: State, key: UpdateKey, sent: Backup, from: Layout, to: Layout) -> Conversion {
-  require sent.memory.size == from.size and key.0.size <= to.serial.size
-
-  converted = conversion.convert(sent.memory, from, to, key.0)
-  given = approval_in_force(state, key, sent, converted.entries) else return converted
-  given.apply(converted.entries, sent.memory, from, to, key.0)
-}
-
-// The catalog has both of the image's tables, and by them the update wouldn't build that very
-// memory from its saved copy.
-fn is_out_of_date(state: State, releases: Catalog, key: UpdateKey) -> Bool {
-  backup = state.backups.get(key) else panic("a backup is saved with each image")
-  built = state.images.get(key) else panic("only an update with an image is asked about")
-  update = state.updates.get(key) else panic("an image belongs to an update")
-  from = releases.layouts.get(backup.source) else return false
-  to = releases.layouts.get(update.target) else return false
-
-  memory.find_fault(backup.memory, from, key.0) is not none
-    or key.0.size > to.serial.size
-    or convert_for(state, key, backup, from, to).new_memory != built.memory
-}
-
 // The update was opened by approving one that this very memory of this instrument had stopped, and
 // that one's account reads as `entries` does.
 spec fn is_in_force(state: State, key: UpdateKey, sent: Backup, entries: [Entry]) -> Bool {
@@ -184,17 +139,6 @@ spec fn is_in_force(state: State, key: UpdateKey, sent: Backup, entries: [Entry]
     and state.backups.row((key.0, given.stopped)) == sent
     and state.accounts.row((key.0, given.stopped)) is some(account)
     and report.account_lines(account.entries) == report.account_lines(entries)
-}
-
-// The update's approval, unless it has lapsed. `entries` is what today's tables make of the memory.
-// Accounts are compared by their lines, since that's what the technician saw.
-fn approval_in_force(state: State, key: UpdateKey, sent: Backup, entries: [Entry]) -> Approval? {
-  given = try state.approvals.get(key)
-  stopped: UpdateKey = (key.0, given.stopped)
-  if state.backups.get(stopped) != sent { return none }
-
-  account = state.accounts.get(stopped) else panic("an account is saved with each backup")
-  if report.account_lines(account.entries) == report.account_lines(entries) { given } else { none }
 }
 
 // A balance that erased for an update which was then abandoned has no calibration but this copy, so
