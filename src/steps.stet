@@ -1,16 +1,19 @@
 // The steps that a balance takes through its update. Each edits a draft of the State, which is
 // discarded if the step is refused. Each is safe to repeat, since its reply may have been lost.
+// promises.stet defines the terms of their claims.
 import sha256 { sha256_of }
 import ./building { is_out_of_date }
 import ./catalog { Catalog, Firmware }
 import ./conversion { Entry, Obstacle }
 import ./image { Image }
 import ./layout { Field }
-import ./memory
 import ./names { ReleaseName }
+import ./promises {
+  are_approved, has_its_firmware, has_right_values, is_awaited, is_installing, is_verified,
+  saved_in, stage_of,
+}
 import ./refusal { Mismatch, Refusal }
 import ./report
-import ./stage { Stage }
 import ./state { Account, Backup, State, UpdateKey }
 
 // Verifies the old memory, saves it and converts it. Returns the first field that stops the update.
@@ -22,96 +25,27 @@ pub fn take_memory(
 ) -> Obstacle? {
   claim if succeeds { state.backups.row(key) == sent }
 
-  // **Verified.** A memory is saved only if it's undamaged and is this instrument's own.
-  claim if succeeds and (old state).backups.row(key) is none {
-    releases.layouts.get(sent.source) is some(layout)
-      and memory.is_genuine(sent.memory, layout, key.0)
-  }
+  spec is_first = (old state).backups.row(key) is none
 
-  // A good memory isn't refused.
-  claim if (old state).updates.row(key) is some(update)
-      and update.stage == :pulling
-      and sent.source.model == update.target.model
-      and releases.layouts.get(sent.source) is some(from)
-      and memory.is_genuine(sent.memory, from, key.0)
-      and releases.layouts.get(update.target) is some(to)
-      and releases.firmware.has(update.target)
-      and key.0.size <= to.serial.size {
+  // **Verified.** A memory is saved only if it's good, and a good one isn't refused.
+  claim if succeeds and is_first { is_verified(releases, key, sent) }
+  claim if is_awaited(old state, releases, key, sent) and is_verified(releases, key, sent) {
     never fails Refusal
   }
 
-  // **Personal.** An image holds this instrument's serial number, and every value of its backup
-  // that its account doesn't show as approved.
-  claim if succeeds
-      and (old state).images.row(key) is none
-      and state.images.row(key) is some(built) {
-    state.updates.row(key) is some(update)
-      and releases.layouts.get(sent.source) is some(from)
-      and releases.layouts.get(update.target) is some(to)
-      and memory.is_genuine(built.memory, to, key.0)
-      and state.accounts.row(key) is some(account)
-      and conversion.keeps_every_value(sent.memory, from, built.memory, to, account.entries)
-      and conversion.leaves_no_byte_behind(sent.memory, from, built.memory, to, account.entries)
+  // **Converted.** The account is true, each exception was chosen, and only a real stop stops it.
+  claim if succeeds and is_first {
+    saved_in(state, releases, key, sent) is some(saved)
+      and saved.is_recorded(releases, result)
+      and are_approved(saved.entries, old state, key, sent, saved.from, saved.to)
+      and saved.is_stopped_only_by(old state, result)
   }
 
-  // **Approved.** Each exception is the very choice that was made for this calibration.
-  claim if succeeds and (old state).backups.row(key) is none {
-    state.updates.row(key) is some(update)
-      and releases.layouts.get(sent.source) is some(from)
-      and releases.layouts.get(update.target) is some(to)
-      and state.accounts.row(key) is some(account)
-      and every entry in account.entries {
-        if entry.approved_field() is not none {
-          (old state).approvals.row(key) is some(given)
-            and given.stands_behind(entry)
-            and is_in_force(
-              old state,
-              key,
-              sent,
-              conversion.convert(sent.memory, from, to, key.0).entries,
-            )
-        }
-      }
-  }
-
-  // **Recorded.** The account and the digests that are saved are those of this very conversion.
-  claim if succeeds and (old state).backups.row(key) is none {
-    state.updates.row(key) is some(update)
-      and releases.layouts.get(sent.source) is some(from)
-      and releases.layouts.get(update.target) is some(to)
-      and releases.firmware.get(update.target) is some(firmware)
-      and state.accounts.row(key) is some(account)
-      and conversion.is_true_account(account.entries, sent.memory, from, to)
-      and if result is none {
-        state.images.row(key) is some(built)
-          and conversion.shows_new_memory(account.entries, built.memory, to)
-          and built.has_digests_of(firmware.bytes)
-      }
-  }
-
-  // A new image isn't out of date by the tables that built it.
+  // **Personal.** A new image has this instrument's values, and isn't out of date.
   claim if succeeds and (old state).images.row(key) is none and state.images.row(key) is not none {
-    not is_out_of_date(state, releases, key)
-  }
-
-  // **Named.** It goes on exactly when every value fits or its approval is in force. If not, it
-  // names a field that doesn't fit.
-  claim if succeeds and (old state).backups.row(key) is none {
-    state.updates.row(key) is some(update)
-      and releases.layouts.get(sent.source) is some(from)
-      and releases.layouts.get(update.target) is some(to)
-      and (result is none)
-        == (conversion.everything_fits(sent.memory, from, to)
-          or is_in_force(
-            old state,
-            key,
-            sent,
-            conversion.convert(sent.memory, from, to, key.0).entries,
-          ))
-      and match result {
-        none => update.stage == :ready
-        some(obstacle) => update.stage == :stopped and obstacle.is_real(sent.memory, from, to)
-      }
+    saved_in(state, releases, key, sent) is some(saved)
+      and saved.is_personal()
+      and not is_out_of_date(state, releases, key)
   }
 
   stage = state.update(key).stage
@@ -130,15 +64,6 @@ pub fn take_memory(
 
 fn first_obstacle(account: Account) -> Obstacle? {
   account.entries.filter_map(entry => entry.obstacle()).first()
-}
-
-// The update was opened by approving one that this very memory of this instrument had stopped, and
-// that one's account reads as `entries` does.
-spec fn is_in_force(state: State, key: UpdateKey, sent: Backup, entries: [Entry]) -> Bool {
-  state.approvals.row(key) is some(given)
-    and state.backups.row((key.0, given.stopped)) == sent
-    and state.accounts.row((key.0, given.stopped)) is some(account)
-    and report.account_lines(account.entries) == report.account_lines(entries)
 }
 
 // A balance that erased for an update which was then abandoned has no calibration but this copy, so
@@ -189,52 +114,6 @@ pub fn allow_erasing(edit state: State, releases: Catalog, key: UpdateKey, curre
   if is_out_of_date(state, releases, key) { fail Refusal.release }
 
   state.move_to(key, :writing)
-}
-
-spec fn stage_of(state: State, key: UpdateKey) -> Stage? { state.updates.row(key)?.stage }
-
-// The balance has been allowed to erase, and its update hasn't ended. So it may have no firmware.
-spec fn is_installing(state: State, key: UpdateKey) -> Bool {
-  stage_of(state, key) is some(:writing | :activating)
-}
-
-// The update has an image, and the catalog still has the firmware that it was built on.
-spec fn has_its_firmware(state: State, releases: Catalog, key: UpdateKey) -> Bool {
-  state.updates.row(key) is some(update)
-    and state.images.row(key) is some(built)
-    and releases.firmware.get(update.target) is some(firmware)
-    and sha256_of(firmware.bytes) == built.firmware_digest
-}
-
-// As the catalog's tables read them, the image and the saved copy are this instrument's, and have
-// the same values, apart from the choices of an approval that's in force. It takes both tables to
-// tell.
-spec fn has_right_values(state: State, releases: Catalog, key: UpdateKey) -> Bool {
-  update = state.updates.row(key) else return false
-  backup = state.backups.row(key) else return false
-  built = state.images.row(key) else return false
-  from = releases.layouts.get(backup.source) else return true
-  to = releases.layouts.get(update.target) else return true
-
-  memory.is_genuine(backup.memory, from, key.0)
-    and memory.is_genuine(built.memory, to, key.0)
-    and any entries: List<Entry> {
-      conversion.is_true_account(entries, backup.memory, from, to)
-        and conversion.shows_new_memory(entries, built.memory, to)
-        and conversion.keeps_every_value(backup.memory, from, built.memory, to, entries)
-        and every entry in entries {
-          if entry.approved_field() is not none {
-            state.approvals.row(key) is some(given)
-              and given.stands_behind(entry)
-              and is_in_force(
-                state,
-                key,
-                backup,
-                conversion.convert(backup.memory, from, to, key.0).entries,
-              )
-          }
-        }
-    }
 }
 
 // An update's image, with the firmware that it was built on.
