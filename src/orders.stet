@@ -57,14 +57,14 @@ pub fn approve(
 // This is always harmless, since it's refused once the balance may have erased.
 pub fn cancel(edit state: State, key: UpdateKey) {
   stage = state.update(key).stage
-  if stage is not :pulling | :ready | :canceled { fail Refusal.stage(stage) }
+  if stage.was_allowed_to_erase or stage is :stopped { fail Refusal.stage(stage) }
   state.move_to(key, :canceled)
 }
 
 // Gives up on a balance that may have erased. Its backup stays.
 pub fn abandon(edit state: State, key: UpdateKey) {
   stage = state.update(key).stage
-  if stage is not :writing | :activating | :abandoned { fail Refusal.stage(stage) }
+  if not stage.was_allowed_to_erase or stage is :done { fail Refusal.stage(stage) }
   state.move_to(key, :abandoned)
 }
 
@@ -99,13 +99,14 @@ pub fn recall(edit state: State, release: ReleaseName) -> List<(UpdateKey, Stage
     }
 
     // A balance that may have erased can only get its calibration back from an abandoned update.
-    state.move_to(key, if stage is :pulling | :ready { :canceled } else { :abandoned })
+    state.move_to(key, if stage.was_allowed_to_erase { :abandoned } else { :canceled })
   }
 
   ended
 }
 
-// The update is abandoned if its balance had been allowed to erase, and canceled if not.
+// The update is abandoned if its balance had been allowed to erase, and canceled if not. This
+// lists those stages itself, so that it checks Stage's table too.
 spec fn is_recalled(before: State, after: State, key: UpdateKey) -> Bool {
   before.updates.row(key) is some(was)
     and after.updates.row(key) is some(now)

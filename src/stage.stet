@@ -1,14 +1,17 @@
 // How far an update has got.
-pub table Stage | is_open: Bool {
-  pulling       | true  // The server wants the old memory.
-  ready         | true  // The old memory is saved and converted.
-  writing       | true  // The balance has been allowed to erase, and is fetching blocks.
-  activating    | true  // What the balance read back was right, and it has been allowed to activate.
-  done          | false  // The balance runs the new firmware.
-  stopped       | false  // The old memory is saved, but a field can't be converted.
-  canceled      | false  // A technician ended it before erasing was allowed.
-  abandoned     | false  // A technician ended it afterward, so the balance may have no firmware.
+pub table Stage | is_open: Bool | was_allowed_to_erase: Bool {
+  pulling       | true          | false  // The server wants the old memory.
+  ready         | true          | false  // The old memory is saved and converted.
+  writing       | true          | true   // The balance is erasing, or fetching blocks.
+  activating    | true          | true   // Its read-back was right, so it may activate.
+  done          | false         | true   // It runs the new firmware.
+  stopped       | false         | false  // The old memory is saved, but can't be converted.
+  canceled      | false         | false  // A technician ended it.
+  abandoned     | false         | true   // The same, but the balance may have no firmware.
 }
+
+// The balance may have no firmware, and is counting on this update for it.
+pub fn Stage.is_installing(self) -> Bool { @is_open and @was_allowed_to_erase }
 
 // A step that's repeated leaves the stage as it is, which is always allowed.
 pub table can_follow(earlier: Stage, later: Stage) -> Bool {

@@ -64,8 +64,8 @@ pub State is saved_state.Stored {
 
     // Looking in `before` makes sure that the copy was saved by an earlier change.
     is_backed_up = after.updates.all_changes(before.updates, (key, was, now) => {
-      may_have_erased(was)
-        or not may_have_erased(now)
+      was_allowed_to_erase(was)
+        or not was_allowed_to_erase(now)
         or (before.backups.has(key) and before.images.has(key))
     })
 
@@ -108,8 +108,8 @@ pub State is saved_state.Stored {
   }
 }
 
-fn may_have_erased(update: Update?) -> Bool {
-  update?.stage is some(:writing | :activating | :done)
+fn was_allowed_to_erase(update: Update?) -> Bool {
+  update is some(found) and found.stage.was_allowed_to_erase
 }
 
 pub spec fn State.differs_only_at(self, was: State, key: UpdateKey) -> Bool {

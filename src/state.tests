@@ -46,6 +46,16 @@ test "erasing can't be allowed without a backup and an image" {
   expect not is_allowed(before, state => state.move_to(key, :writing))
 }
 
+test "an update can't be abandoned before erasing is allowed, or go on after it's abandoned" {
+  expect not is_allowed(
+    state_at(each(Stage.pulling, Stage.ready)),
+    state => state.move_to(key, :abandoned),
+  )
+
+  next = each(Stage.all)
+  expect is_allowed(state_at(:abandoned), state => state.move_to(key, next)) == (next is :abandoned)
+}
+
 test "an update can't skip its read-back, be reopened or vanish" {
   expect not is_allowed(state_at(:writing), state => state.move_to(key, :done))
   expect not is_allowed(state_at(:stopped), state => state.move_to(key, :ready))

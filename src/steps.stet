@@ -157,7 +157,7 @@ pub fn block(state: State, releases: Catalog, key: UpdateKey, index: Size) -> Li
 
   // A good read-back may arrive late, when the balance is already erasing again.
   stage = state.update(key).stage
-  if stage is not :writing | :activating { fail Refusal.stage(stage) }
+  if not stage.is_installing() { fail Refusal.stage(stage) }
 
   found = delivery(state, releases, key)
   found.image.block(found.firmware, index) else fail Refusal.range
@@ -200,7 +200,7 @@ pub fn check_read_back(
         and is_out_of_date(old state, releases, key)))
 
   stage = state.update(key).stage
-  if stage is not :writing | :activating { fail Refusal.stage(stage) }
+  if not stage.is_installing() { fail Refusal.stage(stage) }
 
   built = state.images.get(key) else panic("an update that's being written has an image")
   account = state.accounts.get(key) else panic("an account is saved with each image")
