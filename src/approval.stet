@@ -43,7 +43,7 @@ pub fn offer_for(entry: Entry) -> Offer {
     }
     :no_default(target) => :any_count(target.kind)
     :no_place(_) => :drop
-    :unfit(_, _, :overflow | :unit) | :carried(_, _) | :added(_) => :nothing
+    :unfit(_, _, _) | :carried(_, _) | :added(_) => :nothing
     :rounded(_, _, _) | :supplied(_, _) | :dropped(_, _) => :nothing
   }
 }
@@ -69,13 +69,12 @@ pub spec fn are_chosen(choices: Map<Name, Choice>, entries: [Entry], pairs: [Pai
   }
 
   has_stops = every entry in entries {
-    if entry.obstacle() is some(stop) { choices.has(stop.field) }
+    if entry.stop() is some(stop) { choices.has(stop.field) }
   }
 
   has_pairs and has_stops and every field, choice in choices {
-    pairs.has(Pair { field, choice }) and any entry in entries {
-      entry.obstacle()?.field == field and is_offered(entry, choice)
-    }
+    pairs.has(Pair { field, choice })
+      and any entry in entries { entry.stop()?.field == field and is_offered(entry, choice) }
   }
 }
 
@@ -86,17 +85,17 @@ pub fn check_choices(entries: [Entry], pairs: [Pair]) -> Map<Name, Choice> {
   var offers = Map<Name, Offer>()
   for done, entry in entries {
     invariant every earlier in entries[..done] {
-      if earlier.obstacle() is some(stop) { offers.has(stop.field) }
+      if earlier.stop() is some(stop) { offers.has(stop.field) }
     }
 
     invariant every field, offer in offers {
       any stop in entries {
-        stop.obstacle()?.field == field
+        stop.stop()?.field == field
           and every choice: Choice { offer.has(choice) == is_offered(stop, choice) }
       }
     }
 
-    if entry.obstacle() is some(stop) { offers[stop.field] = offer_for(entry) }
+    if entry.stop() is some(stop) { offers[stop.field] = offer_for(entry) }
   }
 
   var choices = Map<Name, Choice>()
@@ -162,7 +161,7 @@ pub fn Approval.apply(
 
   // **Each exception was chosen,** and no stop is left.
   claim every entry in result.entries {
-    entry.obstacle() is none and (entry.approved_field() is none or @stands_behind(entry))
+    entry.stop() is none and (entry.approved_field() is none or @stands_behind(entry))
   }
 
   settled = entries.map(entry => @settle(entry))
@@ -174,7 +173,7 @@ pub fn Approval.apply(
 }
 
 fn Approval.settle(self, entry: Entry) -> Entry {
-  stop = entry.obstacle() else return entry
+  stop = entry.stop() else return entry
   choice = @choices.get(stop.field) else panic("an approval has a choice for each stop")
   if not offer_for(entry).has(choice) { panic("accounts with the same lines have the same offers") }
 

@@ -9,15 +9,18 @@ import ./scale
 // A field, and the number that's stored in it.
 pub data Reading { field: Field, raw: Raw }
 
-// Why an old value can't go in its new field.
-pub type Misfit = overflow | precision | unit
+// Why a field can't be converted. Each case's name is its word in the protocol.
+pub type Reason = overflow | precision | unit | no_default | no_place
+
+// A field that stops the update.
+pub data Stop { field: Name, reason: Reason }
 
 // What became of one field.
 pub type Entry =
   | carried(source: Reading, target: Reading)
   | added(target: Reading)
   // These stop the update.
-  | unfit(source: Reading, target: Field, why: Misfit)
+  | unfit(source: Reading, target: Field, why: Reason)
   | no_default(target: Field)
   | no_place(source: Reading)
   // These are the ways past those stops, each with the technician who approved it.
@@ -25,18 +28,25 @@ pub type Entry =
   | supplied(target: Reading, by: Name)
   | dropped(source: Reading, by: Name)
 
-// A field that stops the update, and the word for why.
-pub data Obstacle { field: Name, reason: Text }
-
-// There's no new memory if any entry is an obstacle.
+// There's no new memory if any entry is a stop.
 pub data Conversion { entries: List<Entry>, new_memory: List<u8>? }
 
-pub fn Entry.obstacle(self) -> Obstacle? {
+// Why this field stopped an update, even if a technician then approved a way past that.
+pub fn Entry.reason(self) -> Reason? {
+  match self {
+    :carried(_, _) | :added(_) => none
+    :unfit(_, _, why) => why
+    :rounded(_, _, _) => :precision
+    :no_default(_) | :supplied(_, _) => :no_default
+    :no_place(_) | :dropped(_, _) => :no_place
+  }
+}
+
+pub fn Entry.stop(self) -> Stop? {
   match self {
     :carried(_, _) | :added(_) | :rounded(_, _, _) | :supplied(_, _) | :dropped(_, _) => none
-    :unfit(_, target, why) => Obstacle { field: target.name, reason: why.name }
-    :no_default(target) => Obstacle { field: target.name, reason: "no_default" }
-    :no_place(source) => Obstacle { field: source.field.name, reason: "no_place" }
+    :unfit(_, target, _) | :no_default(target) => Stop { field: target.name, reason: try @reason() }
+    :no_place(source) => Stop { field: source.field.name, reason: try @reason() }
   }
 }
 
@@ -133,21 +143,22 @@ pub spec fn everything_fits(old_memory: [u8], from: Layout, to: Layout) -> Bool 
   has_places and every target in to.fields { can_fill(target, old_memory, from) }
 }
 
-spec fn misfit_of(source: Field, old_raw: Int, target: Field) -> Misfit {
+// Why an old value that can't be carried doesn't go in its new field.
+spec fn true_reason(source: Field, old_raw: Int, target: Field) -> Reason {
   if source.unit != target.unit { return :unit }
   if scale.is_out_of_range(old_raw, source.step, target.step, target.kind) { return :overflow }
   :precision
 }
 
 // The field with that name really can't be converted, and for that reason.
-pub spec fn Obstacle.is_real(self, old_memory: [u8], from: Layout, to: Layout) -> Bool {
+pub spec fn Stop.is_real(self, old_memory: [u8], from: Layout, to: Layout) -> Bool {
   match (from.field_named(@field), to.field_named(@field)) {
     (some(source), some(target)) => {
       old_raw = number_at(old_memory, from, source)
-      not can_carry(source, old_raw, target) and @reason == misfit_of(source, old_raw, target).name
+      not can_carry(source, old_raw, target) and @reason == true_reason(source, old_raw, target)
     }
-    (none, some(target)) => target.default is none and @reason == "no_default"
-    (some(_), none) => @reason == "no_place"
+    (none, some(target)) => target.default is none and @reason == :no_default
+    (some(_), none) => @reason == :no_place
     (none, none) => false
   }
 }
@@ -172,13 +183,13 @@ pub spec fn Entry.explains(self, field: Field, old_memory: [u8], from: Layout) -
     :unfit(source, target, why) => target == field
       and source.is_old(field.name, old_memory, from)
       and not can_carry(source.field, source.raw, field)
-      and why == misfit_of(source.field, source.raw, field)
+      and why == true_reason(source.field, source.raw, field)
     :no_default(target) =>
       target == field and from.field_named(field.name) is none and field.default is none
     :rounded(source, target, _) => target.field == field
       and source.is_old(field.name, old_memory, from)
       and not can_carry(source.field, source.raw, field)
-      and misfit_of(source.field, source.raw, field) == :precision
+      and true_reason(source.field, source.raw, field) == :precision
       and field.kind.holds(target.raw)
     :supplied(target, _) => target.field == field
       and from.field_named(field.name) is none
@@ -223,12 +234,12 @@ pub fn convert(old_memory: [u8], from: Layout, to: Layout, serial: Serial) -> Co
   }
 
   claim if result.new_memory is some(new_memory) { is_genuine(new_memory, to, serial) }
-  claim (result.new_memory is none) == result.entries.any(entry => entry.obstacle() is not none)
+  claim (result.new_memory is none) == result.entries.any(entry => entry.stop() is not none)
 
   // **Nothing stops it without cause,** and what's named is the cause.
   claim (result.new_memory is not none) == everything_fits(old_memory, from, to)
   claim every entry in result.entries {
-    if entry.obstacle() is some(obstacle) { obstacle.is_real(old_memory, from, to) }
+    if entry.stop() is some(stop) { stop.is_real(old_memory, from, to) }
   }
 
   // **The account is true,** whether or not the conversion succeeds.
@@ -239,12 +250,12 @@ pub fn convert(old_memory: [u8], from: Layout, to: Layout, serial: Serial) -> Co
 
   entries = to.fields.map(target => entry_for(target, old_memory, from))
   left_over = from.fields.filter(source => to.field_named(source.name) is none)
-  if not left_over.is_empty() or entries.any(entry => entry.obstacle() is not none) {
+  if not left_over.is_empty() or entries.any(entry => entry.stop() is not none) {
     lost = left_over.map(source => Entry.no_place(reading(old_memory, from, source)))
 
-    // This shows the prover where the obstacle is, which saves it a long search.
-    prove if not lost.is_empty() { (entries + lost)[entries.size].obstacle() is not none }
-    prove (entries + lost).any(entry => entry.obstacle() is not none)
+    // This shows the prover where the stop is, which saves it a long search.
+    prove if not lost.is_empty() { (entries + lost)[entries.size].stop() is not none }
+    prove (entries + lost).any(entry => entry.stop() is not none)
     return Conversion { entries: entries + lost, new_memory: none }
   }
 
@@ -264,7 +275,7 @@ pub proof fn true_account_loses_nothing(
   require old_memory.size == from.size
   require is_true_account(entries, old_memory, from, to)
     and shows_new_memory(entries, new_memory, to)
-  require every entry in entries { entry.obstacle() is none }
+  require every entry in entries { entry.stop() is none }
   claim keeps_every_value(old_memory, from, new_memory, to, entries)
   claim leaves_no_byte_behind(old_memory, from, new_memory, to, entries)
 
@@ -302,7 +313,7 @@ pub fn build_memory(entries: [Entry], to: Layout, serial: Serial) -> List<u8> {
 fn entry_for(target: Field, old_memory: [u8], from: Layout) -> Entry {
   proved require old_memory.size == from.size and target.holds_its_default()
   claim result.explains(target, old_memory, from) and result.approved_field() is none
-  claim (result.obstacle() is none) == can_fill(target, old_memory, from)
+  claim (result.stop() is none) == can_fill(target, old_memory, from)
 
   if from.field_named(target.name) is some(source) {
     return carry(reading(old_memory, from, source), target)
@@ -318,7 +329,7 @@ fn carry(source: Reading, target: Field) -> Entry {
   match scale.rescale(source.raw, source.field.step, target.step, target.kind) {
     :exact(raw) => :carried(source, Reading { field: target, raw })
     :overflow => :unfit(source, target, :overflow)
-    :imprecise => :unfit(source, target, :precision)
+    :precision => :unfit(source, target, :precision)
   }
 }
 

@@ -4,10 +4,10 @@ import ./numbers { NumberType }
 import ./samples { new_layout, old_layout, unhex }
 
 // Converts a memory of B1001's, which has to be stopped, and lists why.
-fn obstacles(hex: Text, from: Layout, to: Layout) -> List<Text> {
+fn stops(hex: Text, from: Layout, to: Layout) -> List<Text> {
   converted = convert(unhex(hex), from, to, "B1001")
   expect converted.new_memory is none
-  converted.entries.filter_map(entry => entry.obstacle()).map(it => "{it.field} {it.reason}")
+  converted.entries.filter_map(entry => entry.stop()).map(it => "{it.field} {it.reason.name}")
 }
 
 test "fields are moved, widened, rescaled and added" {
@@ -64,19 +64,19 @@ test "a default never replaces a measured value" {
 }
 
 test "every value that doesn't fit is named, and not just the first" {
-  expect obstacles(samples.unfit_b1001, old_layout(), new_layout())
+  expect stops(samples.unfit_b1001, old_layout(), new_layout())
     == ["drift overflow", "reference precision"]
 }
 
 test "an old value is never dropped" {
-  expect obstacles(samples.new_b1001, new_layout(), old_layout()) == ["warmup no_place"]
+  expect stops(samples.new_b1001, new_layout(), old_layout()) == ["warmup no_place"]
 }
 
 test "a renamed field or a changed unit isn't guessed at" {
   var draft: LayoutTable = new_layout()
   draft.fields[0].name = "gain"
   draft.fields[1].unit = "g"
-  expect obstacles(samples.old_b1001, old_layout(), draft)
+  expect stops(samples.old_b1001, old_layout(), draft)
     == ["gain no_default", "zero unit", "span no_place"]
 }
 

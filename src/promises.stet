@@ -2,7 +2,7 @@
 // code that they judge, however alike the two look.
 import sha256 { sha256_of }
 import ./catalog { Catalog }
-import ./conversion { Entry, Obstacle }
+import ./conversion { Entry, Stop }
 import ./image { Image }
 import ./layout { Layout }
 import ./memory
@@ -57,7 +57,7 @@ pub spec fn Saved.is_personal(self) -> Bool {
 
 // The account is true, and unless the update stopped, the image has its numbers and the digests of
 // the ordered firmware.
-pub spec fn Saved.is_recorded(self, releases: Catalog, stop: Obstacle?) -> Bool {
+pub spec fn Saved.is_recorded(self, releases: Catalog, stop: Stop?) -> Bool {
   releases.firmware.get(@update.target) is some(firmware)
     and conversion.is_true_account(@entries, @sent.memory, @from, @to)
     and if stop is none {
@@ -69,7 +69,7 @@ pub spec fn Saved.is_recorded(self, releases: Catalog, stop: Obstacle?) -> Bool 
 
 // The update goes on exactly when every value fits or its approval was in force. If not, `stop`
 // names a field that doesn't fit.
-pub spec fn Saved.is_stopped_only_by(self, before: State, stop: Obstacle?) -> Bool {
+pub spec fn Saved.is_stopped_only_by(self, before: State, stop: Stop?) -> Bool {
   may_go_on = conversion.everything_fits(@sent.memory, @from, @to)
     or is_in_force(before, @key, @sent, @from, @to)
 

@@ -1,5 +1,5 @@
 // Why a request was refused.
-import ./conversion { Obstacle }
+import ./conversion { Stop }
 import ./memory { Fault }
 import ./names { Name }
 import ./stage { Stage }
@@ -16,7 +16,7 @@ pub type Refusal =
   | choice(field: Name)  // An approval doesn't have just one offered choice for this field.
   | model  // The update was ordered for another model.
   | memory(Fault)  // The old memory didn't pass verification.
-  | stopped(Obstacle)  // A field can't be converted.
+  | stopped(Stop)  // A field can't be converted.
   | changed  // The balance's memory isn't the one that was saved.
   | range  // The image has no such block.
   | mismatch(Mismatch)  // The balance doesn't hold what was built for it.
@@ -41,7 +41,7 @@ pub fn Refusal.words(self) -> Text {
     :choice(field) => "choice {field}"
     :model => "model"
     :memory(fault) => "memory {fault.name}"
-    :stopped(obstacle) => "stopped {obstacle.field} {obstacle.reason}"
+    :stopped(stop) => "stopped {stop.field} {stop.reason.name}"
     :changed => "changed"
     :range => "range"
     :mismatch(:field(name)) => "mismatch field {name}"

@@ -40,9 +40,8 @@ pub fn to_change(edit state: State, releases: Catalog, key: UpdateKey, change: C
 
   match change {
     :memory(sent) => {
-      obstacle =
-        steps.take_memory(edit state, releases, key, sent) else return :accepted("OK saved")
-      :refused(:stopped(obstacle))
+      stop = steps.take_memory(edit state, releases, key, sent) else return :accepted("OK saved")
+      :refused(:stopped(stop))
     }
     :erase(current) => {
       steps.allow_erasing(edit state, releases, key, current)

@@ -39,8 +39,8 @@ pub fn recalled(ended: [(UpdateKey, Stage)]) -> List<Text> {
 // A line for each stop, in the account's order.
 pub fn choices(state: State, key: UpdateKey) -> List<Text> {
   state.stopped_account(key).entries.filter_map(entry => {
-    stop = try entry.obstacle()
-    "{stop.field} {stop.reason}: {offer_words(approval.offer_for(entry))}"
+    stop = try entry.stop()
+    "{stop.field} {stop.reason.name}: {offer_words(approval.offer_for(entry))}"
   })
 }
 
@@ -68,21 +68,21 @@ pub fn account(state: State, key: UpdateKey) -> List<Text> {
 pub fn account_lines(entries: [Entry]) -> List<Text> { entries.map(entry => entry_line(entry)) }
 
 fn entry_line(entry: Entry) -> Text {
+  reason = entry.reason()?.name else ""
   match entry {
     :carried(source, target) => {
       verbs = changes(source.field, target.field)
       "{target.field.name} {verbs}: {value(source)} -> {value(target)}"
     }
     :added(target) => "{target.field.name} added: none -> {value(target)}"
-    :unfit(source, target, why) =>
-      "{target.name} STOP {why.name}: {value(source)} -> ({place(target)})"
-    :no_default(target) => "{target.name} STOP no_default: none -> ({place(target)})"
-    :no_place(source) => "{source.field.name} STOP no_place: {value(source)} -> none"
+    :unfit(source, target, _) => "{target.name} STOP {reason}: {value(source)} -> ({place(target)})"
+    :no_default(target) => "{target.name} STOP {reason}: none -> ({place(target)})"
+    :no_place(source) => "{source.field.name} STOP {reason}: {value(source)} -> none"
     :rounded(source, target, by) =>
-      "{target.field.name} APPROVED precision by {by}: {value(source)} -> {value(target)}"
+      "{target.field.name} APPROVED {reason} by {by}: {value(source)} -> {value(target)}"
     :supplied(target, by) =>
-      "{target.field.name} APPROVED no_default by {by}: none -> {value(target)}"
-    :dropped(source, by) => "{source.field.name} APPROVED no_place by {by}: {value(source)} -> none"
+      "{target.field.name} APPROVED {reason} by {by}: none -> {value(target)}"
+    :dropped(source, by) => "{source.field.name} APPROVED {reason} by {by}: {value(source)} -> none"
   }
 }
 

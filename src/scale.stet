@@ -51,7 +51,7 @@ pub fn Step.is_worth(self, other: Step) -> Bool {
 
 // ## Rescaling
 
-pub type Rescaled = exact(Raw) | overflow | imprecise
+pub type Rescaled = exact(Raw) | overflow | precision
 
 // Whether `a` counts of one step are worth exactly `b` counts of another.
 pub spec fn is_same_amount(a: Int, a_step: Step, b: Int, b_step: Step) -> Bool {
@@ -94,7 +94,7 @@ fn divide_exactly(amount: Integer, step: Integer, kind: NumberType) -> Rescaled 
     kind.holds(counts) and counts * step.value() == amount.value()
   }
 
-  claim if result is :imprecise {
+  claim if result is :precision {
     every counts: Raw { counts * step.value() != amount.value() }
   }
 
@@ -105,7 +105,7 @@ fn divide_exactly(amount: Integer, step: Integer, kind: NumberType) -> Rescaled 
   below = division.quotient.to_i128() else return :overflow
   if not kind.holds(below) { return :overflow }
   if division.remainder.is_zero() { return :exact(below) }
-  if below == kind.highest { :overflow } else { :imprecise }
+  if below == kind.highest { :overflow } else { :precision }
 }
 
 // ## Values between two counts

@@ -22,8 +22,8 @@ test "a value goes to a finer step, and to a coarser one that it's a multiple of
 }
 
 test "a value is never rounded" {
-  expect rescale(each(1, -1, 1201, -1299), step("0.01"), step("1"), :int32) == :imprecise
-  expect rescale(1, step("0.1"), step("1/65536"), :int64) == :imprecise
+  expect rescale(each(1, -1, 1201, -1299), step("0.01"), step("1"), :int32) == :precision
+  expect rescale(1, step("0.1"), step("1/65536"), :int64) == :precision
 }
 
 test "a value fits up to the very end of the range" {
@@ -41,7 +41,7 @@ test "the largest numbers and steps are exact too" {
   odd = Step { numerator: Int.max_value(), denominator: Int.max_value() - 1 }
   expect rescale(most, odd, odd, :uint64) == :exact(most)
   expect rescale(most, huge, tiny, :uint64) == :overflow
-  expect rescale(most, tiny, huge, :uint64) == :imprecise
+  expect rescale(most, tiny, huge, :uint64) == :precision
   expect huge.show_amount(most) == "170141183460469231704017187605319778305"
 }
 

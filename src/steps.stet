@@ -4,7 +4,7 @@
 import sha256 { sha256_of }
 import ./building { is_out_of_date }
 import ./catalog { Catalog, Firmware }
-import ./conversion { Entry, Obstacle }
+import ./conversion { Entry, Stop }
 import ./image { Image }
 import ./layout { Field }
 import ./names { ReleaseName }
@@ -17,12 +17,7 @@ import ./report
 import ./state { Account, Backup, State, UpdateKey }
 
 // Verifies the old memory, saves it and converts it. Returns the first field that stops the update.
-pub fn take_memory(
-  edit state: State,
-  releases: Catalog,
-  key: UpdateKey,
-  sent: Backup,
-) -> Obstacle? {
+pub fn take_memory(edit state: State, releases: Catalog, key: UpdateKey, sent: Backup) -> Stop? {
   claim if succeeds { state.backups.row(key) == sent }
 
   spec is_first = (old state).backups.row(key) is none
@@ -59,11 +54,11 @@ pub fn take_memory(
   }
 
   account = state.accounts.get(key) else panic("an account is saved with each backup")
-  first_obstacle(account)
+  first_stop(account)
 }
 
-fn first_obstacle(account: Account) -> Obstacle? {
-  account.entries.filter_map(entry => entry.obstacle()).first()
+fn first_stop(account: Account) -> Stop? {
+  account.entries.filter_map(entry => entry.stop()).first()
 }
 
 // A balance that erased for an update which was then abandoned has no calibration but this copy, so
