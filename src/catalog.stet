@@ -32,7 +32,7 @@ pub type Catalog {
 
 // These bytes have the digest that the release's table gives.
 pub spec fn is_published(bytes: [u8], table: Layout?) -> Bool {
-  table?.firmware_sha256 is some(digest) and digest.bytes == sha256_of(bytes)
+  table?.firmware_digest() is some(published) and published == sha256_of(bytes)
 }
 
 // A release that an instrument can be updated to.
@@ -64,9 +64,9 @@ fn Catalog.read_release(edit self, name: ReleaseName, folder: Path) {
   firmware_file: Path = "{folder}/firmware.bin"
   layout = read_layout(table_file)
   if read_firmware(firmware_file) is some(firmware) {
-    published = layout.firmware_sha256
+    published = layout.firmware_digest()
       else fail error.other("{table_file} is missing the firmware's digest, firmware_sha256")
-    if published.bytes != firmware.hash.digest() {
+    if published != firmware.hash.digest() {
       fail error.other("{firmware_file} has the wrong digest: its SHA-256 isn't firmware_sha256")
     }
 

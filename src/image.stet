@@ -2,11 +2,10 @@
 import crc
 import sha256 { sha256_of }
 import ./catalog { Firmware }
+import ./digest { Digest }
 import ./names { Serial }
 
 pub const block_size = 1_024
-
-pub type Digest = [u8; 32]
 
 // The firmware stays in the catalog. Its digest is kept here, so that an update can't be begun with
 // one file and resumed with another.

@@ -1,11 +1,14 @@
-// The maker's layout tables, which say how one firmware release arranges its calibration memory.
-import codec
+// The maker's layout tables, which say how one firmware release arranges its calibration memory,
+// and the rules that make a table sound.
+part layout_upgrade
+
 import crc
 import json { Json }
-import server/store
+import ./digest { Digest, DigestText }
 import ./names { Name }
-import ./numbers { ByteOrder, NumberType, Raw }
+import ./numbers { ByteOrder, NumberType }
 import ./scale { Step }
+import ./text_forms { Count, Signature }
 
 pub const max_memory_size = 65_536
 pub const max_fields = 4_096
@@ -20,22 +23,6 @@ pub spec fn Span.has(self, at: Int) -> Bool { @offset <= at < @end() }
 
 pub fn Span.overlaps(self, other: Span) -> Bool { @offset < other.end() and other.offset < @end() }
 
-// A number that some type can hold. JSON has it without the quotes that an i128 would need.
-pub data Count { raw: Raw }
-
-pub Count is StandIn {
-  rejection = "must be a count that its type holds, with no point or exponent"
-
-  fn stand_in(self) -> json.Number {
-    json.Number.of("{@raw}") else panic("an integer is a JSON number")
-  }
-
-  fn from_stand_in(take number: json.Number) -> Count? {
-    raw = i128.parse(number.source) catch _ { return none }
-    Count { raw: try Raw.of(raw) }
-  }
-}
-
 pub data Field {
   name: Name,  // Fields of two releases hold the same correction value if they have the same name.
   offset: Offset,
@@ -46,27 +33,6 @@ pub data Field {
 }
 
 pub Field is Json { kind as "type" }
-
-pub Field is store.Row {
-  version = 2
-
-  fn upgrade(take old: FieldV1) -> Field {
-    FieldV1 { name, offset, kind, step, unit, default } = take old
-    Field { name, offset, kind, step, unit, default: default.map(raw => Count { raw }) }
-  }
-}
-
-// A Field as the accounts of earlier servers have it.
-data FieldV1 {
-  name: Name,
-  offset: Offset,
-  kind: NumberType,
-  step: Step = Step { numerator: 1, denominator: 1 },
-  unit: Name? = none,
-  default: Int? = none,
-}
-
-pub FieldV1 is store.Row
 
 pub fn Field.span(self) -> Span { Span { offset: @offset, size: @kind.size } }
 
@@ -89,35 +55,6 @@ pub fn Checksum.over(self, bytes: [u8]) -> u32 {
   }
 }
 
-// The bytes that a memory begins with, which tell its layout from others. They're written in hex.
-pub data Signature { bytes: List<u8> }
-
-pub Signature is Shown {
-  fn text(self) -> Text { codec.hex(@bytes) }
-}
-
-pub Signature is FromText {
-  misfit = "must be bytes in hex"
-
-  fn read(text: Str) -> Signature? { Signature { bytes: try codec.from_hex(text) } }
-}
-
-// The SHA-256 that the maker publishes for a firmware file. It's written in hex.
-pub data PublishedDigest { bytes: List<u8> }
-
-pub PublishedDigest is Shown {
-  fn text(self) -> Text { codec.hex(@bytes) }
-}
-
-pub PublishedDigest is FromText {
-  misfit = "must be 64 hex digits"
-
-  fn read(text: Str) -> PublishedDigest? {
-    if text.size != 64 { return none }
-    PublishedDigest { bytes: try codec.from_hex(text) }
-  }
-}
-
 pub data LayoutTable is Json {
   size: Offset,
   byte_order: ByteOrder,
@@ -127,11 +64,14 @@ pub data LayoutTable is Json {
   fill: u8 = 0xff,  // What the unused bytes of a new memory hold.
   fields: List<Field>,
   unused: List<Span> = [],  // The bytes that hold nothing, and so aren't carried over.
-  firmware_sha256: PublishedDigest? = none,
+  firmware_sha256: DigestText? = none,
 }
 
 // A table that has been checked.
 pub type Layout = LayoutTable where it.flaw() is none
+
+// The digest that the maker publishes for the release's firmware.
+pub fn LayoutTable.firmware_digest(self) -> Digest? { digest.from_hex(try @firmware_sha256) }
 
 // The size of the memory without its checksum.
 pub fn LayoutTable.body_size(self) -> Int { @size - @checksum.kind.size }

@@ -1,4 +1,5 @@
 import ./samples { new_layout, old_layout, unhex }
+import ./text_forms { Signature }
 
 test "a good memory is accepted, and its fields are read" {
   memory = unhex(samples.old_b1001)
@@ -21,10 +22,7 @@ test "an erased memory is refused" {
 test "a memory in another layout is refused" {
   expect find_fault(unhex(each("", samples.new_b1001)), old_layout(), "B1001") == :size
 
-  lookalike = layout.LayoutTable {
-    ..old_layout(),
-    signature: layout.Signature { bytes: [0xca, 0] },
-  }
+  lookalike = layout.LayoutTable { ..old_layout(), signature: Signature { bytes: [0xca, 0] } }
 
   expect find_fault(unhex(samples.old_b1001), lookalike, "B1001") == :signature
 }

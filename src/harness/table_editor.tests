@@ -1,6 +1,7 @@
 // Edits that a maker might make to a table, as values that a test can draw.
 import json
-import ../layout { Count, LayoutTable, Span }
+import ../layout { LayoutTable, Span }
+import ../text_forms { Count }
 
 // Both sample tables have these fields.
 pub type Place = Int where 0 <= it <= 3
