@@ -16,7 +16,7 @@ pub fn build(state: State, releases: Catalog, key: UpdateKey, sent: Backup) -> (
   wanted = state.update(key).target
   if sent.source.model != wanted.model { fail Refusal.model }
 
-  from = releases.layouts.get(sent.source) else fail Refusal.release
+  from = releases.layout(sent.source) else fail Refusal.release
   target = releases.target(wanted) else {
     verify(sent.memory, from, key.0)  // A fault in the memory is named before a missing release.
     fail Refusal.release
@@ -33,8 +33,8 @@ pub fn is_out_of_date(state: State, releases: Catalog, key: UpdateKey) -> Bool {
   backup = state.backups.get(key) else panic("a backup is saved with each image")
   built = state.images.get(key) else panic("only an update with an image is asked about")
   update = state.updates.get(key) else panic("an image belongs to an update")
-  from = releases.layouts.get(backup.source) else return false
-  to = releases.layouts.get(update.target) else return false
+  from = releases.layout(backup.source) else return false
+  to = releases.layout(update.target) else return false
 
   converted = verify_and_convert(state, key, backup, from, to) catch _ { return true }
   converted.new_memory != built.memory

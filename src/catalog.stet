@@ -23,23 +23,35 @@ pub fn Firmware.new(take bytes: List<u8>) -> Firmware {
   Firmware { bytes, hash }
 }
 
-pub type Catalog {
-  pub readonly layouts: Map<ReleaseName, Layout> = Map(),
-  pub readonly firmware: Map<ReleaseName, Firmware> = Map(),
-}
+// A release has no firmware if balances are only updated from it.
+type Release { layout: Layout, firmware: Firmware? }
   // It holds no firmware but the maker's, so nothing else can be built into an image or sent.
-  claim every name, firmware in @firmware { is_published(firmware.bytes, @layouts.get(name)) }
+  claim if @firmware is some(firmware) { is_published(firmware.bytes, @layout) }
 
 // These bytes have the digest that the release's table gives.
 pub spec fn is_published(bytes: [u8], table: Layout?) -> Bool {
   table?.firmware_digest() is some(published) and published == sha256_of(bytes)
 }
 
+pub type Catalog { releases: Map<ReleaseName, Release> = Map() }
+
+pub fn Catalog.layout(self, name: ReleaseName) -> read Layout? {
+  from self
+
+  @releases.get(name)?.layout
+}
+
+pub fn Catalog.firmware(self, name: ReleaseName) -> read Firmware? {
+  from self
+
+  @releases.get(name)?.firmware
+}
+
 // A release that an instrument can be updated to.
 pub data Target { layout: read Layout, firmware: read Firmware }
 
 pub fn Catalog.target(self, name: ReleaseName) -> Target? {
-  Target { layout: try @layouts.get(name), firmware: try @firmware.get(name) }
+  Target { layout: try @layout(name), firmware: try @firmware(name) }
 }
 
 // Refuses an instrument whose serial number wouldn't fit in its new memory.
@@ -51,31 +63,27 @@ pub fn load(folder: Path) -> Catalog {
   var catalog = Catalog {}
   for model in list_names(folder) {
     for version in list_names("{folder}/{model}") {
-      catalog.read_release(ReleaseName { model, version }, "{folder}/{model}/{version}")
+      release = read_release("{folder}/{model}/{version}")
+      catalog.releases[ReleaseName { model, version }] = release
     }
   }
 
   catalog
 }
 
-// Adds the release that's in this folder, in place of any with the same name.
-fn Catalog.read_release(edit self, name: ReleaseName, folder: Path) {
+fn read_release(folder: Path) -> Release {
   table_file: Path = "{folder}/layout.json"
   firmware_file: Path = "{folder}/firmware.bin"
   layout = read_layout(table_file)
-  if read_firmware(firmware_file) is some(firmware) {
-    published = layout.firmware_digest()
-      else fail error.other("{table_file} is missing the firmware's digest, firmware_sha256")
-    if published != firmware.hash.digest() {
-      fail error.other("{firmware_file} has the wrong digest: its SHA-256 isn't firmware_sha256")
-    }
+  firmware = read_firmware(firmware_file) else return Release { layout, firmware: none }
 
-    @firmware[name] = firmware
-  } else {
-    @firmware.swap_remove(name)
+  published = layout.firmware_digest()
+    else fail error.other("{table_file} is missing the firmware's digest, firmware_sha256")
+  if published != firmware.hash.digest() {
+    fail error.other("{firmware_file} has the wrong digest: its SHA-256 isn't firmware_sha256")
   }
 
-  @layouts[name] = layout
+  Release { layout, firmware }
 }
 
 fn list_names(folder: Path) -> List<Name> {

@@ -14,7 +14,7 @@ import ./state { Backup, State, Update, UpdateKey }
 
 // By its release's table, the memory is undamaged and is this instrument's own.
 pub spec fn is_verified(releases: Catalog, key: UpdateKey, sent: Backup) -> Bool {
-  releases.layouts.get(sent.source) is some(from) and memory.is_genuine(sent.memory, from, key.0)
+  releases.layout(sent.source) is some(from) and memory.is_genuine(sent.memory, from, key.0)
 }
 
 // The update is waiting for this model's memory, and the instrument can take the ordered release.
@@ -22,8 +22,8 @@ pub spec fn is_awaited(state: State, releases: Catalog, key: UpdateKey, sent: Ba
   state.updates.row(key) is some(update)
     and update.stage == :pulling
     and sent.source.model == update.target.model
-    and releases.layouts.get(update.target) is some(to)
-    and releases.firmware.has(update.target)
+    and releases.layout(update.target) is some(to)
+    and releases.firmware(update.target) is not none
     and key.0.size <= to.serial.size
 }
 
@@ -41,8 +41,8 @@ pub spec data Saved {
 pub spec fn saved_in(state: State, releases: Catalog, key: UpdateKey, sent: Backup) -> Saved? {
   update = try state.updates.row(key)
   account = try state.accounts.row(key)
-  from = try releases.layouts.get(sent.source)
-  to = try releases.layouts.get(update.target)
+  from = try releases.layout(sent.source)
+  to = try releases.layout(update.target)
   Saved { key, sent, update, entries: account.entries, image: state.images.row(key), from, to }
 }
 
@@ -58,7 +58,7 @@ pub spec fn Saved.is_personal(self) -> Bool {
 // The account is true, and unless the update stopped, the image has its numbers and the digests of
 // the ordered firmware.
 pub spec fn Saved.is_recorded(self, releases: Catalog, stop: Stop?) -> Bool {
-  releases.firmware.get(@update.target) is some(firmware)
+  releases.firmware(@update.target) is some(firmware)
     and conversion.is_true_account(@entries, @sent.memory, @from, @to)
     and if stop is none {
       @image is some(built)
@@ -122,7 +122,7 @@ pub spec fn is_installing(state: State, key: UpdateKey) -> Bool {
 pub spec fn has_its_firmware(state: State, releases: Catalog, key: UpdateKey) -> Bool {
   state.updates.row(key) is some(update)
     and state.images.row(key) is some(built)
-    and releases.firmware.get(update.target) is some(firmware)
+    and releases.firmware(update.target) is some(firmware)
     and sha256_of(firmware.bytes) == built.firmware_digest
 }
 
@@ -133,8 +133,8 @@ pub spec fn has_right_values(state: State, releases: Catalog, key: UpdateKey) ->
   update = state.updates.row(key) else return false
   backup = state.backups.row(key) else return false
   built = state.images.row(key) else return false
-  from = releases.layouts.get(backup.source) else return true
-  to = releases.layouts.get(update.target) else return true
+  from = releases.layout(backup.source) else return true
+  to = releases.layout(update.target) else return true
 
   memory.is_genuine(backup.memory, from, key.0)
     and memory.is_genuine(built.memory, to, key.0)

@@ -117,7 +117,7 @@ pub data Delivery { image: Image, firmware: read Firmware }
 pub fn delivery(state: State, releases: Catalog, key: UpdateKey) -> Delivery {
   update = state.update(key)
   built = state.images.get(key) else fail Refusal.stage(update.stage)
-  firmware = releases.firmware.get(update.target) else fail Refusal.release
+  firmware = releases.firmware(update.target) else fail Refusal.release
   if not built.was_built_on(firmware) { fail Refusal.release }
   Delivery { image: built, firmware }
 }
@@ -128,7 +128,7 @@ pub fn block(state: State, releases: Catalog, key: UpdateKey, index: Size) -> Li
   // was built on, even if the catalog has changed since.
   claim if succeeds {
     state.updates.row(key) is some(update)
-      and releases.firmware.get(update.target) is some(firmware)
+      and releases.firmware(update.target) is some(firmware)
       and state.images.row(key) is some(built)
       and sha256_of(firmware.bytes) == built.firmware_digest
       and result == image.block_of(firmware.bytes + built.memory, index)
@@ -137,8 +137,8 @@ pub fn block(state: State, releases: Catalog, key: UpdateKey, index: Size) -> Li
   // **The maker's.** That firmware has the digest that the catalog gives for the ordered release.
   claim if succeeds {
     state.updates.row(key) is some(update)
-      and releases.firmware.get(update.target) is some(firmware)
-      and catalog.is_published(firmware.bytes, releases.layouts.get(update.target))
+      and releases.firmware(update.target) is some(firmware)
+      and catalog.is_published(firmware.bytes, releases.layout(update.target))
   }
 
   // A balance that has been allowed to erase can have every block of its image, and no other can.
@@ -146,7 +146,7 @@ pub fn block(state: State, releases: Catalog, key: UpdateKey, index: Size) -> Li
     == (is_installing(state, key)
       and has_its_firmware(state, releases, key)
       and state.updates.row(key) is some(update)
-      and releases.firmware.get(update.target) is some(firmware)
+      and releases.firmware(update.target) is some(firmware)
       and state.images.row(key) is some(built)
       and index * 1_024 < firmware.bytes.size + built.memory.size)
 
