@@ -4,10 +4,10 @@ part layout_upgrade
 
 import crc
 import json { Json }
+import ./amounts { Step }
 import ./digest { Digest, DigestText }
 import ./names { Name }
 import ./numbers { ByteOrder, NumberType }
-import ./scale { Step }
 import ./text_forms { Count, Signature }
 
 pub const max_memory_size = 65_536

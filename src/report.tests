@@ -1,6 +1,6 @@
+import ./amounts { Step }
 import ./layout { Layout, LayoutTable }
 import ./samples { new_layout, old_layout, unhex }
-import ./scale { Step }
 
 fn lines(hex: Text, from: Layout, to: Layout) -> List<Text> {
   account_lines(conversion.convert(unhex(hex), from, to, "B1001").entries)

@@ -1,4 +1,4 @@
-// Values that a layout table writes in a form of their own. scale.stet has that of a step, and
+// Values that a layout table writes in a form of their own. amounts.stet has that of a step, and
 // digest.stet that of a digest.
 import codec
 import json
