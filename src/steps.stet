@@ -4,7 +4,7 @@
 import sha256 { sha256_of }
 import ./building { is_out_of_date }
 import ./catalog { Catalog, Firmware }
-import ./conversion { Entry, Stop }
+import ./conversion { Stop }
 import ./image { Image }
 import ./layout { Field }
 import ./names { ReleaseName }
@@ -13,7 +13,6 @@ import ./promises {
   saved_in, stage_of,
 }
 import ./refusal { Mismatch, Refusal }
-import ./report
 import ./state { Account, Backup, State, UpdateKey }
 
 // Verifies the old memory, saves it and converts it. Returns the first field that stops the update.
