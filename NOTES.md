@@ -13,7 +13,7 @@ None.
 7. My balance is never told to activate until it has read back exactly what was built for it.
 8. My balance is never told to erase or activate for an image that's out of date.
 9. No order of read-backs keeps an erased balance from its blocks.
-10. So long as my balance keeps the resuming rules in PROTOCOL.md, an update never writes older values over a newer calibration, wherever the power fails. If one is abandoned or recalled after my balance has erased and before it activates, the next one that isn't stopped brings back its calibration.
+10. So long as my balance keeps the resuming rules in PROTOCOL.md, an update never writes older values over a newer calibration, wherever the power fails. If one is abandoned or recalled after my balance has erased, the next one that isn't stopped brings back its calibration, unless it had already activated by a wrong table.
 11. When a recall answers `OK`, it has ended every update that was open to that release, even after a crash, and has changed no other.
 12. A token signs in only in the role that its own line gives.
 
@@ -32,7 +32,7 @@ These are the ones that SPEC.md, README.md and PROTOCOL.md don't give.
 - A balance that's calibrated again after its memory was saved gets `ERR changed`. A technician then ends that update, by `ABANDON` if erasing had been allowed, and orders another.
 - An image is built on the firmware file that the catalog has when the memory arrives. If that file is then removed, or replaced along with its digest, the balance can't erase or fetch blocks until it's put back. That doesn't make the image out of date, so a balance that has all its blocks can still finish.
 - An edit to a table that changes the account but builds the same bytes holds nothing back, unless it makes an approval lapse.
-- A bad `READBACK` takes back an earlier `OK activate`, even if it arrives late on an old connection, and a recall can't take back an `OK erase` or an `OK activate`. A balance that has activated by the time of either keeps its values, but its `RUNNING` is refused. After the read-back, a technician ends the update by `ABANDON`. Its next update starts from the memory that it then holds.
+- A bad `READBACK` takes back an earlier `OK activate`, even if it arrives late on an old connection. A balance that has activated by then keeps its values, but its `RUNNING` is refused, and a technician ends the update by `ABANDON`.
 
 **Approving**
 - A choice is `drop`, or decimal digits with an optional minus sign. Any other word, such as `none`, `+342` or `21.375`, gets `ERR syntax`. A count that wasn't offered gets `ERR choice`, however large it is.
@@ -42,6 +42,7 @@ These are the ones that SPEC.md, README.md and PROTOCOL.md don't give.
 
 **Recalling**
 - A recall ends all of its updates or none. If its reply was lost, a repeat doesn't list them again, and it ends any that were ordered in between.
+- A recall can't take back an `OK erase` or an `OK activate`. A balance that goes on to activate has its `RUNNING` refused, and its next update starts from the memory that it then holds.
 
 **Time and space**
 - `ERASE` and a right `READBACK` convert the saved copy again, so they take as long as `MEMORY`. Other changes wait for that, about 0.2 s with the largest tables.
